@@ -1,0 +1,68 @@
+// The forecasters' hourly grids. A copy of a Grid is a cheap snapshot, since it shares every row
+// of cells with the original until an edit replaces that row.
+import ./elements { ByElement, Element, Value, by_element }
+import ./refusal { Refusal }
+import ./shape { Block, Index, Shape, Span }
+
+// A cell is none until a forecaster gives it a value.
+type Row = Frozen<List<Value?>>
+
+// One element at one hour.
+type Layer = Frozen<List<Row>>
+
+pub type Grid {
+  pub readonly shape: Shape,
+  pub readonly version: Int = 0,  // how many edits there have been
+  layers: ByElement<List<Layer>>,
+}
+
+// New values for a block of cells, which are the same in each of the hours. There's one value for
+// all the cells, or one for each, row by row. A none leaves its cell as it is.
+pub data Patch { element: Element, hours: Span, block: Block, values: List<Value?> }
+
+pub fn Grid.new(shape: Shape) -> Grid {
+  row: Row = Frozen.of(List.filled(shape.columns, none))
+  layer: Layer = Frozen.of(List.filled(shape.rows, row))
+  Grid { shape, layers: by_element(_ => List.filled(shape.hours, layer)) }
+}
+
+pub fn Grid.cells(self, element: Element, hour: Int, row: Index, columns: Span) -> [Value?] {
+  @layers.of(element)[hour][row][columns.first..columns.last + 1]
+}
+
+pub fn Grid.apply(edit self, patch: Patch) {
+  @check(patch)
+  for hour in patch.hours.first..=patch.hours.last {
+    edit layer = @layers.of(patch.element)[hour]
+    var rows = layer.value
+    patch.paint(edit rows)
+    layer = Frozen.of(rows)
+  }
+
+  @version += 1
+}
+
+fn Grid.check(self, patch: Patch) {
+  if not (@shape.has_hours(patch.hours) and @shape.has_block(patch.block)) {
+    fail Refusal.outside_grid
+  }
+
+  if patch.values.size != 1 and patch.values.size != patch.block.cell_count() {
+    fail Refusal.wrong_value_count
+  }
+}
+
+fn Patch.paint(self, edit rows: List<Row>) {
+  Block { columns, rows: span } = @block
+  for row in span.first..=span.last {
+    var cells = rows[row].value
+    start = (row - span.first) * columns.size()
+    for offset in 0..columns.size() {
+      if @values[if @values.size == 1 { 0 } else { start + offset }] is some(value) {
+        cells[columns.first + offset] = value
+      }
+    }
+
+    rows[row] = Frozen.of(cells)
+  }
+}

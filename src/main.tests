@@ -1,0 +1,84 @@
+// These tests run the real main on a simulated network and clock, so a wait takes no time and a
+// race can be repeated.
+import tasks
+import server/scenarios { checkpoint, send_sigterm, write_bytes }
+
+const setup_json = `{"grid": {"columns": 8, "rows": 4, "hours": 12}}`
+
+fn with_server(scenario: fn()) {
+  scenarios.run(
+    main,
+    settings: ["--listen", "127.0.0.1:8090", "--setup", "setup.json"],
+    files: [("setup.json", setup_json)],
+    scenario,
+  )
+}
+
+// Sends text on the named connection, which stays open, and returns what arrives within a second.
+fn send(connection: Str, text: Str) -> Text {
+  write_bytes(connection, text, 1s).bytes().utf8_lossy()
+}
+
+test "workstations share the grid" with scenarios {
+  with_server(() => {
+    expect send("a", "edit temperature 0-5 1-2 0-1 -3\n") == "edited 1\n"
+    expect send("b", "edit temperature 5 2-3 0-1 . 7 8 9\n") == "edited 2\n"
+    expect send("a", "get temperature 5 0-3 0-1\n") == "values 2 . -3 -3 7 . -3 8 9\n"
+    expect send("a", "get temperature 6 1 0\nget wind 5 1 0\n") == "values 2 .\nvalues 2 .\n"
+  })
+}
+
+test "a refused command says why, and changes nothing" with scenarios {
+  with_server(() => {
+    for (line, reason) in [
+      ("edit", "bad_syntax"),
+      ("edit snow 0 0 0 1", "bad_syntax"),
+      ("edit rain 0-12 0 0 1", "outside_grid"),
+      ("edit rain 0 0-8 0 1", "outside_grid"),
+      ("edit rain 0 0 0-4 1", "outside_grid"),
+      ("edit rain 0 0 0 101", "bad_value"),
+      ("edit wind 0 0 0 -1", "bad_value"),
+      ("edit rain 0 0 0 1.5", "bad_value"),
+      ("edit rain 0 0 0", "wrong_value_count"),
+      ("edit rain 0 0-2 0 1 2", "wrong_value_count"),
+      ("get rain 0-1 0 0", "bad_syntax"),
+      ("get rain 0 0 0 0", "bad_syntax"),
+      ("get rain 12 0 0", "outside_grid"),
+      ("get rain 0 8 0", "outside_grid"),
+    ] {
+      expect send("a", "{line}\n") == "error {reason}\n"
+    }
+
+    expect send("a", "get rain 0 0 0\n") == "values 0 .\n"
+  })
+}
+
+test "an unknown command closes the connection" with scenarios {
+  with_server(() => {
+    reply = write_bytes("a", "hello\nget rain 0 0 0\n", 1s)
+    expect reply.bytes() == "error unknown_command\n"
+    expect reply.is_closed()
+  })
+}
+
+test "edits of one row that arrive together are all kept" with scenarios {
+  with_server(() => {
+    replies = simulate(only: [], () => {
+      tasks.map_index(3, i => send("client-{i}", "edit wind 0 {i} 0 {i}\n"))
+    })
+
+    expect replies.sorted() == ["edited 1\n", "edited 2\n", "edited 3\n"]
+    expect send("a", "get wind 0 0-2 0\n") == "values 3 0 1 2\n"
+  })
+}
+
+test "a shutdown doesn't wait for an idle client" with scenarios {
+  with_server(() => {
+    expect send("a", "edit rain 0 0 0 1\n") == "edited 1\n"
+    since = checkpoint()
+    send_sigterm()
+    expect since.exit_codes() == [0]
+    elapsed_ms = checkpoint().at - since.at
+    expect elapsed_ms < 1000
+  })
+}

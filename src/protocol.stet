@@ -1,0 +1,47 @@
+// Parses the lines that a client sends. README.md describes them.
+import ./elements { Element, Value }
+import ./grid { Patch }
+import ./refusal { Refusal }
+import ./shape { Block, Span, parse_span }
+
+pub type Command = edit_grid(Patch) | get(element: Element, hour: Span, block: Block)
+
+// Returns none if the line doesn't even begin as a command does.
+pub fn parse_command(line: [u8]) -> Command? {
+  (verb, rest) = (try line.utf8()).cut(' ')
+  arguments = rest else ""
+  match verb {
+    "edit" => :edit_grid(parse_patch(arguments))
+    "get" => parse_get(arguments)
+    else => none
+  }
+}
+
+fn parse_patch(text: Str) -> Patch {
+  var words = text.words()
+  element = element_in(words.next())
+  hours = span_in(words.next())
+  block = Block { columns: span_in(words.next()), rows: span_in(words.next()) }
+  Patch { element, hours, block, values: (copy words).map(word => parse_value(element, word)) }
+}
+
+fn parse_value(element: Element, word: Str) -> Value? {
+  if word == "." { return none }
+  if word.to_int() is some(number) and element.allows(number) { return Value.of(number) }
+  fail Refusal.bad_value
+}
+
+fn parse_get(text: Str) -> Command {
+  var words = text.words()
+  element = element_in(words.next())
+  hour = span_in(words.next())
+  block = Block { columns: span_in(words.next()), rows: span_in(words.next()) }
+  if hour.size() != 1 or words.next() is not none { fail Refusal.bad_syntax }
+  :get(element, hour, block)
+}
+
+fn element_in(word: Str?) -> Element {
+  Element.from_name(word else "") else fail Refusal.bad_syntax
+}
+
+fn span_in(word: Str?) -> Span { parse_span(word else "") else fail Refusal.bad_syntax }
