@@ -4,6 +4,9 @@ import ./elements { ByElement, Element, Value, by_element }
 import ./refusal { Refusal }
 import ./shape { Block, Index, Shape, Span }
 
+// Everyone waits for an edit, so it may write only this many more rows than all the grids have.
+const max_extra_rows = 100_000
+
 // A cell is none until a forecaster gives it a value.
 type Row = Frozen<List<Value?>>
 
@@ -30,26 +33,47 @@ pub fn Grid.cells(self, element: Element, hour: Int, row: Index, columns: Span) 
   @layers.of(element)[hour][row][columns.first..columns.last + 1]
 }
 
-pub fn Grid.apply(edit self, patch: Patch) {
-  @check(patch)
-  for hour in patch.hours.first..=patch.hours.last {
-    edit layer = @layers.of(patch.element)[hour]
-    var rows = layer.value
-    patch.paint(edit rows)
-    layer = Frozen.of(rows)
+// Makes one edit of all the patches. Where they overlap, the later one wins.
+pub fn Grid.apply(edit self, patches: [Patch]) {
+  claim if succeeds { @version == old @version + 1 }
+  claim if fails { identical(self, old self) }
+
+  @check(patches)
+  for element in Element.all {
+    for hour in 0..@shape.hours {
+      if not patches.any(patch => patch.is_for(element, hour)) { continue }
+      edit layer = @layers.of(element)[hour]
+      var rows = layer.value
+      for patch in patches {
+        if patch.is_for(element, hour) { patch.paint(edit rows) }
+      }
+
+      layer = Frozen.of(rows)
+    }
   }
 
   @version += 1
 }
 
-fn Grid.check(self, patch: Patch) {
-  if not (@shape.has_hours(patch.hours) and @shape.has_block(patch.block)) {
-    fail Refusal.outside_grid
+fn Grid.check(self, patches: [Patch]) {
+  for patch in patches {
+    if not (@shape.has_hours(patch.hours) and @shape.has_block(patch.block)) {
+      fail Refusal.outside_grid
+    }
+
+    if patch.values.size != 1 and patch.values.size != patch.block.cell_count() {
+      fail Refusal.wrong_value_count
+    }
   }
 
-  if patch.values.size != 1 and patch.values.size != patch.block.cell_count() {
-    fail Refusal.wrong_value_count
+  rows_written = patches.sum(patch => patch.hours.size() * patch.block.rows.size())
+  if rows_written > Element.all.size * @shape.hours * @shape.rows + max_extra_rows {
+    fail Refusal.edit_too_large
   }
+}
+
+fn Patch.is_for(self, element: Element, hour: Int) -> Bool {
+  @element == element and @hours.has(hour)
 }
 
 fn Patch.paint(self, edit rows: List<Row>) {

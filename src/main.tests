@@ -28,6 +28,13 @@ test "workstations share the grid" with scenarios {
   })
 }
 
+test "several patches make one edit" with scenarios {
+  with_server(() => {
+    expect send("a", "edit rain 0 0-1 0 10; wind 0 0 0 20; rain 0 1 0 30\n") == "edited 1\n"
+    expect send("a", "get rain 0 0-1 0\nget wind 0 0 0\n") == "values 1 10 30\nvalues 1 20\n"
+  })
+}
+
 test "a refused command says why, and changes nothing" with scenarios {
   with_server(() => {
     for (line, reason) in [
@@ -41,6 +48,8 @@ test "a refused command says why, and changes nothing" with scenarios {
       ("edit rain 0 0 0 1.5", "bad_value"),
       ("edit rain 0 0 0", "wrong_value_count"),
       ("edit rain 0 0-2 0 1 2", "wrong_value_count"),
+      ("edit rain 0 0 0 1;", "bad_syntax"),
+      ("edit rain 0 0 0 1; rain 0 8 0 1", "outside_grid"),
       ("get rain 0-1 0 0", "bad_syntax"),
       ("get rain 0 0 0 0", "bad_syntax"),
       ("get rain 12 0 0", "outside_grid"),

@@ -4,14 +4,14 @@ import ./grid { Patch }
 import ./refusal { Refusal }
 import ./shape { Block, Span, parse_span }
 
-pub type Command = edit_grid(Patch) | get(element: Element, hour: Span, block: Block)
+pub type Command = edit_grid(List<Patch>) | get(element: Element, hour: Span, block: Block)
 
 // Returns none if the line doesn't even begin as a command does.
 pub fn parse_command(line: [u8]) -> Command? {
   (verb, rest) = (try line.utf8()).cut(' ')
   arguments = rest else ""
   match verb {
-    "edit" => :edit_grid(parse_patch(arguments))
+    "edit" => :edit_grid(arguments.split(';').map(parse_patch))
     "get" => parse_get(arguments)
     else => none
   }

@@ -4,4 +4,5 @@ pub type Refusal =
   | outside_grid
   | bad_value          // It isn't a whole number in its element's range.
   | wrong_value_count  // A patch needs one value, or one for each of its cells.
+  | edit_too_large
   | out_of_memory

@@ -38,7 +38,7 @@ pub fn handle_connection(edit connection: listener.Connection) {
 fn reply_to(line: [u8]) -> Text? {
   {
     match try parse_command(line) {
-      :edit_grid(patch) => edit_grid(patch)
+      :edit_grid(patches) => edit_grid(patches)
       :get(element, hour, block) => {
         shared_state.read(Latest, grid => list_values(grid, element, hour, block))
       }
@@ -48,10 +48,10 @@ fn reply_to(line: [u8]) -> Text? {
   }
 }
 
-fn edit_grid(patch: Patch) -> Text {
+fn edit_grid(patches: [Patch]) -> Text {
   if not config.has_memory_for_growth() { fail Refusal.out_of_memory }
   shared_state.change(Latest, (grid, _) => {
-    grid.apply(patch)
+    grid.apply(patches)
     "edited {grid.version}"
   })
 }

@@ -1,0 +1,77 @@
+// The grid has 3 of everything, so a 3 is outside it.
+type Small = Int where 0 <= it <= 3
+
+data Stroke {
+  element: Element,
+  hours: (Small, Small),
+  columns: (Small, Small),
+  rows: (Small, Small),
+  values: [u8?; 16],
+  is_uniform: Bool,
+}
+
+fn between(ends: (Small, Small)) -> Span {
+  Span { first: min(ends.0, ends.1), last: max(ends.0, ends.1) }
+}
+
+fn Stroke.patch(self) -> Patch {
+  block = Block { columns: between(@columns), rows: between(@rows) }
+  count = if @is_uniform { 1 } else { block.cell_count() }
+  values = List.filled_by(count, i => Value.of(Int(try @values[i])))
+  Patch { element: @element, hours: between(@hours), block, values }
+}
+
+type Model = Map<(Element, Int, Int, Int), Value>
+
+fn paint_model(edit model: Model, patch: Patch) {
+  for hour in patch.hours.first..=patch.hours.last {
+    var next = 0
+    for row in patch.block.rows.first..=patch.block.rows.last {
+      for column in patch.block.columns.first..=patch.block.columns.last {
+        if patch.values[next % patch.values.size] is some(value) {
+          model[(patch.element, hour, row, column)] = value
+        }
+
+        next += 1
+      }
+    }
+  }
+}
+
+fn expect_same(grid: Grid, model: Model) {
+  for element in Element.all {
+    for hour in 0..3 {
+      for row in 0..3 {
+        for column, cell in grid.cells(element, hour, row, Span { first: 0, last: 2 }) {
+          expect cell == model.get((element, hour, row, column))
+        }
+      }
+    }
+  }
+}
+
+test "edits agree with a plain map, and leave a snapshot alone" (edits: List<List<Stroke>>) {
+  var grid = Grid.new(Shape { columns: 3, rows: 3, hours: 3 }), model = Model()
+  for strokes in edits {
+    patches = strokes.map(stroke => stroke.patch())
+    snapshot = grid
+    earlier_model = model
+    if patches.any(it => [it.hours, it.block.columns, it.block.rows].any(span => span.last == 3)) {
+      expect grid.apply(patches) fails Refusal.outside_grid
+    } else {
+      grid.apply(patches)
+      for patch in patches { paint_model(edit model, patch) }
+    }
+
+    expect_same(grid, model)
+    expect_same(snapshot, earlier_model)
+  }
+}
+
+test "an edit may write all the grids, but not over and over" {
+  var grid = Grid.new(Shape { columns: 1, rows: 100, hours: 10 })
+  block = Block { columns: Span { first: 0, last: 0 }, rows: Span { first: 0, last: 99 } }
+  patch = Patch { element: :rain, hours: Span { first: 0, last: 9 }, block, values: [5] }
+  grid.apply(List.filled(103, patch))
+  expect grid.apply(List.filled(104, patch)) fails Refusal.edit_too_large
+}
