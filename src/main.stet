@@ -9,7 +9,7 @@ import shared_state
 import tasks
 import server/listener
 import ./grid { Grid }
-import ./setup { Setup }
+import ./setup { Setup, SetupFile }
 import ./talk { Latest }
 
 data Options is cli.Cli {
@@ -21,14 +21,14 @@ data Options is cli.Cli {
 fn main() {
   options = cli.read<Options>("forecast-wording")
   address = options.listen
-  setup = settings.json_file<Setup>(options.setup.path())
-  with Latest = shared_state.new(Grid.new(setup.grid)) {
+  setup = Setup(settings.json_file<SetupFile>(options.setup.path()))
+  with Latest = shared_state.new(Grid.new(setup.shape)) {
     has_listened = listener.serve(
       address.host,
       address.port,
       talk.options,
       port => Console.line("listening on {address.line_with_port(port)}"),
-      connection => talk.handle_connection(edit connection),
+      connection => talk.handle_connection(edit connection, setup),
       talk.send_goodbye,
     )
     if not has_listened { tasks.quit(1) }

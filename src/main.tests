@@ -3,7 +3,8 @@
 import tasks
 import server/scenarios { checkpoint, send_sigterm, write_bytes }
 
-const setup_json = `{"grid": {"columns": 8, "rows": 4, "hours": 12}}`
+// The coast is columns 0-3 and the hills are columns 4-7, apart from the lake in their south-east.
+const setup_json: [u8] = embed "../example/setup.json"
 
 fn with_server(scenario: fn()) {
   scenarios.run(
@@ -25,6 +26,12 @@ test "workstations share the grid" with scenarios {
     expect send("b", "edit temperature 5 2-3 0-1 . 7 8 9\n") == "edited 2\n"
     expect send("a", "get temperature 5 0-3 0-1\n") == "values 2 . -3 -3 7 . -3 8 9\n"
     expect send("a", "get temperature 6 1 0\nget wind 5 1 0\n") == "values 2 .\nvalues 2 .\n"
+  })
+}
+
+test "the districts are listed in the setup's order" with scenarios {
+  with_server(() => {
+    expect send("a", "districts\n") == "districts coast hills lake\n"
   })
 }
 

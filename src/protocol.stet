@@ -4,7 +4,10 @@ import ./grid { Patch }
 import ./refusal { Refusal }
 import ./shape { Block, Span, parse_span }
 
-pub type Command = edit_grid(List<Patch>) | get(element: Element, hour: Span, block: Block)
+pub type Command =
+  | edit_grid(List<Patch>)
+  | get(element: Element, hour: Span, block: Block)
+  | districts
 
 // Returns none if the line doesn't even begin as a command does.
 pub fn parse_command(line: [u8]) -> Command? {
@@ -13,6 +16,7 @@ pub fn parse_command(line: [u8]) -> Command? {
   match verb {
     "edit" => :edit_grid(arguments.split(';').map(parse_patch))
     "get" => parse_get(arguments)
+    "districts" => if arguments.is_blank() { :districts } else { fail Refusal.bad_syntax }
     else => none
   }
 }

@@ -20,6 +20,11 @@ pub fn Span.size(self) -> Side { @last - @first + 1 }
 
 pub fn Span.has(self, index: Int) -> Bool { @first <= index <= @last }
 
+// The smallest span that has both.
+pub fn Span.joined(self, other: Span) -> Span {
+  Span { first: min(@first, other.first), last: max(@last, other.last) }
+}
+
 // Reads "3-8", or "3" for a span of one.
 pub fn parse_span(text: Str) -> Span? {
   (before, after) = text.cut('-')

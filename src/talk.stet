@@ -8,6 +8,7 @@ import ./elements { Element }
 import ./grid { Grid, Patch }
 import ./protocol { parse_command }
 import ./refusal { Refusal }
+import ./setup { Setup }
 import ./shape { Block, Span }
 
 // The grid is all that connections share.
@@ -24,21 +25,22 @@ pub const options: listener.Options = listener.Options {
   memory_per_connection: 1 << 20,
 }
 
-pub fn handle_connection(edit connection: listener.Connection) {
+pub fn handle_connection(edit connection: listener.Connection, setup: Setup) {
   loop {
     connection.mark_idle()  // A shutdown doesn't wait for a connection that is between requests.
     line = connection.read_line(max_line_size)
 
     // An unknown command closes the connection, since the client may speak some other protocol.
-    reply = reply_to(line) else return connection.send("error unknown_command\n")
+    reply = reply_to(line, setup) else return connection.send("error unknown_command\n")
     connection.send("{reply}\n")
   }
 }
 
-fn reply_to(line: [u8]) -> Text? {
+fn reply_to(line: [u8], setup: Setup) -> Text? {
   {
     match try parse_command(line) {
       :edit_grid(patches) => edit_grid(patches)
+      :districts => "districts {setup.districts.map(district => district.name).join(" ")}"
       :get(element, hour, block) => {
         shared_state.read(Latest, grid => list_values(grid, element, hour, block))
       }

@@ -1,0 +1,27 @@
+const valid = """
+  \{
+    "grid": \{"columns": 8, "rows": 4, "hours": 12},
+    "districts": [
+      \{"name": "coast", "blocks": [\{"columns": [0, 3], "rows": [0, 3]}]},
+      \{"name": "hills", "blocks": [\{"columns": [4, 7], "rows": [1, 2]}]}
+    ]
+  }
+  """
+
+// What the operator is told if `from` is changed to `to` in a valid file.
+fn complaint(from: Str, to: Str) -> Text {
+  _ = json.decode_strict<SetupFile>(valid.replace(from, to)) catch e { return "{e}" }
+  "accepted"
+}
+
+expect Setup.new(json.decode_strict<SetupFile>(valid)).districts.map(it => it.runs.size) == [4, 2]
+
+expect complaint("hills", "coast").contains("repeats a district's name")
+expect complaint("hills", each("", "the hills")).contains("must be 1 to 64 letters")
+expect complaint("[4, 7]", "[4, 8]").contains("outside the grid")
+expect complaint("[1, 2]", "[1, 4]").contains("outside the grid")
+expect complaint("[1, 2]", "[2, 1]").contains("in that order")
+expect complaint(`{"columns": [4, 7], "rows": [1, 2]}`, "").contains("needs a block")
+
+expect complaint(`8, "rows": 4, "hours": 12`, `1024, "rows": 1024, "hours": 48`)
+  .contains("50 million")
