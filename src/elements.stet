@@ -2,7 +2,10 @@
 
 // Values are whole numbers. Rain is a chance in percent. The others are in whichever units the
 // phrase table uses, so their ranges leave room for all the usual ones.
-pub type Value = i16 where -200 <= it <= 500
+pub type Value = i16 where min_value <= it <= max_value
+
+pub const min_value = -200
+pub const max_value = 500
 
 pub table Element | lowest: Value | highest: Value {
   rain            | 0             | 100

@@ -1,6 +1,7 @@
 // What the operator supplies, in the file that --setup names.
 import json { Json }
 import ./district { District }
+import ./phrases { PhraseTable }
 import ./shape { Block, Index, Shape, Span }
 
 pub const max_districts = 1000
@@ -19,7 +20,7 @@ data BlockEntry { columns: Ends, rows: Ends }
 data DistrictEntry { name: Name, blocks: List<BlockEntry> }
   where not blocks.is_empty(), "needs a block"
 
-pub type SetupFile { grid: Shape, districts: List<DistrictEntry> }
+pub type SetupFile { grid: Shape, districts: List<DistrictEntry>, wording: PhraseTable }
   where 1 <= districts.size <= max_districts, "needs 1 to 1000 districts",
     Set.of(districts.map(it => it.name)).size == districts.size, "repeats a district's name",
     districts.all(it => it.blocks.all(entry => grid.has_block(entry.block()))),
@@ -34,9 +35,9 @@ fn BlockEntry.block(self) -> Block {
   }
 }
 
-pub data Setup { shape: Shape, districts: List<District> }
+pub data Setup { shape: Shape, districts: List<District>, wording: PhraseTable }
 
 pub fn Setup.new(file: SetupFile) -> Setup {
   districts = file.districts.map(it => District.new(it.name, it.blocks.map(entry => entry.block())))
-  Setup { shape: file.grid, districts }
+  Setup { shape: file.grid, districts, wording: file.wording }
 }

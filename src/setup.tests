@@ -4,7 +4,15 @@ const valid = """
     "districts": [
       \{"name": "coast", "blocks": [\{"columns": [0, 3], "rows": [0, 3]}]},
       \{"name": "hills", "blocks": [\{"columns": [4, 7], "rows": [1, 2]}]}
-    ]
+    ],
+    "wording": \{
+      "coverage": \{"widespread": 80, "scattered": 20},
+      "phrases": \{
+        "rain": [\{"words": "showers", "at_least": 30, "at_most": 69}],
+        "wind": [\{"words": "gales", "at_least": 62, "hazardous": true}],
+        "temperature": []
+      }
+    }
   }
   """
 
@@ -25,3 +33,10 @@ expect complaint(`{"columns": [4, 7], "rows": [1, 2]}`, "").contains("needs a bl
 
 expect complaint(`8, "rows": 4, "hours": 12`, `1024, "rows": 1024, "hours": 48`)
   .contains("50 million")
+
+expect complaint("showers", each("", " ", `two\nlines`)).contains("no control characters")
+expect complaint("69", "29").contains("at_least above at_most")
+expect complaint("80", "19").contains("scattered above widespread")
+
+// If this were skipped, a hazard would go unmentioned.
+expect complaint("hazardous", "hazard").contains("hazard")
