@@ -1,0 +1,67 @@
+// Reads an hour such as "1n", which is phrase 1 in the north. "1" is widespread, "1p" is in places,
+// and "-" has no phrase.
+fn mention_in(word: Str) -> Mention? {
+  phrase = try PhraseId.of(try word[..1].to_int())
+  place: Place = match word[1..] {
+    "n" => :north
+    "w" => :west
+    "p" => :scattered
+    else => :widespread
+  }
+
+  Mention { phrase, place }
+}
+
+fn Clause.describe(self) -> Text {
+  place = if @mention.place is :widespread { "" } else { " {@mention.place.name}" }
+  "{if @is_change { "to " } else { "" }}{@mention.phrase}{place} {@timing().name}"
+}
+
+fn outline_of(day: Str) -> Text {
+  summaries = day.words().map(word => Summary { headline: mention_in(word), hazards: [] })
+  outline(summaries).map(clause => clause.describe()).join(", ")
+}
+
+test "steady weather is one clause" {
+  expect outline_of("1") == "1 throughout"
+  expect outline_of("1n 1n 1n") == "1 north throughout"
+  expect outline_of("- - -") == ""
+}
+
+test "the opening and closing spells are worded" {
+  expect outline_of("1n 1n 2") == "1 north at_first, to 2 later"
+  expect outline_of("1n 1 1") == "1 north at_first, 1 later"
+  expect outline_of("2 1 1 2") == "2 at_first, to 1 for_a_time, to 2 later"
+  expect outline_of("- 1 -") == "1 for_a_time"
+}
+
+test "in between, the most notable phrase is worded, and any that lasts" {
+  expect outline_of("3 2 0 2 3 3") == "3 at_first, to 0 for_a_time, to 3 later"
+  expect outline_of("3 2 2 0 2 3") == "3 at_first, to 2 at_times, to 0 for_a_time, to 3 later"
+}
+
+test "a phrase that comes and goes is worded once" {
+  expect outline_of("1 2 1 2 1 2 2") == "1 at_times, to 2 later"
+}
+
+test "weather that moves about is scattered, unless it's widespread for a time" {
+  expect outline_of("2 1n 1w 2") == "2 at_first, to 1 scattered for_a_time, to 2 later"
+  expect outline_of("2 1n 1 1w 2") == "2 at_first, 1 for_a_time, to 2 later"
+}
+
+type FewPhrases = u8 where it < 5
+
+test "an outline is short, and says how the hours begin and end" (
+  hours: List<(FewPhrases, Place)>,
+) {
+  if hours.is_empty() { return }
+  clauses = outline(hours.map(((phrase, place)) => Summary {
+    headline: Mention { phrase, place },
+    hazards: [],
+  }))
+
+  expect clauses.size <= 5
+  for at in [0, hours.size - 1] {
+    expect clauses.count(clause => clause.hours[at] and clause.mention.phrase == hours[at].0) == 1
+  }
+}
