@@ -25,6 +25,38 @@ pub fn Clause.timing(self) -> Timing {
 
 fn Clause.first_hour(self) -> Size { @hours.find(true) else panic("a clause has an hour") }
 
+// A hazardous phrase. `extent` speaks of every hour in which it fits a cell.
+pub data Warning {
+  extent: Clause,
+  peak: Clause?,  // the hours in which it's widespread, if that's only some of them
+}
+
+// There's one for each hazard, however small or brief, in the order of the phrase table.
+pub fn warnings(summaries: [Summary]) -> List<Warning> {
+  var found = List<Warning>()
+  for phrase in 0..phrases.max_phrases {
+    if warning_about(u8(phrase), summaries) is some(warning) { found.push(warning) }
+  }
+
+  found
+}
+
+fn warning_about(phrase: PhraseId, summaries: [Summary]) -> Warning? {
+  if not summaries.any(summary => summary.hazard_place(phrase) is not none) { return none }
+  places = summaries.map(summary => summary.hazard_place(phrase))
+  extent = Clause {
+    mention: Mention { phrase, place: common_place(places) },
+    hours: places.map(place => place is not none),
+  }
+
+  peak = Clause {
+    mention: Mention { phrase, place: :widespread },
+    hours: places.map(place => place is :widespread),
+  }
+
+  Warning { extent, peak: if peak.hours.has(true) and peak != extent { peak } else { none } }
+}
+
 // Says how the hours begin, what stands out in between, and how they end, in that order. That's at
 // most five clauses, however changeable the weather is.
 pub fn outline(summaries: [Summary]) -> List<Clause> {

@@ -1,8 +1,9 @@
 // Reads an hour such as "1n", which is phrase 1 in the north. "1" is widespread, "1p" is in places,
 // and "-" has no phrase.
 fn mention_in(word: Str) -> Mention? {
-  phrase = try PhraseId.of(try word[..1].to_int())
-  place: Place = match word[1..] {
+  digits = word.bytes.count(byte => byte.is_digit())
+  phrase = try PhraseId.of(try word[..digits].to_int())
+  place: Place = match word[digits..] {
     "n" => :north
     "w" => :west
     "p" => :scattered
@@ -47,6 +48,32 @@ test "a phrase that comes and goes is worded once" {
 test "weather that moves about is scattered, unless it's widespread for a time" {
   expect outline_of("2 1n 1w 2") == "2 at_first, to 1 scattered for_a_time, to 2 later"
   expect outline_of("2 1n 1 1w 2") == "2 at_first, 1 for_a_time, to 2 later"
+}
+
+// Here an hour lists its hazards, as in "0n+1".
+fn warnings_of(day: Str) -> Text {
+  summaries = day.words().map(word => {
+    Summary { headline: none, hazards: word.split('+').filter_map(mention_in) }
+  })
+
+  warnings(summaries)
+    .map(warning => {
+      peak = if warning.peak is some(clause) { ", {clause.describe()}" } else { "" }
+      "{warning.extent.describe()}{peak}"
+    })
+    .join("; ")
+}
+
+test "every hazard gets a warning that spans all its hours and places" {
+  expect warnings_of("- - -") == ""
+  expect warnings_of("- - 3n - -") == "3 north for_a_time"
+  expect warnings_of("3n - 3w") == "3 scattered at_times"
+  expect warnings_of("49p 1w+49p") == "1 west later; 49 scattered throughout"
+}
+
+test "a warning says when its hazard is widespread" {
+  expect warnings_of("0 0 -") == "0 at_first"
+  expect warnings_of("0w 0 0n") == "0 scattered throughout, 0 for_a_time"
 }
 
 type FewPhrases = u8 where it < 5

@@ -15,6 +15,10 @@ pub data Summary {
   hazards: List<Mention>,  // each hazardous phrase that fits even one cell
 }
 
+pub fn Summary.hazard_place(self, phrase: PhraseId) -> Place? {
+  @hazards.first_where(hazard => hazard.phrase == phrase)?.place
+}
+
 pub fn summarize(coverage: Coverage, phrases: Phrases, readings: [Reading]) -> Summary {
   area = tally(readings, elements.min_value, elements.max_value)
   tallies = phrases.map(phrase => tally(readings, phrase.at_least, phrase.at_most))
