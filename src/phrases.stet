@@ -33,4 +33,20 @@ pub data Coverage {
   scattered: Percent,   // to be said at all, unless it's hazardous
 } where scattered <= widespread, "has scattered above widespread"
 
-pub data PhraseTable { coverage: Coverage, phrases: ByElement<Phrases> }
+// The words that go around the phrases.
+pub data Links {
+  north: Words = "in the north",
+  south: Words = "in the south",
+  east: Words = "in the east",
+  west: Words = "in the west",
+  scattered: Words = "in places",
+  widespread: Words = "widespread",
+  at_first: Words = "at first",
+  later: Words = "later",
+  for_a_time: Words = "for a time",
+  at_times: Words = "at times",
+  warning: Words = "warning:",
+  nothing: Words = "nothing to report",  // the whole paragraph, if no phrase fits
+}
+
+pub data PhraseTable { coverage: Coverage, phrases: ByElement<Phrases>, links: Links = Links {} }

@@ -1,0 +1,66 @@
+import ./phrases { Coverage, Phrase, PhraseId }
+import ./summary { Mention }
+
+const english = PhraseTable {
+  coverage: Coverage { widespread: 80, scattered: 20 },
+  phrases: ByElement {
+    rain: [
+      Phrase { words: "showers", at_least: 30 },
+      Phrase { words: "dry", at_most: 29, change: "clearing" },
+    ],
+    wind: [Phrase { words: "gales", at_least: 62, hazardous: true }, Phrase { words: "breezy" }],
+    temperature: [Phrase { words: "ice", at_most: 0, hazardous: true }, Phrase { words: "mild" }],
+  },
+}
+
+const blank = Summary { headline: none, hazards: [] }
+
+fn mostly(phrase: PhraseId, place: Place = :widespread) -> Summary {
+  Summary { headline: Mention { phrase, place }, hazards: [] }
+}
+
+fn Summary.with_hazard(self, place: Place) -> Summary {
+  Summary { ..self, hazards: [Mention { phrase: 0, place }] }
+}
+
+fn hour(
+  rain: Summary = blank,
+  wind: Summary = blank,
+  temperature: Summary = blank,
+) -> ByElement<Summary> {
+  ByElement { rain, wind, temperature }
+}
+
+test "the example in SPEC.md" {
+  expect compose(english, [hour(mostly(0, :north)), hour(mostly(1))])
+    == "Showers in the north, clearing later."
+}
+
+test "an opening spell says 'at first' if it's short, or if nothing follows it" {
+  dry = hour(mostly(1))
+  showers = hour(mostly(0, :east))
+  expect compose(english, [dry, showers, showers]) == "Dry at first, showers in the east later."
+  expect compose(english, [dry, dry, hour()]) == "Dry at first."
+}
+
+test "warnings come first, and then each element" {
+  hours = [
+    hour(mostly(1), mostly(1).with_hazard(:west), mostly(1)),
+    hour(mostly(1), mostly(0).with_hazard(:widespread), mostly(1)),
+    hour(mostly(1), mostly(1), mostly(1).with_hazard(:south)),
+  ]
+
+  expect compose(english, hours)
+    == "Warning: gales in places at first, widespread for a time; ice in the south later. Dry. "
+      + "Breezy at first, gales for a time, breezy later. Mild."
+}
+
+test "a sentence doesn't just repeat a warning" {
+  expect compose(english, [hour(wind: mostly(0).with_hazard(:widespread))]) == "Warning: gales."
+}
+
+test "the table can replace the linking words" {
+  expect compose(english, [hour()]) == "Nothing to report."
+  french = PhraseTable { ..english, links: Links { nothing: "état inconnu" } }
+  expect compose(french, [hour()]) == "État inconnu."
+}
