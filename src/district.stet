@@ -9,6 +9,7 @@ pub data Run { row: Index, columns: Span }
 pub type District {
   pub readonly name: Text,
   pub readonly runs: List<Run>,  // These have each cell once.
+  pub readonly cell_count: Size,
   bounds: Block,
 }
 
@@ -33,7 +34,7 @@ pub fn District.new(name: Str, blocks: [Block]) -> District {
     for columns in merged(spans) { runs.push(Run { row, columns }) }
   }
 
-  District { name, runs, bounds }
+  District { name, runs, cell_count: runs.sum(run => run.columns.size()), bounds }
 }
 
 fn span_around(spans: [Span]) -> Span {

@@ -1,5 +1,6 @@
 // The forecasters' hourly grids. A copy of a Grid is a cheap snapshot, since it shares every row
 // of cells with the original until an edit replaces that row.
+import ./district { District, Run }
 import ./elements { ByElement, Element, Value, by_element }
 import ./refusal { Refusal }
 import ./shape { Block, Index, Shape, Span }
@@ -30,8 +31,23 @@ pub fn Grid.new(shape: Shape) -> Grid {
 }
 
 pub fn Grid.cells(self, element: Element, hour: Int, row: Index, columns: Span) -> [Value?] {
-  @layers.of(element)[hour][row][columns.first..columns.last + 1]
+  cells_in(@layers.of(element)[hour][row], columns)
 }
+
+// A district's values at one hour, in the order of its runs.
+pub type Values = ByElement<List<Value?>>
+
+pub fn Grid.values(self, district: District, hour: Int) -> Values {
+  by_element(element => values_in(@layers.of(element)[hour], district.runs))
+}
+
+fn values_in(layer: Layer, runs: [Run]) -> List<Value?> {
+  var values = List<Value?>()
+  for run in runs { values.extend(cells_in(layer[run.row], run.columns)) }
+  values
+}
+
+fn cells_in(row: Row, columns: Span) -> [Value?] { row[columns.first..columns.last + 1] }
 
 // Makes one edit of all the patches. Where they overlap, the later one wins.
 pub fn Grid.apply(edit self, patches: [Patch]) {

@@ -20,6 +20,32 @@ fn send(connection: Str, text: Str) -> Text {
   write_bytes(connection, text, 1s).bytes().utf8_lossy()
 }
 
+const fair_day = "edit rain 0-11 0-7 0-3 0; wind 0-11 0-7 0-3 5; temperature 0-11 0-7 0-3 15\n"
+
+test "every district gets a paragraph" with scenarios {
+  with_server(() => {
+    _ = send("a", fair_day + "edit rain 0-6 0-3 0-1 50; wind 4 7 0 70\n")
+    expect send("a", "forecast today 0-11\n").lines() == [
+      "accepted today 3",
+      "paragraph today coast 2 Showers in the north, clearing later. Light winds. Mild.",
+      "paragraph today hills 2 Warning: gales in the north for a time. Dry. Light winds. Mild.",
+      "paragraph today lake 2 Dry. Light winds. Mild.",
+    ]
+    expect send("a", "forecast late 7-11 hills hills\n").lines()
+      == ["accepted late 1", "paragraph late hills 2 Dry. Light winds. Mild."]
+  })
+}
+
+test "a district that lacks a value gets no paragraph" with scenarios {
+  with_server(() => {
+    _ = send("a", "edit rain 0-1 6-7 2-3 0; wind 0-1 6-7 2-3 5; temperature 0-1 6-7 2-3 1 1 1 .\n")
+    _ = send("a", "edit temperature 0 7 3 1\n")
+    expect send("a", "forecast x 0-1 lake\n") == "accepted x 1\nincomplete x lake 2\n"
+    expect send("a", "forecast y 0 lake\n")
+      .ends_with("paragraph y lake 2 Dry. Light winds. Cold.\n")
+  })
+}
+
 test "workstations share the grid" with scenarios {
   with_server(() => {
     expect send("a", "edit temperature 0-5 1-2 0-1 -3\n") == "edited 1\n"
@@ -57,6 +83,10 @@ test "a refused command says why, and changes nothing" with scenarios {
       ("edit rain 0 0-2 0 1 2", "wrong_value_count"),
       ("edit rain 0 0 0 1;", "bad_syntax"),
       ("edit rain 0 0 0 1; rain 0 8 0 1", "outside_grid"),
+      ("forecast", "bad_syntax"),
+      ("forecast a! 0", "bad_syntax"),
+      ("forecast a 0-12", "outside_grid"),
+      ("forecast a 0 coast moon", "unknown_district"),
       ("get rain 0-1 0 0", "bad_syntax"),
       ("get rain 0 0 0 0", "bad_syntax"),
       ("get rain 12 0 0", "outside_grid"),

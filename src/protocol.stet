@@ -2,12 +2,14 @@
 import ./elements { Element, Value }
 import ./grid { Patch }
 import ./refusal { Refusal }
+import ./setup { Name }
 import ./shape { Block, Span, parse_span }
 
 pub type Command =
   | edit_grid(List<Patch>)
   | get(element: Element, hour: Span, block: Block)
   | districts
+  | forecast(request: Name, hours: Span, districts: List<Name>)
 
 // Returns none if the line doesn't even begin as a command does.
 pub fn parse_command(line: [u8]) -> Command? {
@@ -17,6 +19,7 @@ pub fn parse_command(line: [u8]) -> Command? {
     "edit" => :edit_grid(arguments.split(';').map(parse_patch))
     "get" => parse_get(arguments)
     "districts" => if arguments.is_blank() { :districts } else { fail Refusal.bad_syntax }
+    "forecast" => parse_forecast(arguments)
     else => none
   }
 }
@@ -43,6 +46,15 @@ fn parse_get(text: Str) -> Command {
   if hour.size() != 1 or words.next() is not none { fail Refusal.bad_syntax }
   :get(element, hour, block)
 }
+
+fn parse_forecast(text: Str) -> Command {
+  var words = text.words()
+  request = name_in(words.next())
+  hours = span_in(words.next())
+  :forecast(request, hours, (copy words).map(word => name_in(word)))
+}
+
+fn name_in(word: Str?) -> Name { Name.of(word else "") else fail Refusal.bad_syntax }
 
 fn element_in(word: Str?) -> Element {
   Element.from_name(word else "") else fail Refusal.bad_syntax

@@ -35,9 +35,17 @@ fn BlockEntry.block(self) -> Block {
   }
 }
 
-pub data Setup { shape: Shape, districts: List<District>, wording: PhraseTable }
+fn DistrictEntry.district(self) -> District {
+  District.new(@name, @blocks.map(entry => entry.block()))
+}
+
+pub data Setup {
+  shape: Shape,
+  districts: Map<Name, Frozen<District>>,  // by name, in the file's order
+  wording: Frozen<PhraseTable>,
+}
 
 pub fn Setup.new(file: SetupFile) -> Setup {
-  districts = file.districts.map(it => District.new(it.name, it.blocks.map(entry => entry.block())))
-  Setup { shape: file.grid, districts, wording: file.wording }
+  districts = Map.of(file.districts, entry => (entry.name, Frozen.of(entry.district())))
+  Setup { shape: file.grid, districts, wording: Frozen.of(file.wording) }
 }

@@ -22,7 +22,8 @@ fn complaint(from: Str, to: Str) -> Text {
   "accepted"
 }
 
-expect Setup.new(json.decode_strict<SetupFile>(valid)).districts.map(it => it.runs.size) == [4, 2]
+expect Setup.new(json.decode_strict<SetupFile>(valid)).districts.map((_, it) => it.cell_count)
+  == [16, 8]
 
 expect complaint("hills", "coast").contains("repeats a district's name")
 expect complaint("hills", each("", "the hills")).contains("must be 1 to 64 letters")

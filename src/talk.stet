@@ -4,17 +4,19 @@ import shared_state { SharedState }
 import tasks
 import server/config
 import server/listener
+import ./calls { Answer, Call, Calls }
 import ./elements { Element }
 import ./grid { Grid, Patch }
 import ./protocol { parse_command }
 import ./refusal { Refusal }
-import ./setup { Setup }
+import ./setup { Name, Setup }
 import ./shape { Block, Span }
 
 // The grid is all that connections share.
 pub shared port Latest = SharedState<Grid>
 
-const max_line_size = 8 << 20  // This has room for a value for each cell of the largest grid.
+const max_line_size = 8 << 20   // This has room for a value for each cell of the largest grid.
+const cells_per_turn = 200_000  // This is a few milliseconds of work.
 
 pub const options: listener.Options = listener.Options {
   idle_timeout: 1h,  // A forecaster may think for a long time between edits.
@@ -25,22 +27,47 @@ pub const options: listener.Options = listener.Options {
   memory_per_connection: 1 << 20,
 }
 
+// `calls` is none between requests, so that an idle connection doesn't keep an old grid in memory.
+type Session { setup: read Setup, calls: Calls? = none }
+
 pub fn handle_connection(edit connection: listener.Connection, setup: Setup) {
+  var session = Session { setup }
   loop {
     connection.mark_idle()  // A shutdown doesn't wait for a connection that is between requests.
     line = connection.read_line(max_line_size)
 
     // An unknown command closes the connection, since the client may speak some other protocol.
-    reply = reply_to(line, setup) else return connection.send("error unknown_command\n")
+    reply = session.reply_to(line) else return connection.send("error unknown_command\n")
     connection.send("{reply}\n")
+    while session.calls is not none { session.work(edit connection) }
   }
 }
 
-fn reply_to(line: [u8], setup: Setup) -> Text? {
+// Gives the calls a turn, sends what came of it, and lets the other connections run.
+fn Session.work(edit self, edit connection: listener.Connection) {
+  edit calls = @calls else return
+  var news = ""
+  for answer in calls.take_turn(cells_per_turn) {
+    news.add(answer_line(answer, calls.grid.version))
+  }
+
+  if calls.is_empty() { @calls = none }
+  connection.send(news)
+  connection.flush()
+  if tasks.sleep(0s) is not :woke { fail listener.EndReason.aborted }
+}
+
+fn answer_line(answer: Answer, version: Int) -> Text {
+  about = "{answer.call.request} {answer.call.district.name} {version}"
+  if answer.paragraph is some(text) { "paragraph {about} {text}\n" } else { "incomplete {about}\n" }
+}
+
+fn Session.reply_to(edit self, line: [u8]) -> Text? {
   {
     match try parse_command(line) {
       :edit_grid(patches) => edit_grid(patches)
-      :districts => "districts {setup.districts.map(district => district.name).join(" ")}"
+      :districts => "districts {@setup.districts.keys().join(" ")}"
+      :forecast(request, hours, names) => @forecast(request, hours, names)
       :get(element, hour, block) => {
         shared_state.read(Latest, grid => list_values(grid, element, hour, block))
       }
@@ -48,6 +75,25 @@ fn reply_to(line: [u8], setup: Setup) -> Text? {
   } catch Refusal(refusal) {
     "error {refusal.name}"
   }
+}
+
+// Starts a call for each district that's named, or for all of them if none is.
+fn Session.forecast(edit self, request: Name, hours: Span, names: [Name]) -> Text {
+  if not @setup.shape.has_hours(hours) { fail Refusal.outside_grid }
+  if not config.has_memory_for_growth() { fail Refusal.out_of_memory }
+  districts = if names.is_empty() {
+    @setup.districts.values()
+  } else {
+    Set.of(names).map(name => @setup.districts.get(name) else fail Refusal.unknown_district)
+  }
+
+  if @calls is none {
+    @calls = Calls(@setup.wording, shared_state.read(Latest, grid => grid))
+  }
+
+  edit calls = @calls else panic("it was just set")
+  calls.add(districts.map(district => Call { request, district, hours }))
+  "accepted {request} {districts.size}"
 }
 
 fn edit_grid(patches: [Patch]) -> Text {
