@@ -2,7 +2,7 @@
 // hour at a time, in turn with the others, so a short one doesn't wait for a long one.
 import ./district { District }
 import ./elements { ByElement }
-import ./grid { Grid }
+import ./grid { Comparison, Grid }
 import ./paragraph
 import ./phrases { PhraseTable }
 import ./refusal { Refusal }
@@ -10,9 +10,13 @@ import ./setup { Name }
 import ./shape { Span }
 import ./summary { Summary, summarize }
 
+// These bound a connection's memory, and the time that it takes to check its calls after an edit.
 const max_calls = 2 * setup.max_districts
+const max_cell_hours = 10 * shape.max_cell_hours
 
 pub data Call { request: Name, district: Frozen<District>, hours: Span }
+
+fn Call.cell_hours(self) -> Int { @district.cell_count * @hours.size() }
 
 // A call has no paragraph if one of its cells has no value at one of its hours.
 pub data Answer { call: Call, paragraph: Text? }
@@ -35,8 +39,30 @@ pub fn Calls.is_empty(self) -> Bool { @unfinished.is_empty() }
 
 // Accepts all the calls, or none of them.
 pub fn Calls.add(edit self, calls: [Call]) {
-  if @unfinished.size + calls.size > max_calls { fail Refusal.too_many_calls }
+  var cell_hours = calls.sum(call => call.cell_hours())
+  for progress in @unfinished { cell_hours += progress.call.cell_hours() }
+  if @unfinished.size + calls.size > max_calls or cell_hours > max_cell_hours {
+    fail Refusal.too_many_calls
+  }
+
   for call in calls { @unfinished.push_back(Progress { call }) }
+}
+
+// Moves to a newer grid. The calls whose values have changed start again, and are returned. The
+// others keep their progress.
+pub fn Calls.catch_up(edit self, take latest: Grid) -> List<Call> {
+  comparison = Comparison(@grid, latest)
+  var restarted = List<Call>()
+  for at in 0..@unfinished.size {
+    call = @unfinished[at].call
+    if comparison.touches(call.district, call.hours) {
+      restarted.push(call)
+      @unfinished[at].summaries.clear()
+    }
+  }
+
+  @grid = latest
+  restarted
 }
 
 // Reads one more hour for each call, but stops once it has read `cell_budget` cells. The next turn

@@ -106,3 +106,45 @@ fn Patch.paint(self, edit rows: List<Row>) {
     rows[row] = Frozen.of(cells)
   }
 }
+
+// Two versions of the grid. The rows that differ are found once, since every unfinished call asks.
+pub type Comparison {
+  pub readonly before: Grid,
+  pub readonly after: Grid,
+  changed_rows: ByElement<List<List<Bool>?>>,  // for each hour
+}
+
+pub fn Comparison.new(before: Grid, after: Grid) -> Comparison {
+  changed_rows = by_element(element => {
+    List.filled_by(before.shape.hours, hour => {
+      compare_rows(before.layers.of(element)[hour], after.layers.of(element)[hour])
+    })
+  })
+
+  Comparison { before, after, changed_rows }
+}
+
+// Returns none if no row differs. Layers and rows that two snapshots share compare as equal at
+// once, without being read.
+fn compare_rows(one: Layer, other: Layer) -> List<Bool>? {
+  if one == other { return none }
+  List.filled_by(one.size, row => one[row] != other[row])
+}
+
+// Whether any of the district's values in those hours has changed.
+pub fn Comparison.touches(self, district: District, hours: Span) -> Bool {
+  for hour in hours.first..hours.last + 1 {
+    if Element.all.any(element => @touches_layer(element, hour, district.runs)) { return true }
+  }
+
+  false
+}
+
+fn Comparison.touches_layer(self, element: Element, hour: Int, runs: [Run]) -> Bool {
+  is_changed = @changed_rows.of(element)[hour] else return false
+  runs.any(run => {
+    is_changed[run.row]
+      and @before.cells(element, hour, run.row, run.columns)
+        != @after.cells(element, hour, run.row, run.columns)
+  })
+}

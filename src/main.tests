@@ -36,6 +36,57 @@ test "every district gets a paragraph" with scenarios {
   })
 }
 
+// Each line is read after a turn of work, so these edits arrive while the calls are unfinished.
+test "an edit restarts just the calls whose values it changes" with scenarios {
+  with_server(() => {
+    _ = send("a", fair_day)
+    replies = send(
+      "a",
+      """
+        forecast day 0-11
+        forecast late 6-11 lake
+        edit rain 0-5 6-7 2-3 80
+        edit wind 0-11 0-7 0-3 5
+
+        """,
+    )
+
+    expect replies.lines() == [
+      "accepted day 3",
+      "accepted late 1",
+      "edited 2",
+      "restarted day lake 2",
+      "edited 3",
+      "paragraph late lake 3 Dry. Light winds. Mild.",
+      "paragraph day coast 3 Dry. Light winds. Mild.",
+      "paragraph day hills 3 Dry. Light winds. Mild.",
+      "paragraph day lake 3 Rain, clearing later. Light winds. Mild.",
+    ]
+  })
+}
+
+// Each version of the grid is all dry and calm, or all wet and windy, so any mixture would show.
+test "no paragraph mixes grids while other workstations edit" with scenarios {
+  with_server(() => {
+    _ = send("a", fair_day)
+    wet = "edit rain 0-11 0-7 0-3 80; wind 0-11 0-7 0-3 40\n"
+    dry = "edit rain 0-11 0-7 0-3 0; wind 0-11 0-7 0-3 5\n"
+    requests = ["forecast x 0-11\n", wet + dry + wet, "forecast x 0-5\n"]
+    replies = simulate(only: [], () => tasks.map_index(3, i => send("client-{i}", requests[i])))
+    for reply in [replies[0], replies[2]] {
+      var answered = List<Text>()
+      for line in reply.lines() {
+        ["paragraph", "x", district, version, ..] = line.words().list() else continue
+        weather = if version is "1" | "3" { "Dry. Light winds." } else { "Rain. Strong winds." }
+        expect line == "paragraph x {district} {version} {weather} Mild."
+        answered.push(district)
+      }
+
+      expect answered.sorted() == ["coast", "hills", "lake"]
+    }
+  })
+}
+
 test "a district that lacks a value gets no paragraph" with scenarios {
   with_server(() => {
     _ = send("a", "edit rain 0-1 6-7 2-3 0; wind 0-1 6-7 2-3 5; temperature 0-1 6-7 2-3 1 1 1 .\n")

@@ -17,6 +17,7 @@ pub shared port Latest = SharedState<Grid>
 
 const max_line_size = 8 << 20   // This has room for a value for each cell of the largest grid.
 const cells_per_turn = 200_000  // This is a few milliseconds of work.
+const never_woken = tasks.Notify.new()
 
 pub const options: listener.Options = listener.Options {
   idle_timeout: 1h,  // A forecaster may think for a long time between edits.
@@ -33,34 +34,61 @@ type Session { setup: read Setup, calls: Calls? = none }
 pub fn handle_connection(edit connection: listener.Connection, setup: Setup) {
   var session = Session { setup }
   loop {
-    connection.mark_idle()  // A shutdown doesn't wait for a connection that is between requests.
-    line = connection.read_line(max_line_size)
+    session.work(edit connection)
+    line = session.next_line(edit connection) else continue
 
     // An unknown command closes the connection, since the client may speak some other protocol.
     reply = session.reply_to(line) else return connection.send("error unknown_command\n")
     connection.send("{reply}\n")
-    while session.calls is not none { session.work(edit connection) }
+  }
+}
+
+// While there are calls to work on, this doesn't wait, and returns none if no line has arrived.
+fn Session.next_line(edit self, edit connection: listener.Connection) -> List<u8>? {
+  if @calls is none {
+    connection.mark_idle()  // A shutdown doesn't wait for a connection that is between requests.
+    return connection.read_line(max_line_size)
+  }
+
+  connection.read_line_or(max_line_size, never_woken, () => true) catch reason {
+    // A client that has closed its sending side, as nc does, still expects its paragraphs.
+    if reason is :closed | :draining {
+      while @calls is not none { @work(edit connection) }
+      connection.mark_idle()
+    }
+
+    fail reason
   }
 }
 
 // Gives the calls a turn, sends what came of it, and lets the other connections run.
 fn Session.work(edit self, edit connection: listener.Connection) {
   edit calls = @calls else return
-  var news = ""
-  for answer in calls.take_turn(cells_per_turn) {
-    news.add(answer_line(answer, calls.grid.version))
-  }
 
+  // Nothing waits between these two, so a call always finishes on the latest grid.
+  restarted = catch_up(edit calls)
+  answers = calls.take_turn(cells_per_turn)
+
+  version = calls.grid.version
   if calls.is_empty() { @calls = none }
-  connection.send(news)
+  connection.send(restarted + answers.map(answer => answer_line(answer, version)).join(""))
   connection.flush()
   if tasks.sleep(0s) is not :woke { fail listener.EndReason.aborted }
 }
 
+// Restarts the calls that have been touched by edits, and returns a line about each.
+fn catch_up(edit calls: Calls) -> Text {
+  if shared_state.read(Latest, grid => grid.version) == calls.grid.version { return "" }
+  restarted = calls.catch_up(shared_state.read(Latest, grid => grid))
+  restarted.map(call => "restarted {describe(call, calls.grid.version)}\n").join("")
+}
+
 fn answer_line(answer: Answer, version: Int) -> Text {
-  about = "{answer.call.request} {answer.call.district.name} {version}"
+  about = describe(answer.call, version)
   if answer.paragraph is some(text) { "paragraph {about} {text}\n" } else { "incomplete {about}\n" }
 }
+
+fn describe(call: Call, version: Int) -> Text { "{call.request} {call.district.name} {version}" }
 
 fn Session.reply_to(edit self, line: [u8]) -> Text? {
   {

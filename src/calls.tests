@@ -1,0 +1,126 @@
+import ./elements { Element, Value, by_element }
+import ./grid { Patch }
+import ./phrases { Coverage, Phrase }
+import ./shape { Block, Index, Shape }
+
+fn span(first: Index, last: Index) -> Span {
+  Span { first: min(first, last), last: max(first, last) }
+}
+
+fn wording() -> Frozen<PhraseTable> {
+  known = [
+    Phrase { words: "two", at_least: 2, hazardous: true },
+    Phrase { words: "one", at_least: 1, at_most: 1 },
+    Phrase { words: "zero", at_most: 0 },
+  ]
+
+  Frozen.of(PhraseTable {
+    coverage: Coverage { widespread: 75, scattered: 25 },
+    phrases: by_element(_ => known),
+  })
+}
+
+// The grid is three cells square. The corners' bounds hold both of the other districts.
+table Area | cells: List<(Index, Index)> {
+  corners  | [(0, 0), (2, 2)]
+  top      | [(0, 0), (1, 0), (2, 0)]
+  center   | [(1, 1)]
+}
+
+fn call_for(request: Name, area: Area, hours: Span) -> Call {
+  blocks = area.cells.map(((x, y)) => Block { columns: span(x, x), rows: span(y, y) })
+  Call { request, district: Frozen.of(District.new(area.name, blocks)), hours }
+}
+
+fn zeros() -> Grid {
+  var grid = Grid.new(Shape { columns: 3, rows: 3, hours: 3 })
+  block = Block { columns: span(0, 2), rows: span(0, 2) }
+  grid.apply(Element.all.map(element => Patch { element, hours: span(0, 2), block, values: [0] }))
+  grid
+}
+
+// What the call would be answered if nobody edited this grid.
+fn undisturbed(grid: Grid, call: Call) -> Answer {
+  var calls = Calls(wording(), grid)
+  calls.add([call])
+  loop {
+    if calls.take_turn(1) is [answer] { return answer }
+  }
+}
+
+fn values_of(grid: Grid, area: Area, hours: Span) -> List<Value?> {
+  var values = List<Value?>()
+  for element in Element.all {
+    for hour in hours.first..=hours.last {
+      for (x, y) in area.cells { values.extend(grid.cells(element, hour, y, span(x, x))) }
+    }
+  }
+
+  values
+}
+
+type Three = Int where 0 <= it <= 2
+
+type Step =
+  | ask(area: Area, hours: (Three, Three))
+  | paint(element: Element, hour: Three, columns: (Three, Three), row: Three, value: Three)
+  | turn
+
+// A call that the model expects an answer to, after exactly `turns_left` more turns.
+data Expected { call: Call, area: Area, turns_left: Int }
+
+test "edits restart just the calls that they touch, and no answer mixes grids" (steps: List<Step>) {
+  var grid = zeros(), calls = Calls(wording(), grid), model = List<Expected>()
+  for at, step in steps + [Step.turn, :turn, :turn] {
+    match step {
+      :ask(area, (first, last)) => {
+        call = call_for("call-{at}", area, span(first, last))
+        calls.add([call])
+        model.push(Expected { call, area, turns_left: call.hours.size() })
+      }
+      :paint(element, hour, (left, right), row, value) => {
+        before = grid
+        block = Block { columns: span(left, right), rows: span(row, row) }
+        grid.apply([Patch { element, hours: span(hour, hour), block, values: [Value.of(value)] }])
+        var touched = List<Call>()
+        for edit it in model {
+          if values_of(before, it.area, it.call.hours) != values_of(grid, it.area, it.call.hours) {
+            touched.push(it.call)
+            it.turns_left = it.call.hours.size()
+          }
+        }
+
+        expect calls.catch_up(grid) == touched
+      }
+      :turn => {
+        for edit it in model { it.turns_left -= 1 }
+        finished = model.filter(it => it.turns_left == 0)
+        model.retain(it => it.turns_left > 0)
+        expect calls.take_turn(Int.max_value()) == finished.map(it => undisturbed(grid, it.call))
+      }
+    }
+  }
+
+  expect calls.is_empty()
+}
+
+test "a turn stops at its budget, and the next goes on from there" {
+  var calls = Calls(wording(), zeros())
+  calls.add(["a", "b", "c"].map(name => call_for(name, :top, span(0, 0))))
+  expect calls.take_turn(4).map(answer => answer.call.request) == ["a", "b"]
+  expect calls.take_turn(4).map(answer => answer.call.request) == ["c"]
+}
+
+test "calls past a quota are all refused" {
+  var calls = Calls(wording(), Grid.new(Shape { columns: 500, rows: 500, hours: 200 }))
+  small = call_for("a", :center, span(0, 0))
+  everywhere = District.new("everywhere", [Block { columns: span(0, 499), rows: span(0, 499) }])
+  large = Call { request: "b", district: Frozen.of(everywhere), hours: span(0, 199) }
+
+  expect calls.add(List.filled(2001, small)) fails Refusal.too_many_calls
+  expect calls.add(List.filled(11, large)) fails Refusal.too_many_calls
+  expect calls.is_empty()
+
+  calls.add(List.filled(10, large))
+  expect calls.add([small]) fails Refusal.too_many_calls
+}
