@@ -9,7 +9,8 @@ import ./shape { Block, Index, Shape, Span }
 const max_extra_rows = 100_000
 
 // A cell is none until a forecaster gives it a value.
-type Row = Frozen<List<Value?>>
+// Rows that share their cells compare as equal at once, where bare lists would be read through.
+data Row { cells: Frozen<List<Value?>> }
 
 // One element at one hour.
 type Layer = Frozen<List<Row>>
@@ -25,7 +26,7 @@ pub type Grid {
 pub data Patch { element: Element, hours: Span, block: Block, values: List<Value?> }
 
 pub fn Grid.new(shape: Shape) -> Grid {
-  row: Row = Frozen.of(List.filled(shape.columns, none))
+  row = Row { cells: Frozen.of(List.filled(shape.columns, none)) }
   layer: Layer = Frozen.of(List.filled(shape.rows, row))
   Grid { shape, layers: by_element(_ => List.filled(shape.hours, layer)) }
 }
@@ -47,7 +48,7 @@ fn values_in(layer: Layer, runs: [Run]) -> List<Value?> {
   values
 }
 
-fn cells_in(row: Row, columns: Span) -> [Value?] { row[columns.first..columns.last + 1] }
+fn cells_in(row: Row, columns: Span) -> [Value?] { row.cells[columns.first..columns.last + 1] }
 
 // Makes one edit of all the patches. Where they overlap, the later one wins.
 pub fn Grid.apply(edit self, patches: [Patch]) {
@@ -95,7 +96,7 @@ fn Patch.is_for(self, element: Element, hour: Int) -> Bool {
 fn Patch.paint(self, edit rows: List<Row>) {
   Block { columns, rows: span } = @block
   for row in span.first..=span.last {
-    var cells = rows[row].value
+    var cells = rows[row].cells.value
     start = (row - span.first) * columns.size()
     for offset in 0..columns.size() {
       if @values[if @values.size == 1 { 0 } else { start + offset }] is some(value) {
@@ -103,7 +104,7 @@ fn Patch.paint(self, edit rows: List<Row>) {
       }
     }
 
-    rows[row] = Frozen.of(cells)
+    rows[row].cells = Frozen.of(cells)
   }
 }
 
@@ -124,8 +125,7 @@ pub fn Comparison.new(before: Grid, after: Grid) -> Comparison {
   Comparison { before, after, changed_rows }
 }
 
-// Returns none if no row differs. Layers and rows that two snapshots share compare as equal at
-// once, without being read.
+// Returns none if no row differs.
 fn compare_rows(one: Layer, other: Layer) -> List<Bool>? {
   if one == other { return none }
   List.filled_by(one.size, row => one[row] != other[row])
