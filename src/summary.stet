@@ -1,7 +1,8 @@
 // Summarizes one element in one district at one hour.
 import ./district { Reading }
-import ./elements { Value }
+import ./elements { Value, max_value, min_value }
 import ./phrases { Coverage, Percent, Phrase, PhraseId, Phrases }
+import ./support { covers, fits, is_hazard, is_in, supports, supports_warning }
 
 // Where in a district a phrase applies, from the widest place to the vaguest.
 pub type Place = widespread | north | south | east | west | scattered
@@ -20,31 +21,82 @@ pub fn Summary.hazard_place(self, phrase: PhraseId) -> Place? {
 }
 
 pub fn summarize(coverage: Coverage, phrases: Phrases, readings: [Reading]) -> Summary {
-  area = tally(readings, elements.min_value, elements.max_value)
-  tallies = phrases.map(phrase => tally(readings, phrase.at_least, phrase.at_most))
-  var hazards = List<Mention>()
-  for at, phrase in phrases {
-    if phrase.hazardous and tallies[at].whole > 0 {
-      place = hazard_place(coverage, tallies[at], area)
-      hazards.push(Mention { phrase: u8(at), place })
+  claim if result.headline is some(it) {
+    it.phrase < phrases.size and supports(coverage, phrases[it.phrase], it.place, readings)
+  }
+
+  claim if result.headline is none {
+    every phrase in phrases { not covers(phrase, :scattered, coverage.scattered, readings) }
+  }
+
+  claim every it in result.hazards {
+    it.phrase < phrases.size and supports_warning(coverage, phrases[it.phrase], it.place, readings)
+  }
+
+  claim every at, phrase in phrases {
+    if is_hazard(phrase, readings) {
+      any it in result.hazards { it.phrase == at }
     }
   }
 
-  Summary { headline: headline(coverage, tallies, area), hazards }
-}
-
-// The first phrase that's widespread, or else the first that's scattered.
-fn headline(coverage: Coverage, tallies: [Tally], area: Tally) -> Mention? {
-  if tallies.find_where(it => reaches(it.whole, area.whole, coverage.widespread)) is some(at) {
-    return Mention { phrase: u8(at), place: :widespread }
+  area = tally(readings, min_value, max_value)
+  findings = phrases.map(phrase => assess(coverage, phrase, readings, area))
+  var hazards = List<Mention>()
+  for at, finding in findings {
+    if finding.hazard_place is some(place) { hazards.push(Mention { phrase: u8(at), place }) }
   }
 
-  at = try tallies.find_where(it => reaches(it.whole, area.whole, coverage.scattered))
-  Mention { phrase: u8(at), place: headline_place(coverage, tallies[at], area) }
+  Summary { headline: headline(findings), hazards }
 }
 
-// To name a half is to say that the opposite one is spared, so that has to be true too.
-fn headline_place(coverage: Coverage, cells: Tally, area: Tally) -> Place {
+// The first phrase that's widespread, or else the first that has any place.
+fn headline(findings: [Finding]) -> Mention? {
+  at = try (findings.find_where(it => it.place is :widespread)
+    else findings.find_where(it => it.place is not none))
+  Mention { phrase: u8(at), place: try findings[at].place }
+}
+
+// Where one phrase may be said to apply, and where to warn of it.
+data Finding { place: Place?, hazard_place: Place? }
+
+// `area` counts all the cells.
+fn assess(coverage: Coverage, phrase: Phrase, readings: [Reading], area: Tally) -> Finding {
+  proved require every place: Place { area.within(place) == readings.count(it => is_in(place, it)) }
+
+  claim (result.place is not none) == covers(phrase, :scattered, coverage.scattered, readings)
+  claim if result.place is some(place) { supports(coverage, phrase, place, readings) }
+  claim (result.hazard_place is not none) == is_hazard(phrase, readings)
+  claim if result.hazard_place is some(place) {
+    supports_warning(coverage, phrase, place, readings)
+  }
+
+  cells = tally(readings, phrase.at_least, phrase.at_most)
+  prove every place: Place {
+    reaches(cells.within(place), area.within(place), coverage.widespread)
+      == covers(phrase, place, coverage.widespread, readings)
+  }
+
+  prove every place: Place {
+    reaches(cells.within(place), area.within(place), coverage.scattered)
+      == covers(phrase, place, coverage.scattered, readings)
+  }
+
+  proof support.holds_them_all(phrase, :north, readings)
+  proof support.holds_them_all(phrase, :south, readings)
+  proof support.holds_them_all(phrase, :east, readings)
+  proof support.holds_them_all(phrase, :west, readings)
+  is_present = phrase.hazardous and cells.whole > 0
+  Finding {
+    place: headline_place(coverage, cells, area),
+    hazard_place: if is_present { hazard_place(coverage, cells, area) } else { none },
+  }
+}
+
+fn headline_place(coverage: Coverage, cells: Tally, area: Tally) -> Place? {
+  if not reaches(cells.whole, area.whole, coverage.scattered) { return none }
+  if reaches(cells.whole, area.whole, coverage.widespread) { return :widespread }
+
+  // To name a half is to say that the opposite one is spared, so that has to be true too.
   for half in halves {
     if reaches(cells.within(half), area.within(half), coverage.widespread)
         and not reaches(cells.opposite(half), area.opposite(half), coverage.scattered) {
@@ -73,6 +125,10 @@ fn reaches(count: Size, total: Size, share: Percent) -> Bool {
 data Tally { whole: Size = 0, north: Size = 0, south: Size = 0, east: Size = 0, west: Size = 0 }
 
 fn tally(readings: [Reading], low: Value, high: Value) -> Tally {
+  claim every place: Place {
+    result.within(place) == readings.count(it => is_in(place, it) and low <= it.value <= high)
+  }
+
   var cells = Tally {}
   for reading in readings {
     if low <= reading.value <= high {
