@@ -1,17 +1,29 @@
 // Finds the changes in one element through a call's hours, and chooses which to word.
-import ./phrases { PhraseId }
-import ./summary { Mention, Place, Summary }
+import ./district { Reading }
+import ./phrases { Coverage, PhraseId, Phrases }
+import ./summary { Mention, Place, Summary, summarize }
+import ./support { supports, supports_warning }
 
 // One thing that a paragraph says.
 pub data Clause {
   mention: Mention,
   hours: List<Bool>,        // for each of the call's hours, whether the clause speaks of it
   is_change: Bool = false,  // whether it takes over from another phrase
-}
+} where hours.has(true)
 
 pub type Timing = throughout | at_first | later | for_a_time | at_times
 
 pub fn Clause.timing(self) -> Timing {
+  spec final = @hours.size - 1
+  claim (result is :throughout) == every at in 0..=final { @hours[at] }
+  claim (result is :at_times) == any a in 0..=final, b in a..=final, c in b..=final {
+    @hours[a] and not @hours[b] and @hours[c]
+  }
+
+  claim if result is :at_first { @hours[0] and not @hours[final] }
+  claim if result is :later { not @hours[0] and @hours[final] }
+  claim if result is :for_a_time { not @hours[0] and not @hours[final] }
+
   first = @first_hour()
   last = @hours.find_last_where(is_meant => is_meant) else panic("a clause has an hour")
   if @hours[first..last].has(false) { return :at_times }
@@ -25,16 +37,70 @@ pub fn Clause.timing(self) -> Timing {
 
 fn Clause.first_hour(self) -> Size { @hours.find(true) else panic("a clause has an hour") }
 
+// The clause speaks of some hours, and the mention for each of those bears it out.
+pub spec fn agrees(clause: Clause, mentions: [Mention?]) -> Bool {
+  clause.hours.size == mentions.size and clause.hours.has(true) and every at in 0..mentions.size {
+    if clause.hours[at] { mentions[at] is some(it) and implies(it, clause.mention) }
+  }
+}
+
+pub spec fn takes_over(clause: Clause, mentions: [Mention?]) -> Bool {
+  clause.hours.find(true) is some(first)
+    and mentions.get(first - 1) is some(some(previous))
+    and previous.phrase != clause.mention.phrase
+}
+
+// Whatever is true of a half or of the whole district is also true in places.
+pub spec fn implies(known: Mention, said: Mention) -> Bool {
+  known.phrase == said.phrase and (known.place == said.place or said.place is :scattered)
+}
+
 // A hazardous phrase. `extent` speaks of every hour in which it fits a cell.
 pub data Warning {
   extent: Clause,
   peak: Clause?,  // the hours in which it's widespread, if that's only some of them
 }
 
+pub spec fn warns_of(warning: Warning, phrase: Int, at: Int) -> Bool {
+  warning.extent.mention.phrase == phrase and warning.extent.hours.get(at) == true
+}
+
+pub spec fn is_founded(warning: Warning, summaries: [Summary]) -> Bool {
+  agrees_with_hazards(warning.extent, summaries)
+    and if warning.peak is some(peak) {
+      agrees_with_hazards(peak, summaries)
+        and peak.mention.phrase == warning.extent.mention.phrase
+        and peak.mention.place is :widespread
+    }
+}
+
+pub spec fn agrees_with_hazards(clause: Clause, summaries: [Summary]) -> Bool {
+  clause.hours.size == summaries.size and clause.hours.has(true) and every at in 0..summaries.size {
+    if clause.hours[at] {
+      any it in summaries[at].hazards { implies(it, clause.mention) }
+    }
+  }
+}
+
 // There's one for each hazard, however small or brief, in the order of the phrase table.
 pub fn warnings(summaries: [Summary]) -> List<Warning> {
+  claim every warning in result { is_founded(warning, summaries) }
+  claim every at, summary in summaries {
+    every hazard in summary.hazards {
+      any warning in result { warns_of(warning, hazard.phrase, at) }
+    }
+  }
+
   var found = List<Warning>()
   for phrase in 0..phrases.max_phrases {
+    invariant every at, summary in summaries {
+      every hazard in summary.hazards {
+        if hazard.phrase < phrase {
+          any warning in found { warns_of(warning, hazard.phrase, at) }
+        }
+      }
+    }
+
     if warning_about(u8(phrase), summaries) is some(warning) { found.push(warning) }
   }
 
@@ -42,6 +108,13 @@ pub fn warnings(summaries: [Summary]) -> List<Warning> {
 }
 
 fn warning_about(phrase: PhraseId, summaries: [Summary]) -> Warning? {
+  claim if result is some(warning) { is_founded(warning, summaries) }
+  claim every at, summary in summaries {
+    if summary.hazards.any(it => it.phrase == phrase) {
+      result is some(warning) and warns_of(warning, phrase, at)
+    }
+  }
+
   if not summaries.any(summary => summary.hazard_place(phrase) is not none) { return none }
   places = summaries.map(summary => summary.hazard_place(phrase))
   extent = Clause {
@@ -49,18 +122,33 @@ fn warning_about(phrase: PhraseId, summaries: [Summary]) -> Warning? {
     hours: places.map(place => place is not none),
   }
 
-  peak = Clause {
-    mention: Mention { phrase, place: :widespread },
-    hours: places.map(place => place is :widespread),
+  worst = places.map(place => place is :widespread)
+  if extent.mention.place is :widespread or not worst.has(true) {
+    return Warning { extent, peak: none }
   }
 
-  Warning { extent, peak: if peak.hours.has(true) and peak != extent { peak } else { none } }
+  Warning { extent, peak: Clause { mention: Mention { phrase, place: :widespread }, hours: worst } }
 }
 
 // Says how the hours begin, what stands out in between, and how they end, in that order. That's at
 // most five clauses, however changeable the weather is.
 pub fn outline(summaries: [Summary]) -> List<Clause> {
   require not summaries.is_empty()
+
+  claim every clause in result { agrees(clause, summaries.map(summary => summary.headline)) }
+  claim every clause in result {
+    if clause.is_change {
+      takes_over(clause, summaries.map(summary => summary.headline))
+    }
+  }
+
+  claim if summaries[0].headline is not none {
+    any clause in result { clause.hours[0] }
+  }
+
+  claim if summaries[summaries.size - 1].headline is not none {
+    any clause in result { clause.hours[summaries.size - 1] }
+  }
 
   headlines = summaries.map(summary => summary.headline)
   final = headlines.size - 1
@@ -86,6 +174,8 @@ pub fn outline(summaries: [Summary]) -> List<Clause> {
 // Given the phrase of each hour between the opening and closing spells, returns the most notable,
 // and any that takes more than a third of the call's hours.
 fn featured(between: [PhraseId], hour_count: Size) -> List<PhraseId> {
+  claim every phrase in result { between.has(phrase) }
+
   var chosen = List<PhraseId>()
   for phrase in between {
     if phrase == between.min() or between.count(it => it == phrase) * 3 > hour_count {
@@ -98,6 +188,11 @@ fn featured(between: [PhraseId], hour_count: Size) -> List<PhraseId> {
 
 // Speaks of the hours in which the phrase is widespread, if there are any, or else of all of its.
 fn clause_about(phrase: PhraseId, headlines: [Mention?]) -> Clause {
+  proved require headlines.any(it => it?.phrase == phrase)
+
+  claim agrees(result, headlines)
+  claim if result.is_change { takes_over(result, headlines) }
+
   widespread = Mention { phrase, place: :widespread }
   if headlines.has(widespread) {
     return clause_of(widespread, headlines.map(it => it == widespread), headlines)
@@ -114,6 +209,8 @@ fn place_of(phrase: PhraseId, mention: Mention?) -> Place? {
 
 // The place that all the hours agree on. Weather that moves about is scattered.
 fn common_place(places: [Place?]) -> Place {
+  claim result is :scattered or every place in places { place is none or place == result }
+
   known = places.filter_map(place => place)
   if known.first() is some(first) and known.all(place => place == first) {
     first
@@ -123,9 +220,68 @@ fn common_place(places: [Place?]) -> Place {
 }
 
 fn clause_of(mention: Mention, take hours: List<Bool>, headlines: [Mention?]) -> Clause {
+  proved require hours.size == headlines.size and hours.has(true)
+
+  claim result.mention == mention and result.hours == old hours
+  claim if result.is_change { takes_over(result, headlines) }
+
   is_change = hours.find(true) is some(first)
     and first > 0
     and headlines[first - 1] is some(previous)
     and previous.phrase != mention.phrase
   Clause { mention, hours, is_change }
+}
+
+// ## From the readings to the clauses
+
+// A clause is supported by the readings in each hour that it speaks of.
+pub proof fn clauses_are_supported(
+  coverage: Coverage,
+  known: Phrases,
+  summaries: [Summary],
+  at: Size,
+  readings: [Reading],
+  clause: Clause,
+) {
+  require at < summaries.size and summaries[at] == summarize(coverage, known, readings)
+  require outline(summaries).has(clause) and clause.hours.get(at) == true
+
+  claim known.get(clause.mention.phrase) is some(phrase)
+    and supports(coverage, phrase, clause.mention.place, readings)
+}
+
+// So are both parts of a warning.
+pub proof fn warnings_are_supported(
+  coverage: Coverage,
+  known: Phrases,
+  summaries: [Summary],
+  at: Size,
+  readings: [Reading],
+  warning: Warning,
+  clause: Clause,
+) {
+  require at < summaries.size and summaries[at] == summarize(coverage, known, readings)
+  require warnings(summaries).has(warning)
+  require (clause == warning.extent or clause == warning.peak) and clause.hours.get(at) == true
+
+  claim known.get(clause.mention.phrase) is some(phrase)
+    and supports_warning(coverage, phrase, clause.mention.place, readings)
+}
+
+// If a hazardous phrase fits one cell at one hour, there's a warning of it that speaks of that
+// hour.
+pub proof fn no_hazard_is_missed(
+  coverage: Coverage,
+  known: Phrases,
+  summaries: [Summary],
+  at: Size,
+  readings: [Reading],
+  phrase: Size,
+  cell: Reading,
+) {
+  require at < summaries.size and summaries[at] == summarize(coverage, known, readings)
+  require phrase < known.size and known[phrase].hazardous and readings.has(cell)
+  require known[phrase].at_least <= cell.value <= known[phrase].at_most
+
+  claim any warning in warnings(summaries) { warns_of(warning, phrase, at) }
 }
