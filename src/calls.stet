@@ -1,13 +1,13 @@
 // One connection's unfinished calls. A call asks for one district's paragraph, and is worked on an
 // hour at a time, in turn with the others, so a short one doesn't wait for a long one.
 import ./district { District }
-import ./elements { ByElement }
+import ./elements { ByElement, Element }
 import ./grid { Comparison, Grid }
 import ./paragraph
 import ./phrases { PhraseTable }
 import ./refusal { Refusal }
 import ./setup { Name }
-import ./shape { Span }
+import ./shape { Shape, Span }
 import ./summary { Summary, summarize }
 
 // These bound a connection's memory, and the time that it takes to check its calls after an edit.
@@ -15,6 +15,10 @@ const max_calls = 2 * setup.max_districts
 const max_cell_hours = 10 * shape.max_cell_hours
 
 pub data Call { request: Name, district: Frozen<District>, hours: Span }
+
+fn Call.is_inside(self, shape: Shape) -> Bool {
+  shape.has_hours(@hours) and @district.is_inside(shape)
+}
 
 fn Call.cell_hours(self) -> Int { @district.cell_count * @hours.size() }
 
@@ -32,6 +36,17 @@ pub type Calls {
   pub readonly grid: Grid,  // the snapshot that every summary agrees with
   unfinished: Deque<Progress> = Deque(),
 }
+  claim every progress in @unfinished { is_current(progress, @wording, @grid) }
+
+spec fn is_current(progress: Progress, wording: PhraseTable, grid: Grid) -> Bool {
+  Progress { call, summaries } = progress
+  call.is_inside(grid.shape)
+    and summaries.size < call.hours.size()
+    and every at, hour in summaries {
+      hour
+        == summarize_hour(wording, call.district, grid.values(call.district, call.hours.first + at))
+    }
+}
 
 pub fn Calls.new(wording: Frozen<PhraseTable>, grid: Grid) -> Calls { Calls { wording, grid } }
 
@@ -39,6 +54,7 @@ pub fn Calls.is_empty(self) -> Bool { @unfinished.is_empty() }
 
 // Accepts all the calls, or none of them.
 pub fn Calls.add(edit self, calls: [Call]) {
+  if not calls.all(call => call.is_inside(@grid.shape)) { fail Refusal.outside_grid }
   var cell_hours = calls.sum(call => call.cell_hours())
   for progress in @unfinished { cell_hours += progress.call.cell_hours() }
   if @unfinished.size + calls.size > max_calls or cell_hours > max_cell_hours {
@@ -54,10 +70,16 @@ pub fn Calls.catch_up(edit self, take latest: Grid) -> List<Call> {
   comparison = Comparison(@grid, latest)
   var restarted = List<Call>()
   for at in 0..@unfinished.size {
+    invariant @unfinished.size == (old @unfinished).size
+    invariant every done in 0..at { is_current(@unfinished[done], @wording, latest) }
+    invariant every left in at..@unfinished.size { is_current(@unfinished[left], @wording, @grid) }
+
     call = @unfinished[at].call
     if comparison.touches(call.district, call.hours) {
       restarted.push(call)
       @unfinished[at].summaries.clear()
+    } else {
+      proof stays_current(@unfinished[at], @wording, @grid, latest)
     }
   }
 
@@ -106,4 +128,28 @@ fn summarize_hour(wording: PhraseTable, district: District, values: grid.Values)
 fn paragraph_from(wording: PhraseTable, summaries: [HourSummary]) -> Text? {
   if summaries.has(none) { return none }
   paragraph.compose(wording, summaries.filter_map(hour => hour))
+}
+
+// What a call has read is still right for a grid in which none of its cells has changed.
+proof fn stays_current(progress: Progress, wording: PhraseTable, before: Grid, after: Grid) {
+  require is_current(progress, wording, before) and before.shape == after.shape
+  require not has_changed(progress.call, before, after)
+
+  claim is_current(progress, wording, after)
+
+  Call { district, hours, .. } = progress.call
+  prove every at in 0..progress.summaries.size {
+    identical(before.values(district, hours.first + at), after.values(district, hours.first + at))
+  } by {
+    grid.reads_the_same(before, after, district, hours.first + at)
+  }
+}
+
+spec fn has_changed(call: Call, before: Grid, after: Grid) -> Bool {
+  require before.shape == after.shape and call.is_inside(before.shape)
+
+  any hour in call.hours.first..=call.hours.last, element in Element.all, run in call.district.runs {
+    before.cells(element, hour, run.row, run.columns)
+      != after.cells(element, hour, run.row, run.columns)
+  }
 }

@@ -1,17 +1,21 @@
 // A district is any set of cells. Its north, south, east and west are the halves of the smallest
 // block that holds them all.
 import ./elements { Value }
-import ./shape { Block, Index, Span }
+import ./shape { Block, Index, Shape, Span, max_side }
 
 // Cells that are side by side.
 pub data Run { row: Index, columns: Span }
+
+pub fn Run.is_inside(self, shape: Shape) -> Bool {
+  @row < shape.rows and @columns.last < shape.columns
+}
 
 pub type District {
   pub readonly name: Text,
   pub readonly runs: List<Run>,  // These have each cell once.
   pub readonly cell_count: Size,
   bounds: Block,
-}
+} where runs.size <= max_side * max_side
 
 // Where a cell is along one axis. A middle row or column belongs to neither half.
 pub type Position = before | middle | after
@@ -36,6 +40,8 @@ pub fn District.new(name: Str, blocks: [Block]) -> District {
 
   District { name, runs, cell_count: runs.sum(run => run.columns.size()), bounds }
 }
+
+pub fn District.is_inside(self, shape: Shape) -> Bool { @runs.all(run => run.is_inside(shape)) }
 
 fn span_around(spans: [Span]) -> Span {
   var whole = spans[0]

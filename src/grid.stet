@@ -20,6 +20,14 @@ pub type Grid {
   pub readonly version: Int = 0,  // how many edits there have been
   layers: ByElement<List<Layer>>,
 }
+  claim every element: Element {
+    @layers.of(element).size == @shape.hours
+      and every layer in @layers.of(element) { has_shape(layer.value, @shape) }
+  }
+
+spec fn has_shape(rows: [Row], shape: Shape) -> Bool {
+  rows.size == shape.rows and every row in rows { row.cells.size == shape.columns }
+}
 
 // New values for a block of cells, which are the same in each of the hours. There's one value for
 // all the cells, or one for each, row by row. A none leaves its cell as it is.
@@ -32,23 +40,45 @@ pub fn Grid.new(shape: Shape) -> Grid {
 }
 
 pub fn Grid.cells(self, element: Element, hour: Int, row: Index, columns: Span) -> [Value?] {
-  cells_in(@layers.of(element)[hour][row], columns)
+  @layers.of(element)[hour][row].cells[columns.first..columns.last + 1]
 }
 
 // A district's values at one hour, in the order of its runs.
 pub type Values = ByElement<List<Value?>>
 
 pub fn Grid.values(self, district: District, hour: Int) -> Values {
-  by_element(element => values_in(@layers.of(element)[hour], district.runs))
+  proved require 0 <= hour < @shape.hours and district.is_inside(@shape)
+
+  claim never panics
+
+  by_element(element => @values_of(element, district, hour))
 }
 
-fn values_in(layer: Layer, runs: [Run]) -> List<Value?> {
+fn Grid.values_of(self, element: Element, district: District, hour: Int) -> List<Value?> {
+  proved require 0 <= hour < @shape.hours and district.is_inside(@shape)
+
+  claim never panics
+  claim result == @joined_cells(element, hour, district.runs)
+
   var values = List<Value?>()
-  for run in runs { values.extend(cells_in(layer[run.row], run.columns)) }
+  for at, run in district.runs {
+    invariant values == @joined_cells(element, hour, district.runs[..at])
+
+    values.extend(@cells(element, hour, run.row, run.columns))
+  }
+
   values
 }
 
-fn cells_in(row: Row, columns: Span) -> [Value?] { row.cells[columns.first..columns.last + 1] }
+spec fn Grid.joined_cells(self, element: Element, hour: Int, runs: [Run]) -> [Value?] {
+  require 0 <= hour < @shape.hours and every run in runs { run.is_inside(@shape) }
+
+  claim result.size <= runs.size * shape.max_side
+
+  last = runs.last() else return []
+  @joined_cells(element, hour, runs[..runs.size - 1])
+    + @cells(element, hour, last.row, last.columns)
+}
 
 // Makes one edit of all the patches. Where they overlap, the later one wins.
 pub fn Grid.apply(edit self, patches: [Patch]) {
@@ -94,6 +124,9 @@ fn Patch.is_for(self, element: Element, hour: Int) -> Bool {
 }
 
 fn Patch.paint(self, edit rows: List<Row>) {
+  claim rows.size == (old rows).size
+  claim every at, row in rows { row.cells.size == (old rows)[at].cells.size }
+
   Block { columns, rows: span } = @block
   for row in span.first..=span.last {
     var cells = rows[row].cells.value
@@ -114,8 +147,29 @@ pub type Comparison {
   pub readonly after: Grid,
   changed_rows: ByElement<List<List<Bool>?>>,  // for each hour
 }
+  claim @before.shape == @after.shape
+  claim every element: Element {
+    @changed_rows.of(element).size == @before.shape.hours
+      and every hour, rows in @changed_rows.of(element) {
+        lists_changes(
+          rows,
+          @before.layers.of(element)[hour].value,
+          @after.layers.of(element)[hour].value,
+        )
+      }
+  }
+
+spec fn lists_changes(changes: List<Bool>?, one: [Row], other: [Row]) -> Bool {
+  is_changed = changes else return one == other
+  is_changed.size == one.size == other.size
+    and every row in 0..one.size { is_changed[row] == (one[row] != other[row]) }
+}
 
 pub fn Comparison.new(before: Grid, after: Grid) -> Comparison {
+  require before.shape == after.shape
+
+  claim result.before == before and result.after == after
+
   changed_rows = by_element(element => {
     List.filled_by(before.shape.hours, hour => {
       compare_rows(before.layers.of(element)[hour], after.layers.of(element)[hour])
@@ -127,12 +181,22 @@ pub fn Comparison.new(before: Grid, after: Grid) -> Comparison {
 
 // Returns none if no row differs.
 fn compare_rows(one: Layer, other: Layer) -> List<Bool>? {
+  claim if one.size == other.size { lists_changes(result, one.value, other.value) }
+
   if one == other { return none }
   List.filled_by(one.size, row => one[row] != other[row])
 }
 
 // Whether any of the district's values in those hours has changed.
 pub fn Comparison.touches(self, district: District, hours: Span) -> Bool {
+  proved require @before.shape.has_hours(hours) and district.is_inside(@before.shape)
+
+  claim result
+    == any hour in hours.first..=hours.last, element in Element.all, run in district.runs {
+      @before.cells(element, hour, run.row, run.columns)
+        != @after.cells(element, hour, run.row, run.columns)
+    }
+
   for hour in hours.first..hours.last + 1 {
     if Element.all.any(element => @touches_layer(element, hour, district.runs)) { return true }
   }
@@ -141,10 +205,52 @@ pub fn Comparison.touches(self, district: District, hours: Span) -> Bool {
 }
 
 fn Comparison.touches_layer(self, element: Element, hour: Int, runs: [Run]) -> Bool {
+  proved require 0 <= hour < @before.shape.hours
+  proved require every run in runs { run.is_inside(@before.shape) }
+
+  claim result == any run in runs {
+    @before.cells(element, hour, run.row, run.columns)
+      != @after.cells(element, hour, run.row, run.columns)
+  }
+
   is_changed = @changed_rows.of(element)[hour] else return false
   runs.any(run => {
     is_changed[run.row]
       and @before.cells(element, hour, run.row, run.columns)
         != @after.cells(element, hour, run.row, run.columns)
   })
+}
+
+// If none of a district's cells has changed at an hour, it reads the same in both grids.
+pub proof fn reads_the_same(before: Grid, after: Grid, district: District, hour: Int) {
+  require before.shape == after.shape
+    and 0 <= hour < before.shape.hours
+    and district.is_inside(before.shape)
+  require every element in Element.all, run in district.runs {
+    before.cells(element, hour, run.row, run.columns)
+      == after.cells(element, hour, run.row, run.columns)
+  }
+
+  claim before.values(district, hour) == after.values(district, hour)
+
+  prove every element: Element {
+    before.values_of(element, district, hour) == after.values_of(element, district, hour)
+  } by {
+    same_runs(before, after, element, hour, district.runs)
+  }
+}
+
+proof fn same_runs(before: Grid, after: Grid, element: Element, hour: Int, runs: [Run]) {
+  require before.shape == after.shape and 0 <= hour < before.shape.hours
+  require every run in runs { run.is_inside(before.shape) }
+  require every run in runs {
+    before.cells(element, hour, run.row, run.columns)
+      == after.cells(element, hour, run.row, run.columns)
+  }
+
+  claim before.joined_cells(element, hour, runs) == after.joined_cells(element, hour, runs)
+
+  if runs.size > 0 {
+    same_runs(before, after, element, hour, runs[..runs.size - 1])
+  }
 }

@@ -107,7 +107,6 @@ fn Session.reply_to(edit self, line: [u8]) -> Text? {
 
 // Starts a call for each district that's named, or for all of them if none is.
 fn Session.forecast(edit self, request: Name, hours: Span, names: [Name]) -> Text {
-  if not @setup.shape.has_hours(hours) { fail Refusal.outside_grid }
   if not config.has_memory_for_growth() { fail Refusal.out_of_memory }
   districts = if names.is_empty() {
     @setup.districts.values()
