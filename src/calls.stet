@@ -48,12 +48,32 @@ spec fn is_current(progress: Progress, wording: PhraseTable, grid: Grid) -> Bool
     }
 }
 
+// The answer is the one that reading every hour from this grid gives.
+spec fn comes_from(answer: Answer, wording: PhraseTable, grid: Grid) -> Bool {
+  Call { district, hours, .. } = answer.call
+  answer.call.is_inside(grid.shape)
+    and answer.paragraph == paragraph_from(
+      wording,
+      range_list(0, hours.size())
+        .map(at => summarize_hour(wording, district, grid.values(district, hours.first + at))),
+    )
+}
+
+spec fn Calls.times_waiting(self, call: Call) -> Int { @unfinished.count(it => it.call == call) }
+
 pub fn Calls.new(wording: Frozen<PhraseTable>, grid: Grid) -> Calls { Calls { wording, grid } }
 
 pub fn Calls.is_empty(self) -> Bool { @unfinished.is_empty() }
 
 // Accepts all the calls, or none of them.
 pub fn Calls.add(edit self, calls: [Call]) {
+  claim if fails { identical(self, old self) }
+  claim if succeeds {
+    every call: Call {
+      @times_waiting(call) == (old self).times_waiting(call) + calls.count(it => it == call)
+    }
+  }
+
   if not calls.all(call => call.is_inside(@grid.shape)) { fail Refusal.outside_grid }
   var cell_hours = calls.sum(call => call.cell_hours())
   for progress in @unfinished { cell_hours += progress.call.cell_hours() }
@@ -67,12 +87,39 @@ pub fn Calls.add(edit self, calls: [Call]) {
 // Moves to a newer grid. The calls whose values have changed start again, and are returned. The
 // others keep their progress.
 pub fn Calls.catch_up(edit self, take latest: Grid) -> List<Call> {
+  require latest.shape == @grid.shape
+
+  claim @grid == old latest and @unfinished.size == (old @unfinished).size
+  claim every at, was in old @unfinished {
+    @unfinished[at]
+      == if has_changed(was.call, old @grid, @grid) { Progress { call: was.call } } else { was }
+  }
+
+  claim every call: Call {
+    result.has(call)
+      == any was in old @unfinished { was.call == call and has_changed(call, old @grid, @grid) }
+  }
+
   comparison = Comparison(@grid, latest)
   var restarted = List<Call>()
   for at in 0..@unfinished.size {
     invariant @unfinished.size == (old @unfinished).size
     invariant every done in 0..at { is_current(@unfinished[done], @wording, latest) }
-    invariant every left in at..@unfinished.size { is_current(@unfinished[left], @wording, @grid) }
+    invariant every done in 0..at {
+      was = (old @unfinished)[done]
+      @unfinished[done]
+        == if has_changed(was.call, @grid, latest) { Progress { call: was.call } } else { was }
+    }
+
+    invariant every left in at..@unfinished.size {
+      identical(@unfinished[left], (old @unfinished)[left])
+    }
+
+    invariant every it: Call {
+      restarted.has(it) == any done in 0..at {
+        (old @unfinished)[done].call == it and has_changed(it, @grid, latest)
+      }
+    }
 
     call = @unfinished[at].call
     if comparison.touches(call.district, call.hours) {
@@ -90,6 +137,11 @@ pub fn Calls.catch_up(edit self, take latest: Grid) -> List<Call> {
 // Reads one more hour for each call, but stops once it has read `cell_budget` cells. The next turn
 // goes on from there. Returns the answers of the calls that finished.
 pub fn Calls.take_turn(edit self, cell_budget: Int) -> List<Answer> {
+  claim @grid == old @grid and every answer in result { comes_from(answer, @wording, @grid) }
+  claim every call: Call {
+    (old self).times_waiting(call) == @times_waiting(call) + result.count(it => it.call == call)
+  }
+
   var answers = List<Answer>(), cells_read = 0
   for _ in 0..@unfinished.size {
     if cells_read >= cell_budget { break }
@@ -102,6 +154,13 @@ pub fn Calls.take_turn(edit self, cell_budget: Int) -> List<Answer> {
 
 // Reads an hour for the call that's first in line, and then answers it or sends it to the back.
 fn Calls.step(edit self) -> Answer? {
+  claim identical(@grid, old @grid) and identical(@wording, old @wording)
+  claim if result is some(answer) { comes_from(answer, @wording, @grid) }
+  claim every call: Call {
+    (old self).times_waiting(call)
+      == @times_waiting(call) + if result?.call == call { 1 } else { 0 }
+  }
+
   var progress = try @unfinished.pop_front()
   call = progress.call
   hour = call.hours.first + progress.summaries.size
