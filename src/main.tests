@@ -169,6 +169,19 @@ test "edits of one row that arrive together are all kept" with scenarios {
   })
 }
 
+test "a short call doesn't wait for a long one, or for the rest of a line" with scenarios {
+  with_server(() => {
+    _ = send("a", fair_day)
+    expect send("a", "forecast long 0-11 coast\nforecast short 0-1 lake\ndistr").lines() == [
+      "accepted long 1",
+      "accepted short 1",
+      "paragraph short lake 1 Dry. Light winds. Mild.",
+      "paragraph long coast 1 Dry. Light winds. Mild.",
+    ]
+    expect send("a", "icts\n") == "districts coast hills lake\n"
+  })
+}
+
 test "a shutdown doesn't wait for an idle client" with scenarios {
   with_server(() => {
     expect send("a", "edit rain 0 0 0 1\n") == "edited 1\n"

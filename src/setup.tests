@@ -1,20 +1,20 @@
-const valid = """
-  \{
-    "grid": \{"columns": 8, "rows": 4, "hours": 12},
+const valid = `
+  {
+    "grid": {"columns": 8, "rows": 4, "hours": 12},
     "districts": [
-      \{"name": "coast", "blocks": [\{"columns": [0, 3], "rows": [0, 3]}]},
-      \{"name": "hills", "blocks": [\{"columns": [4, 7], "rows": [1, 2]}]}
+      {"name": "coast", "blocks": [{"columns": [0, 3], "rows": [0, 3]}]},
+      {"name": "hills", "blocks": [{"columns": [4, 7], "rows": [1, 2]}]}
     ],
-    "wording": \{
-      "coverage": \{"widespread": 80, "scattered": 20},
-      "phrases": \{
-        "rain": [\{"words": "showers", "at_least": 30, "at_most": 69}],
-        "wind": [\{"words": "gales", "at_least": 62, "hazardous": true}],
+    "wording": {
+      "coverage": {"widespread": 80, "scattered": 20},
+      "phrases": {
+        "rain": [{"words": "showers", "at_least": 30, "at_most": 69}],
+        "wind": [{"words": "gales", "at_least": 62, "hazardous": true}],
         "temperature": []
       }
     }
   }
-  """
+  `
 
 // What the operator is told if `from` is changed to `to` in a valid file.
 fn complaint(from: Str, to: Str) -> Text {

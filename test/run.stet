@@ -1,0 +1,107 @@
+// Runs the built server on real sockets, with as many cell-hours and districts as it allows.
+//
+// This starts in an empty folder, with the program's path in PROGRAM and a free port in PORT.
+import exec
+import io
+import net
+import settings
+import server/listener
+
+const district_count = 1000
+const everywhere = "0-199 0-499 0-499"
+
+const wording = `
+  {
+    "coverage": {"widespread": 80, "scattered": 20},
+    "phrases": {
+      "rain": [{"words": "rain", "at_least": 70}, {"words": "dry", "at_most": 29}],
+      "wind": [{"words": "gales", "at_least": 62, "hazardous": true}],
+      "temperature": [{"words": "mild"}]
+    }
+  }
+  `
+
+// The districts are blocks of 20 by 12 cells, and d0 is in the north-west corner.
+fn setup_json() -> Text {
+  districts = List.filled_by(district_count, i => {
+    (x, y) = (i % 25 * 20, i / 25 * 12)
+    "\{\"name\": \"d{i}\", \"blocks\": [\{\"columns\": [{x}, {x + 19}], \"rows\": [{y}, {y + 11}]}]}"
+  })
+
+  grid = `{"columns": 500, "rows": 500, "hours": 200}`
+  "\{\"grid\": {grid}, \"districts\": [{districts.join(", ")}], \"wording\": {wording}}"
+}
+
+fn next_line(edit connection: listener.Connection) -> Text {
+  connection.read_line(8 << 20).utf8_lossy()
+}
+
+fn check(actual: Str, expected: Str) {
+  if actual != expected {
+    panic("expected {expected}, but got {actual.first_bytes(200)}")
+  }
+}
+
+fn ask(edit connection: listener.Connection, line: Str, expected: Str) {
+  connection.send("{line}\n")
+  check(next_line(edit connection), expected)
+}
+
+// Sorts the lines that arrive until every district has its paragraph, and drops their versions.
+fn answers(edit connection: listener.Connection) -> List<Text> {
+  var lines = List<Text>(), paragraphs = 0
+  while paragraphs < district_count {
+    line = next_line(edit connection)
+    words = line.words().list()
+    if words[0] == "paragraph" { paragraphs += 1 }
+    lines.push((words[..3] + words[4..]).join(" "))
+  }
+
+  lines.sorted()
+}
+
+fn expected_answers(request: Str, first: Str, extra: [Text]) -> List<Text> {
+  paragraphs = List.filled_by(district_count, i => {
+    "paragraph {request} d{i} {if i == 0 { first } else { "Dry. Mild." }}"
+  })
+
+  (paragraphs + extra).sorted()
+}
+
+fn main() {
+  program = Env.get("PROGRAM") else panic("PROGRAM isn't set")
+  port = settings.port("PORT") else panic("PORT isn't set")
+  io.save("setup.json", setup_json())
+  command = exec.any_program(program, ["--listen", "127.0.0.1:{port}", "--setup", "setup.json"])
+  :started(server) = exec.start(command, exec.Start { output: :pipe, error: :inherit })
+    else panic("the server didn't start")
+  if Exec.stream(server, :output)?.next() is none { panic("the server didn't start") }
+
+  editor_socket = net.connect("127.0.0.1", port)
+  reader_socket = net.connect("127.0.0.1", port)
+  var editor = listener.wrap_outgoing(editor_socket.id(), 60s)
+  var reader = listener.wrap_outgoing(reader_socket.id(), 60s)
+
+  each_cell = " -100".repeat(500 * 500)
+  ask(edit editor, "edit rain {everywhere} 0; wind {everywhere} 5", "edited 1")
+  ask(edit editor, "edit temperature {everywhere}{each_cell}", "edited 2")
+  ask(edit reader, "get temperature 199 0-499 0-499", "values 2{each_cell}")
+
+  // The request takes hundreds of turns, and the edit changes an hour that's read in the first few.
+  ask(edit reader, "forecast week 0-199", "accepted week {district_count}")
+  ask(edit editor, "edit wind 0 0 0 70", "edited 3")
+  warned = "Warning: gales in the north at first. Dry. Mild."
+  if answers(edit reader) != expected_answers("week", warned, ["restarted week d0"]) {
+    panic("the edit should have restarted and changed only d0")
+  }
+
+  // A client that closes its sending side still gets its paragraphs.
+  reader.send("forecast day 1-24\n")
+  Net.shutdown(reader_socket)
+  check(next_line(edit reader), "accepted day {district_count}")
+  if answers(edit reader) != expected_answers("day", "Dry. Mild.", []) { panic("wrong paragraphs") }
+
+  ask(edit editor, "x".repeat((8 << 20) + 1), "error line_too_long")
+
+  if exec.stop(server, :term, 10s) is not :exited(0) { panic("the server didn't stop cleanly") }
+}
