@@ -61,11 +61,7 @@ fn Grid.values_of(self, element: Element, district: District, hour: Int) -> List
   claim result == @joined_cells(element, hour, district.runs)
 
   var values = List<Value?>()
-  for at, run in district.runs {
-    invariant values == @joined_cells(element, hour, district.runs[..at])
-
-    values.extend(@cells(element, hour, run.row, run.columns))
-  }
+  for run in district.runs { values.extend(@cells(element, hour, run.row, run.columns)) }
 
   values
 }
@@ -232,25 +228,4 @@ pub proof fn reads_the_same(before: Grid, after: Grid, district: District, hour:
   }
 
   claim before.values(district, hour) == after.values(district, hour)
-
-  prove every element: Element {
-    before.values_of(element, district, hour) == after.values_of(element, district, hour)
-  } by {
-    same_runs(before, after, element, hour, district.runs)
-  }
-}
-
-proof fn same_runs(before: Grid, after: Grid, element: Element, hour: Int, runs: [Run]) {
-  require before.shape == after.shape and 0 <= hour < before.shape.hours
-  require every run in runs { run.is_inside(before.shape) }
-  require every run in runs {
-    before.cells(element, hour, run.row, run.columns)
-      == after.cells(element, hour, run.row, run.columns)
-  }
-
-  claim before.joined_cells(element, hour, runs) == after.joined_cells(element, hour, runs)
-
-  if runs.size > 0 {
-    same_runs(before, after, element, hour, runs[..runs.size - 1])
-  }
 }

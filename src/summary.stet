@@ -81,10 +81,6 @@ fn assess(coverage: Coverage, phrase: Phrase, readings: [Reading], area: Tally) 
       == covers(phrase, place, coverage.scattered, readings)
   }
 
-  proof support.holds_them_all(phrase, :north, readings)
-  proof support.holds_them_all(phrase, :south, readings)
-  proof support.holds_them_all(phrase, :east, readings)
-  proof support.holds_them_all(phrase, :west, readings)
   is_present = phrase.hazardous and cells.whole > 0
   Finding {
     place: headline_place(coverage, cells, area),

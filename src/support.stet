@@ -72,13 +72,3 @@ pub spec fn supports_warning(
       }
     }
 }
-
-// A place that has as many fitting cells as the whole district has all of them.
-pub proof fn holds_them_all(phrase: Phrase, place: Place, readings: [Reading]) {
-  claim if readings.count(it => is_in(place, it) and fits(phrase, it))
-      == readings.count(it => fits(phrase, it)) {
-    every reading in readings {
-      if fits(phrase, reading) { is_in(place, reading) }
-    }
-  }
-}
