@@ -91,6 +91,12 @@ fn answer_line(answer: Answer, version: Int) -> Text {
 fn describe(call: Call, version: Int) -> Text { "{call.request} {call.district.name} {version}" }
 
 fn Session.reply_to(edit self, line: [u8]) -> Text? {
+  // This comes first, or a new call would be restarted by an edit that was made before it.
+  restarted = if edit @calls is some(calls) { catch_up(edit calls) } else { "" }
+  restarted + try @run_command(line)
+}
+
+fn Session.run_command(edit self, line: [u8]) -> Text? {
   {
     match try parse_command(line) {
       :edit_grid(patches) => edit_grid(patches)

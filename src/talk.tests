@@ -1,0 +1,18 @@
+import json
+import ./setup { SetupFile }
+
+const setup_json: [u8] = embed "../example/setup.json"
+
+fn example() -> Setup {
+  Setup(json.decode<SetupFile>(setup_json) catch _ { panic("a bad example") })
+}
+
+with Latest = shared_state.new(Grid.new(example().shape))
+
+test "an edit between two turns restarts only the calls that were accepted before it" {
+  supplied = example()
+  var reader = Session { setup: supplied }, editor = Session { setup: supplied }
+  expect reader.reply_to("forecast early 0-11 lake") == "accepted early 1"
+  expect editor.reply_to("edit wind 0 7 3 30") == "edited 1"
+  expect reader.reply_to("forecast late 0-11 lake") == "restarted early lake 1\naccepted late 1"
+}
