@@ -1,13 +1,28 @@
 # Notes
 
 ## Open questions
-- Should the grids survive a restart? SPEC.md doesn't say so, and they're kept in memory only. A workstation sends them again.
+- Should the grids survive a restart? SPEC.md doesn't say so, and they're kept in memory only. A workstation has to send them again.
 - Who may edit? SPEC.md has no sign-in, so anyone who can reach the port may.
+- Should a district with missing values still get its warnings? For now it gets `incomplete` and no words, since a partial paragraph could pass for a whole one.
 
 ## Rules that must always hold
 1. Every phrase is supported by the grid under the supplied thresholds.
 2. A value marked hazardous is mentioned, even if it covers only one cell for one hour.
 3. No paragraph mixes values from before and after an edit.
 4. An edit restarts the unfinished calls whose values it changes, and no others.
-5. Every call that's accepted gets exactly one answer.
+5. Every call that's accepted gets exactly one answer, unless its connection ends first.
 6. An edit changes just the cells that it names, and one that's refused changes nothing.
+
+## Other rules
+- A district's halves are those of the smallest rectangle around it. A middle row or column is in neither half.
+- Each hour is described by the first phrase that's widespread, or else by the first that's scattered. If there's neither, nothing is said of that hour.
+- A sentence words the opening and closing spells, the most notable phrase between them, and any there that takes over a third of the hours. Other spells are left out, but a hazard's warning never is.
+- An opening spell drops "at first" if it lasts at least half the hours and another clause follows.
+- Warnings come first, then rain, wind and temperature. A sentence that would only repeat a warning is left out, and a paragraph with no phrases is "Nothing to report."
+- Writing the value that a cell already has restarts nothing. Edits that land between two turns of a call's work restart it once, or not at all if they cancel out.
+- A call restarts for as long as edits keep changing its values. A paragraph that has been sent isn't sent again.
+- A district that's named twice in a request gets one call. Request names needn't be unique.
+- A client that closes its sending side still gets its answers. At shutdown, calls get 2 seconds to finish. An idle connection is closed after an hour.
+- Values are whole numbers: rain 0 to 100, wind 0 to 500 and temperature -200 to 400, in the phrase table's units.
+- A grid has at most 1,024 columns, 1,024 rows, 384 hours and 50 million cell-hours. A setup has at most 1,000 districts, and 50 phrases for each element. Names have up to 64 letters, digits, hyphens and underscores.
+- A line has at most 8 MiB, and an edit may write at most 100,000 more rows than all the grids have. A connection may have 2,000 unfinished calls, over at most 500 million cell-hours.
