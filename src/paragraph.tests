@@ -43,6 +43,30 @@ test "an opening spell says 'at first' if it's short, or if nothing follows it" 
   expect compose(english, [dry, dry, hour()]) == "Dry at first."
 }
 
+test "change words are only for a phrase that takes over from another" {
+  patchy = hour(mostly(1, :scattered))
+  expect compose(english, [patchy, patchy]) == "Dry in places."
+  expect compose(english, [hour(), patchy]) == "Dry in places later."
+  expect compose(english, [patchy, hour(mostly(1))]) == "Dry in places, dry later."
+  expect compose(english, [hour(mostly(0)), patchy]) == "Showers, clearing in places later."
+}
+
+test "a paragraph has room for all the warnings that a table can give" {
+  hazards = by_element(element => {
+    List.filled_by(50, at => Phrase { words: "{element.name}-{at}", hazardous: true })
+  })
+
+  all = Summary {
+    headline: none,
+    hazards: List.filled_by(50, at => Mention { phrase: u8(at), place: :widespread }),
+  }
+
+  words = (hazards.rain + hazards.wind + hazards.temperature).map(phrase => phrase.words)
+  expect compose(PhraseTable { ..english, phrases: by_element(it => hazards.of(it)) }, [
+    hour(all, all, all),
+  ]) == "Warning: {words.join("; ")}."
+}
+
 test "warnings come first, and then each element" {
   hours = [
     hour(mostly(1), mostly(1).with_hazard(:west), mostly(1)),

@@ -1,23 +1,30 @@
-// The proofs stop at the clauses. This test reads the finished text, as a member of the public
-// would, and checks it against the cells of the grid with arithmetic of its own.
+// These tests read the finished text, as a member of the public would, and check it against the
+// cells of the grid with arithmetic of their own.
+import json
 import ./calls { Call, Calls }
 import ./district { District }
-import ./elements { Element, Value, by_element }
+import ./elements { ByElement, Element, Value, by_element }
 import ./grid { Grid, Patch }
-import ./phrases { PhraseTable }
+import ./phrases { Percent, PhraseTable, Phrases }
+import ./setup { SetupFile }
 import ./shape { Block, Shape, Span }
 
-// The grid has five columns, rows and hours.
+// ## The weather
+
+// The grid has five columns, rows and hours, and each element has five values to choose from.
 type Five = Int where 0 <= it < 5
 type Ends = (Five, Five)
-type Level = Int where 0 <= it <= 3
+type Palette = ByElement<[Value; 5]>
 
 data Area { columns: Ends, rows: Ends }
-data Stroke { hours: Ends, area: Area, level: Level }
-data Cell { x: Int, y: Int, levels: List<Value?> }
 
-// The words for each level. The last two are hazardous.
-const names: List<Text> = ["calm", "breeze", "gale", "storm"]
+// A stroke leaves an element alone if it has no level for it.
+data Stroke { hours: Ends, area: Area, levels: ByElement<Five?> }
+
+// The strokes are painted over level 0. The district is the area, with its annex.
+data Scene { strokes: List<Stroke>, area: Area, annex: Area?, hours: Ends }
+
+const everywhere = Area { columns: (0, 4), rows: (0, 4) }
 
 fn span(ends: Ends) -> Span {
   Span { first: min(ends.0, ends.1), last: max(ends.0, ends.1) }
@@ -25,93 +32,153 @@ fn span(ends: Ends) -> Span {
 
 fn Area.block(self) -> Block { Block { columns: span(@columns), rows: span(@rows) } }
 
-fn Stroke.patch(self, element: Element) -> Patch {
-  Patch { element, hours: span(@hours), block: @area.block(), values: [Value.of(@level)] }
+fn Area.has(self, x: Int, y: Int) -> Bool { span(@columns).has(x) and span(@rows).has(y) }
+
+fn Scene.layers(self) -> List<Stroke> {
+  [Stroke { hours: (0, 4), area: everywhere, levels: by_element(_ => 0) }] + @strokes
 }
 
-fn paragraph_for(grid: Grid, element: Element, blocks: [Block], hours: Span) -> Text {
-  known = [3, 2, 1, 0].map(level => {
-    Phrase { words: names[level], at_least: i16(level), at_most: i16(level), hazardous: level >= 2 }
-  })
-
-  wording = PhraseTable {
-    coverage: Coverage { widespread: 70, scattered: 30 },
-    phrases: by_element(it => if it == element { known } else { [] }),
+fn Scene.paragraph(self, wording: PhraseTable, palette: Palette) -> Text {
+  var grid = Grid.new(Shape { columns: 5, rows: 5, hours: 5 })
+  for stroke in @layers() {
+    grid.apply(Element.all.map(element => {
+      value = stroke.levels.of(element).map(level => palette.of(element)[level])
+      Patch { element, hours: span(stroke.hours), block: stroke.area.block(), values: [value] }
+    }))
   }
 
+  district = Frozen.of(District.new("vale", [@area, @annex else @area].map(it => it.block())))
   var calls = Calls(Frozen.of(wording), grid)
-  calls.add([Call { request: "x", district: Frozen.of(District.new("vale", blocks)), hours }])
+  calls.add([Call { request: "x", district, hours: span(@hours) }])
   loop {
     if calls.take_turn(1) is [answer] { return answer.paragraph else panic("incomplete") }
   }
 }
 
-fn cells_of(grid: Grid, element: Element, blocks: [Block], hours: Span) -> List<Cell> {
+// `values` has one for each of the call's hours.
+data Cell { x: Int, y: Int, values: List<Value> }
+
+fn Scene.cells(self, element: Element, palette: Palette) -> List<Cell> {
   var cells = List<Cell>()
   for y in 0..5 {
     for x in 0..5 {
-      if not blocks.any(block => block.columns.has(x) and block.rows.has(y)) { continue }
-      levels = List.filled_by(
-        hours.size(),
-        at => grid.cells(element, hours.first + at, y, span((x, x)))[0],
-      )
-      cells.push(Cell { x, y, levels })
+      if not (@area.has(x, y) or @annex?.has(x, y) == true) { continue }
+      strokes = @layers().filter(it => it.area.has(x, y))
+      values = List.filled_by(span(@hours).size(), at => {
+        levels = strokes
+          .filter(it => span(it.hours).has(span(@hours).first + at))
+          .filter_map(it => it.levels.of(element))
+        palette.of(element)[levels[levels.size - 1]]
+      })
+
+      cells.push(Cell { x, y, values })
     }
   }
 
   cells
 }
 
+// ## What's true of it
+
+// One element in the district. A phrase is named by its position in `phrases`.
+data Facts { cells: List<Cell>, phrases: List<Phrase>, coverage: Coverage }
+
+const opposites: List<(Text, Text)> = [
+  ("in the north", "in the south"),
+  ("in the south", "in the north"),
+  ("in the east", "in the west"),
+  ("in the west", "in the east"),
+]
+
+fn Facts.each_hour(self, holds: fn(Int) -> Bool) -> List<Bool> {
+  List.filled_by(@cells[0].values.size, hour => holds(hour))
+}
+
 // The cells of the half that the words name, or all of them if they name none.
-fn half(cells: [Cell], words: Str) -> List<Cell> {
-  xs = cells.map(cell => cell.x).sorted()
-  ys = cells.map(cell => cell.y).sorted()
-  cells.filter(cell => {
+fn Facts.cells_in(self, place: Str) -> List<Cell> {
+  xs = @cells.map(cell => cell.x).sorted()
+  ys = @cells.map(cell => cell.y).sorted()
+  @cells.filter(cell => {
     east = 2 * cell.x - xs[0] - xs[xs.size - 1]
     south = 2 * cell.y - ys[0] - ys[ys.size - 1]
     [("north", -south), ("south", south), ("west", -east), ("east", east)].all(
-      ((name, distance)) => distance > 0 or not words.contains(name)
+      ((name, distance)) => distance > 0 or not place.ends_with(name)
     )
   })
 }
 
-fn count_at(cells: [Cell], level: Int, hour: Int) -> Int {
-  cells.count(cell => cell.levels[hour] == Value.of(level))
+fn Facts.count(self, phrase: Int, place: Str, hour: Int) -> Int {
+  Phrase { at_least, at_most, .. } = @phrases[phrase]
+  @cells_in(place).count(cell => at_least <= cell.values[hour] <= at_most)
 }
 
-fn level_in(words: Str) -> Int {
-  names.find_where(name => words.starts_with(name)) else panic("no such phrase")
+fn Facts.reaches(self, phrase: Int, place: Str, hour: Int, percent: Int) -> Bool {
+  count = @count(phrase, place, hour)
+  count > 0 and count * 100 >= @cells_in(place).size * percent
 }
 
-// For each hour, whether the level covers as much of the place as the words say.
-fn hours_covered(cells: [Cell], level: Int, words: Str) -> List<Bool> {
-  place = half(cells, words)
-  percent = if words.contains("in places") { 30 } else { 70 }
-  List.filled_by(cells[0].levels.size, hour => {
-    count_at(place, level, hour) > 0 and count_at(place, level, hour) * 100 >= place.size * percent
-  })
+// Whether README.md's thresholds let the phrase be said of the place. "" is the whole district.
+fn Facts.allows(self, phrase: Int, place: Str, hour: Int) -> Bool {
+  Coverage { widespread, scattered } = @coverage
+  @reaches(phrase, "", hour, scattered)
+    and (place == "in places" or @reaches(phrase, place, hour, widespread))
+    and opposites.all(
+      ((half, other)) => half != place or not @reaches(phrase, other, hour, scattered)
+    )
 }
 
-fn expect_supported(cells: [Cell], words: Str, has_sequel: Bool) {
-  covered = hours_covered(cells, level_in(words), words)
-  if words.ends_with("at first") {
-    expect covered[0]
-  } else if words.ends_with("later") {
-    expect covered[covered.size - 1]
-  } else if words.ends_with("for a time") {
-    expect covered.has(true)
-  } else if words.ends_with("at times") {
-    expect covered.count(it => it) >= 2
-  } else {
-    expect covered[..if has_sequel { covered.size.ceil_div(2) } else { covered.size }].all(it => it)
+// The first phrase that's widespread, or else the first that's scattered.
+fn Facts.headline(self, hour: Int) -> Int? {
+  for place in ["", "in places"] {
+    for phrase in 0..@phrases.size {
+      if @allows(phrase, place, hour) { return phrase }
+    }
   }
+
+  none
 }
+
+fn Facts.takes_over(self, phrase: Int, hour: Int) -> Bool {
+  hour > 0 and @headline(hour - 1) is some(previous) and previous != phrase
+}
+
+// ## What the text says
+
+// One clause. `place` and `timing` are its words for them, which may be "".
+data Statement { element: Element, phrase: Int, is_change: Bool, place: Text, timing: Text }
+
+// `peak` is the timing of its "widespread", if it has one.
+data Alert { extent: Statement, peak: Text? }
+
+fn split_ending(words: Str, endings: [Text]) -> (Text, Text) {
+  ending = endings.first_where(it => words.ends_with(" {it}")) else return (words, "")
+  (words.trim_suffix(" {ending}"), ending)
+}
+
+fn read_statement(wording: PhraseTable, text: Str) -> Statement {
+  (rest, timing) = split_ending(text, ["at first", "later", "for a time", "at times"])
+  (words, place) = split_ending(rest, opposites.map(it => it.0) + ["in places"])
+  for element in Element.all {
+    for phrase, entry in wording.phrases.of(element) {
+      if entry.words == words or entry.change == words {
+        return Statement { element, phrase, is_change: entry.words != words, place, timing }
+      }
+    }
+  }
+
+  panic("the table doesn't have {words}")
+}
+
+fn read_alert(wording: PhraseTable, text: Str) -> Alert {
+  (extent, peak) = text.cut_text(", widespread")
+  Alert { extent: read_statement(wording, extent), peak: peak.map(it => "{it.trim()}") }
+}
+
+// ## Checking one against the other
 
 // A warning's timing is exact, so it mustn't leave out an hour either.
-fn expect_timing(words: Str, hours: [Bool]) {
-  pattern = hours.chunks_by(it => it).map(run => if run[0] { "#" } else { "." }).join("")
-  timing = ["at first", "later", "for a time", "at times"].first_where(it => words.ends_with(it))
-  expect (timing else "") == match pattern {
+fn timing_of(hours: [Bool]) -> Text {
+  match hours.chunks_by(it => it).map(run => if run[0] { "#" } else { "." }).join("") {
     "#" => ""
     "#." => "at first"
     ".#" => "later"
@@ -121,49 +188,155 @@ fn expect_timing(words: Str, hours: [Bool]) {
   }
 }
 
-fn expect_warning(cells: [Cell], level: Int, warnings: [Str]) {
-  counts = List.filled_by(cells[0].levels.size, hour => count_at(cells, level, hour))
-  about = warnings.filter(words => level_in(words) == level)
-  expect about.size == if level >= 2 and counts.sum() > 0 { 1 } else { 0 }
+fn expect_warnings(facts: Facts, alerts: [Alert]) {
+  var hazards = List<Int>()
+  for phrase, entry in facts.phrases {
+    is_present = facts.each_hour(hour => facts.count(phrase, "", hour) > 0).has(true)
+    if entry.hazardous and is_present { hazards.push(phrase) }
+  }
 
-  (extent, peak) = (about.first() else return).cut_text(", ")
-  expect_timing(extent, counts.map(count => count > 0))
-  for hour, count in counts { expect count_at(half(cells, extent), level, hour) == count }
+  expect alerts.map(alert => alert.extent.phrase) == hazards
 
-  widespread = hours_covered(cells, level, "")
-  if extent.contains(" in ") {
-    expect (peak is not none) == widespread.has(true)
-    if peak is some(words) { expect_timing(words, widespread) }
-  } else {
-    expect_timing(extent, widespread)
+  for alert in alerts {
+    Statement { phrase, place, timing, is_change, .. } = alert.extent
+    expect not is_change
+    expect timing == timing_of(facts.each_hour(hour => facts.count(phrase, "", hour) > 0))
+    expect facts
+      .each_hour(hour => facts.count(phrase, place, hour) == facts.count(phrase, "", hour))
+      .all(it => it)
+
+    widespread = timing_of(facts.each_hour(hour => facts.allows(phrase, "", hour)))
+    expect (alert.peak else if place == "" { timing } else { "never" }) == widespread
+    if place == "" { expect alert.peak is none }
   }
 }
 
-test "the text is supported by the cells, and names every hazard" (
-  element: Element,
-  strokes: List<Stroke>,
-  area: Area,
-  annex: Area?,
-  hours: Ends,
-) {
-  var grid = Grid.new(Shape { columns: 5, rows: 5, hours: 5 })
-  calm = Stroke { hours: (0, 4), area: Area { columns: (0, 4), rows: (0, 4) }, level: 0 }
-  grid.apply(Element.all.map(it => calm.patch(it)) + strokes.map(stroke => stroke.patch(element)))
-  blocks = [area, annex else area].map(it => it.block())
-  cells = cells_of(grid, element, blocks, span(hours))
-
-  text = paragraph_for(grid, element, blocks, span(hours)).lower_ascii()
-  var warnings = List<Str>()
-  for sentence in text.trim_suffix(".").split_text(". ") {
-    if sentence.strip_prefix("warning: ") is some(rest) {
-      warnings = rest.split_text("; ").list()
-    } else if sentence != "nothing to report" {
-      clauses = sentence.split_text(", ").list()
-      for at, words in clauses {
-        expect_supported(cells, words, has_sequel: at + 1 < clauses.size)
-      }
-    }
+fn expect_supported(facts: Facts, said: Statement, has_sequel: Bool) {
+  Statement { phrase, place, timing, is_change, .. } = said
+  hours =
+    facts.each_hour(hour => facts.headline(hour) == phrase and facts.allows(phrase, place, hour))
+  final = hours.size - 1
+  expect match timing {
+    "at first" => hours[0] and final > 0
+    "later" => hours[final] and final > 0
+    "for a time" => final > 1 and hours[1..final].has(true)
+    "at times" => hours.count(it => it) >= 2
+    else => hours[..if has_sequel { hours.size.ceil_div(2) } else { hours.size }].all(it => it)
   }
 
-  for level in 0..names.size { expect_warning(cells, level, warnings) }
+  // Change words are for a clause that begins where another phrase ends, and only for that.
+  if facts.phrases[phrase].change is none { return }
+  may_begin = facts.each_hour(
+    hour => hours[hour] and match timing {
+      "" | "at first" => hour == 0
+      "later" => hour > 0 and hours[hour..].all(it => it)
+      "for a time" => 0 < hour < final
+      else => true
+    }
+  )
+
+  // Nothing can begin in the middle of a widespread spell.
+  expect facts
+    .each_hour(hour => {
+      may_begin[hour]
+        and not (place == "" and hour > 0 and hours[hour - 1])
+        and facts.takes_over(phrase, hour) == is_change
+    })
+    .has(true)
+}
+
+// `clauses` is empty if the element has no sentence.
+fn expect_sentence(facts: Facts, clauses: [Statement], alerts: [Alert]) {
+  for at, said in clauses {
+    expect_supported(facts, said, has_sequel: at + 1 < clauses.size)
+  }
+
+  // The opening and closing spells are worded, if only by a warning.
+  worded = if clauses.is_empty() { alerts.map(alert => alert.extent) } else { copy clauses }
+  for hour in [0, facts.cells[0].values.size - 1] {
+    if facts.headline(hour) is some(phrase) { expect worded.any(it => it.phrase == phrase) }
+  }
+}
+
+fn expect_true_text(scene: Scene, wording: PhraseTable, palette: Palette) {
+  text = scene.paragraph(wording, palette).lower_ascii()
+  var parts = text.trim_suffix(".").split_text(". ").list(), alerts = List<Alert>()
+  if text == "nothing to report." {
+    parts.clear()
+  } else if parts[0].strip_prefix("warning: ") is some(rest) {
+    alerts = rest.split_text("; ").map(it => read_alert(wording, it))
+    parts.remove(0)
+  }
+
+  sentences = parts.map(part => part.split_text(", ").map(it => read_statement(wording, it)))
+  expect alerts.map(alert => Int(alert.extent.element)).is_sorted()
+  expect sentences.map(it => it[0].element)
+    == Element.all.filter(element => sentences.any(it => it[0].element == element))
+
+  for element in Element.all {
+    facts = Facts {
+      cells: scene.cells(element, palette),
+      phrases: wording.phrases.of(element),
+      coverage: wording.coverage,
+    }
+
+    own_alerts = alerts.filter(alert => alert.extent.element == element)
+    clauses = sentences.filter(it => it[0].element == element).flat_map(it => it)
+    expect clauses.all(said => said.element == element)
+    expect_warnings(facts, own_alerts)
+    expect_sentence(facts, clauses, own_alerts)
+  }
+}
+
+// ## The phrase tables
+
+const setup_json: [u8] = embed "../example/setup.json"
+
+test "the example's text is supported by the cells, and names every hazard" (scene: Scene) {
+  palette: Palette = ByElement {
+    rain: [29, 30, 69, 70, 0],
+    wind: [19, 39, 62, 88, 89],
+    temperature: [10, -10, 0, 28, 38],
+  }
+
+  expect_true_text(scene, setup.Setup(json.decode<SetupFile>(setup_json)).wording, palette)
+}
+
+data Entry { levels: Ends, hazardous: Bool, has_change: Bool }
+
+// Each level is its own value. Wind's second phrase is "wind-1", and its change words "to-wind-1".
+fn expect_true_text_with(scene: Scene, entries: ByElement<List<Entry>>, coverage: Coverage) {
+  phrases: ByElement<Phrases> = by_element(element => {
+    List.filled_by(entries.of(element).size, at => {
+      Entry { levels, hazardous, has_change } = entries.of(element)[at]
+      Phrase {
+        words: "{element.name}-{at}",
+        at_least: i16(span(levels).first),
+        at_most: i16(span(levels).last),
+        hazardous,
+        change: if has_change { "to-{element.name}-{at}" } else { none },
+      }
+    })
+  })
+
+  expect_true_text(scene, PhraseTable { coverage, phrases }, by_element(_ => [0, 1, 2, 3, 4]))
+}
+
+test "so is the text from a phrase for each value" (scene: Scene, has_change: Bool) {
+  entries = [4, 3, 2, 1, 0].map(level => {
+    Entry { levels: (level, level), hazardous: level >= 2, has_change }
+  })
+
+  expect_true_text_with(scene, by_element(_ => entries), Coverage { widespread: 70, scattered: 30 })
+}
+
+type Entries = List<Entry> where it.size <= 6
+
+test "so is the text from any table, with its overlaps and gaps" (
+  scene: Scene,
+  entries: ByElement<Entries>,
+  shares: (Percent, Percent),
+) {
+  coverage = Coverage { widespread: max(shares.0, shares.1), scattered: min(shares.0, shares.1) }
+  expect_true_text_with(scene, by_element(element => entries.of(element)), coverage)
 }
