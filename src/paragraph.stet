@@ -2,7 +2,7 @@
 import unicode
 import ./elements { ByElement, Element, by_element }
 import ./outline { Clause, Timing, Warning }
-import ./phrases { Links, PhraseTable, Phrases }
+import ./phrases { Links, PhraseTable, Phrases, Words }
 import ./summary { Place, Summary }
 
 // The warnings come first, and then a sentence for each element.
@@ -19,7 +19,7 @@ pub fn compose(wording: PhraseTable, hours: [ByElement<Summary>]) -> Text {
     for warning in warnings { warning_texts.push(word_warning(links, known, warning)) }
 
     // A sentence is left out if it would only repeat a warning.
-    if not clauses.all(clause => warnings.any(warning => warning.extent == clause)) {
+    if not clauses.all(clause => warnings.any(warning => repeats(known, clause, warning))) {
       sentences.push(sentence(word_outline(links, known, clauses)))
     }
   }
@@ -29,6 +29,17 @@ pub fn compose(wording: PhraseTable, hours: [ByElement<Summary>]) -> Text {
   }
 
   if sentences.is_empty() { sentence(links.nothing) } else { sentences.join(" ") }
+}
+
+// Whether the clause would only say what the warning does. Their exact hours may differ.
+fn repeats(known: Phrases, clause: Clause, warning: Warning) -> Bool {
+  clause.mention == warning.extent.mention
+    and clause.timing() == warning.extent.timing()
+    and change_words(known, clause) is none
+}
+
+fn change_words(known: Phrases, clause: Clause) -> Words? {
+  if clause.is_change { known[clause.mention.phrase].change } else { none }
 }
 
 fn word_warning(links: Links, known: Phrases, warning: Warning) -> Text {
@@ -41,8 +52,7 @@ fn word_warning(links: Links, known: Phrases, warning: Warning) -> Text {
 fn word_outline(links: Links, known: Phrases, clauses: [Clause]) -> Text {
   var texts = List<Text>()
   for at, clause in clauses {
-    phrase = known[clause.mention.phrase]
-    words = if clause.is_change and phrase.change is some(change) { change } else { phrase.words }
+    words = change_words(known, clause) else known[clause.mention.phrase].words
 
     // A long opening spell needs no "at first", if the next clause says what becomes of it.
     is_understood = clause.timing() is :at_first

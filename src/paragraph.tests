@@ -83,6 +83,20 @@ test "a sentence doesn't just repeat a warning" {
   expect compose(english, [hour(wind: mostly(0).with_hazard(:widespread))]) == "Warning: gales."
 }
 
+test "nor does it when one hazard takes over from another, unless it has change words" {
+  hours = [0, 1].map(phrase => {
+    mention = Mention { phrase: u8(phrase), place: :widespread }
+    hour(temperature: Summary { headline: mention, hazards: [mention] })
+  })
+
+  var wording = english
+  wording.phrases.temperature[1] = Phrase { words: "heat", at_least: 38, hazardous: true }
+  expect compose(wording, hours) == "Warning: ice at first; heat later."
+
+  wording.phrases.temperature[1].change = "turning hot"
+  expect compose(wording, hours) == "Warning: ice at first; heat later. Ice, turning hot later."
+}
+
 test "the table can replace the linking words" {
   expect compose(english, [hour()]) == "Nothing to report."
   french = PhraseTable { ..english, links: Links { nothing: "état inconnu" } }

@@ -251,6 +251,14 @@ fn expect_sentence(facts: Facts, clauses: [Statement], alerts: [Alert]) {
     expect_supported(facts, said, has_sequel: at + 1 < clauses.size)
   }
 
+  // An opening spell with no timing is a long "at first".
+  is_news = clauses.any(said => {
+    timing: Text = if said.timing == "" and clauses.size > 1 { "at first" } else { said.timing }
+    not alerts.any(alert => alert.extent == Statement { ..said, timing })
+  })
+
+  expect clauses.is_empty() or is_news
+
   // The opening and closing spells are worded, if only by a warning.
   worded = if clauses.is_empty() { alerts.map(alert => alert.extent) } else { copy clauses }
   for hour in [0, facts.cells[0].values.size - 1] {
