@@ -22,7 +22,7 @@
 - Writing the value that a cell already has restarts nothing. Edits that land between two turns of a call's work restart it once, or not at all if they cancel out.
 - A call restarts for as long as edits keep changing its values. A paragraph that has been sent isn't sent again.
 - A district that's named twice in a request gets one call. Request names needn't be unique.
-- A client that closes its sending side still gets its answers. At shutdown, calls get 2 seconds to finish. An idle connection is closed after an hour.
+- A client that closes its sending side still gets its answers. At shutdown, calls get at least 2 seconds to finish, and the server exits within 4. An idle connection is closed after an hour.
 - Values are whole numbers: rain 0 to 100, wind 0 to 500 and temperature -200 to 400, in the phrase table's units.
 - A grid has at most 1,024 columns, 1,024 rows, 384 hours and 50 million cell-hours. A setup has at most 1,000 districts, and 50 phrases for each element. Names have up to 64 letters, digits, hyphens and underscores.
 - A line has at most 8 MiB, and an edit may write at most 100,000 more rows than all the grids have. A connection may have 2,000 unfinished calls, over at most 500 million cell-hours.

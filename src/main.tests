@@ -1,16 +1,19 @@
 // These tests run the real main on a simulated network and clock, so a wait takes no time and a
 // race can be repeated.
+import net
 import tasks
-import server/scenarios { checkpoint, send_sigterm, write_bytes }
+import server/scenarios { checkpoint, send_sigterm, wait, write_bytes }
 
 // The coast is columns 0-3 and the hills are columns 4-7, apart from the lake in their south-east.
 const setup_json: [u8] = embed "../example/setup.json"
 
-fn with_server(scenario: fn()) {
+fn with_server(scenario: fn()) { with_setup(setup_json, scenario) }
+
+fn with_setup(contents: [u8], scenario: fn()) {
   scenarios.run(
     main,
     settings: ["--listen", "127.0.0.1:8090", "--setup", "setup.json"],
-    files: [("setup.json", setup_json)],
+    files: [("setup.json", contents)],
     scenario,
   )
 }
@@ -190,5 +193,106 @@ test "a shutdown doesn't wait for an idle client" with scenarios {
     expect since.exit_codes() == [0]
     elapsed_ms = checkpoint().at - since.at
     expect elapsed_ms < 1000
+  })
+}
+
+test "an idle connection is closed after an hour" with scenarios {
+  with_server(() => {
+    expect send("a", "edit rain 0 0 0 1\n") == "edited 1\n"
+    wait(59m)
+    expect not write_bytes("a", "", 1s).is_closed()
+    wait(2m)
+    expect write_bytes("a", "", 1s).is_closed()
+  })
+}
+
+// ## A slow client
+// Work takes no time here, so calls only stay unfinished while their client isn't reading.
+
+const wordy_count = 200
+const long_words = "A".repeat(200)
+
+// One request's paragraphs are more than a socket holds.
+fn wordy_setup() -> Text {
+  districts = List.filled_by(wordy_count, i => {
+    `{"name": "NAME", "blocks": [{"columns": [0, 0], "rows": [0, 0]}]}`.replace("NAME", "d{i}")
+  })
+
+  `
+    {
+      "grid": {"columns": 8, "rows": 4, "hours": 12},
+      "districts": [DISTRICTS],
+      "wording": {
+        "coverage": {"widespread": 80, "scattered": 20},
+        "phrases": {"rain": [PHRASE], "wind": [PHRASE], "temperature": [PHRASE]}
+      }
+    }
+    `
+    .replace("DISTRICTS", districts.join(", "))
+    .replace("PHRASE", "\{\"words\": \"{long_words}\"}")
+}
+
+// Leaves the server sending the paragraphs of one request, with the calls of another unfinished.
+fn stall(edit client: listener.Connection) {
+  client.send(fair_day + "forecast short 0-3\nforecast long 0-11\n")
+  client.flush()
+  wait(1s)
+}
+
+fn expect_every_answer(edit client: listener.Connection) {
+  for line in ["edited 1", "accepted short {wordy_count}", "accepted long {wordy_count}"] {
+    expect client.read_line(1000) == line
+  }
+
+  text = "{long_words}. {long_words}. {long_words}."
+  for request in ["short", "long"] {
+    for i in 0..wordy_count {
+      expect client.read_line(1000) == "paragraph {request} d{i} 1 {text}"
+    }
+  }
+
+  expect client.read_line(1000) fails :closed
+}
+
+test "at shutdown, unfinished calls get 2 seconds" with scenarios {
+  with_setup(wordy_setup(), () => {
+    socket = net.connect("127.0.0.1", scenarios.port)
+    var client = listener.wrap_outgoing(socket.id(), 10s)
+    stall(edit client)
+
+    since = checkpoint()
+    _ = tasks.all(() => {
+      wait(2s)
+      expect since.exit_codes() == []
+      expect_every_answer(edit client)
+    }, send_sigterm)
+
+    expect since.exit_codes() == [0]
+  })
+}
+
+test "a client that never reads can't hold up a shutdown for more than 4 seconds" with scenarios {
+  with_setup(wordy_setup(), () => {
+    socket = net.connect("127.0.0.1", scenarios.port)
+    var client = listener.wrap_outgoing(socket.id(), 10s)
+    stall(edit client)
+
+    since = checkpoint()
+    send_sigterm()
+    expect since.exit_codes() == [0]
+    elapsed_ms = checkpoint().at - since.at
+    expect 2000 <= elapsed_ms <= 4000
+  })
+}
+
+test "a client that closes its sending side gets its answers, and holds nobody up" with scenarios {
+  with_setup(wordy_setup(), () => {
+    socket = net.connect("127.0.0.1", scenarios.port)
+    var client = listener.wrap_outgoing(socket.id(), 10s)
+    stall(edit client)
+
+    Net.shutdown(socket)
+    expect send("other", "get wind 0 0 0\n") == "values 1 5\n"
+    expect_every_answer(edit client)
   })
 }

@@ -22,7 +22,7 @@ const never_woken = tasks.Notify.new()
 pub const options: listener.Options = listener.Options {
   idle_timeout: 1h,  // A forecaster may think for a long time between edits.
   read_timeout: 60s,
-  shutdown_timeout: 4s,
+  shutdown_timeout: 4s,  // Unfinished calls get all but the last 0.6 s of this.
   limits: tasks.Limits { cpu: :per_slice(10s), memory: 512 << 20 },
   files_per_connection: 0,
   memory_per_connection: 1 << 20,
@@ -50,9 +50,11 @@ fn Session.next_line(edit self, edit connection: listener.Connection) -> List<u8
     return connection.read_line(max_line_size)
   }
 
+  // The connection isn't marked idle here, so a shutdown waits for its calls, and doesn't fail this
+  // read with :draining.
   connection.read_line_or(max_line_size, never_woken, () => true) catch reason {
     // A client that has closed its sending side, as nc does, still expects its paragraphs.
-    if reason is :closed | :draining {
+    if reason is :closed {
       while @calls is not none { @work(edit connection) }
       connection.mark_idle()
     }

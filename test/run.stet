@@ -103,5 +103,10 @@ fn main() {
 
   ask(edit editor, "x".repeat((8 << 20) + 1), "error line_too_long")
 
+  // So does one whose calls are unfinished at shutdown. They take a few tenths of a second.
+  last_socket = net.connect("127.0.0.1", port)
+  var last = listener.wrap_outgoing(last_socket.id(), 60s)
+  ask(edit last, "forecast night 1-24", "accepted night {district_count}")
   if exec.stop(server, :term, 10s) is not :exited(0) { panic("the server didn't stop cleanly") }
+  if answers(edit last) != expected_answers("night", "Dry. Mild.", []) { panic("wrong paragraphs") }
 }
