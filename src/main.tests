@@ -296,3 +296,151 @@ test "a client that closes its sending side gets its answers, and holds nobody u
     expect_every_answer(edit client)
   })
 }
+
+// ## Several workstations at once
+
+table Region | blocks: List<Text> {
+  coast      | ["0-3 0-3"]
+  hills      | ["4-7 0-1", "4-5 2-3"]
+  lake       | ["6-7 2-3"]
+}
+
+type Hour = Int where 0 <= it < 6
+
+data Target { regions: [Region; 3], ends: (Hour, Hour) }
+
+type Action = paint(Target, is_wet: Bool) | ask(Target) | ask_badly
+type Actions = List<Action> where it.size <= 6
+
+fn Target.hours(self) -> List<Int> {
+  first = min(@ends.0, @ends.1)
+  List.filled_by(max(@ends.0, @ends.1) - first + 1, at => first + at)
+}
+
+fn Target.span(self) -> Text { "{min(@ends.0, @ends.1)}-{max(@ends.0, @ends.1)}" }
+
+fn rain_patch(region: Region, hours: Str, is_wet: Bool) -> Text {
+  region.blocks.map(block => "rain {hours} {block} {if is_wet { 80 } else { 0 }}").join("; ")
+}
+
+fn Action.line(self, request: Str) -> Text {
+  match self {
+    :paint(it, is_wet) => {
+      "edit {it.regions.map(region => rain_patch(region, it.span(), is_wet)).join("; ")}\n"
+    }
+    :ask(it) => "forecast {request} {it.span()} {it.regions.map(region => region.name).join(" ")}\n"
+    :ask_badly => "forecast {request} 0-12\n"
+  }
+}
+
+// One client's actions, and what it was sent. It asks for a value before and after each action, so
+// that the versions there bound the one that the action met.
+data Transcript { actions: List<Action>, lines: List<Text> }
+
+fn play(client: Str, actions: [Action]) -> Transcript {
+  probe = "get wind 0 0 0\n"
+  commands = List.filled_by(actions.size, at => probe + actions[at].line("r{at}") + probe)
+  Transcript { actions, lines: send(client, commands.join("")).lines().map(line => "{line}") }
+}
+
+fn Transcript.replies(self) -> List<Text> {
+  @lines.filter(line => not (line.starts_with("paragraph ") or line.starts_with("restarted ")))
+}
+
+fn number_in(line: Str, at: Int) -> Int { line.words().get(at)?.to_int() else panic("no number") }
+
+// The edits, by the version that each made.
+type History = Map<Int, (Target, Bool)>
+
+// Whether it's wet in each of the hours, in one version of the grid.
+fn rain_in(history: History, version: Int, region: Region, hours: [Int]) -> List<Bool> {
+  hours.map(hour => {
+    var is_wet = false
+    for earlier in 2..=version {
+      (target, value) = history.get(earlier) else panic("no edit made that version")
+      if target.regions.has(region) and target.hours().has(hour) { is_wet = value }
+    }
+
+    is_wet
+  })
+}
+
+// What the server says of that rain while nobody else is using it.
+fn undisturbed_text(rain: [Bool]) -> Text {
+  patches = List.filled_by(rain.size, hour => rain_patch(:lake, "{hour}", rain[hour]))
+  reply = send("quiet", "edit {patches.join("; ")}\nforecast x 0-{rain.size - 1} lake\n")
+  reply.lines()[2].words().list()[4..].join(" ")
+}
+
+// Checks the lines about one call, which was accepted at one of the `versions`.
+fn expect_call(
+  history: History,
+  lines: [Text],
+  region: Region,
+  hours: [Int],
+  versions: (Int, Int),
+) {
+  expect lines.size > 0 and lines[lines.size - 1].starts_with("paragraph ")
+  answer = lines[lines.size - 1]
+
+  // It restarts only for a change in its own values, and isn't answered after one until it has.
+  var seen = List.filled_by(
+    versions.1 - versions.0 + 1,
+    at => rain_in(history, versions.0 + at, region, hours),
+  )
+  for line in lines[..lines.size - 1] {
+    now = rain_in(history, number_in(line, 3), region, hours)
+    expect line.starts_with("restarted ") and seen.any(before => before != now)
+    seen = [now]
+  }
+
+  rain = rain_in(history, number_in(answer, 3), region, hours)
+  expect seen.has(rain)
+  expect answer.words().list()[4..].join(" ") == undisturbed_text(rain)
+}
+
+fn expect_transcript(history: History, transcript: Transcript) {
+  replies = transcript.replies()
+  var line_count = replies.size
+  for at, action in transcript.actions {
+    [before, reply, after] = replies[3 * at..3 * at + 3] else panic("that's three")
+    versions = (number_in(before, 1), number_in(after, 1))
+    match action {
+      :paint(_, _) => expect versions.0 < number_in(reply, 1) <= versions.1
+      :ask_badly => expect reply == "error outside_grid"
+      :ask(target) => {
+        regions = Region.all.filter(region => target.regions.has(region))
+        expect reply == "accepted r{at} {regions.size}"
+        for region in regions {
+          lines = transcript.lines.filter(line => line.contains(" r{at} {region.name} "))
+          expect_call(history, lines, region, target.hours(), versions)
+          line_count += lines.size
+        }
+      }
+    }
+  }
+
+  expect transcript.lines.size == line_count
+}
+
+test "each call is answered once, from one grid, whatever three workstations do" (
+  scripts: [Actions; 3],
+) with scenarios {
+  with_server(() => {
+    _ = send("quiet", fair_day)
+    transcripts = simulate(only: [], () => tasks.map_index(3, i => play("client-{i}", scripts[i])))
+    var history = History()
+    for transcript in transcripts {
+      replies = transcript.replies()
+      expect replies.size == 3 * transcript.actions.size
+      for at, action in transcript.actions {
+        :paint(target, is_wet) = action else continue
+        version = number_in(replies[3 * at + 1], 1)
+        expect not history.has(version)
+        history[version] = (target, is_wet)
+      }
+    }
+
+    for transcript in transcripts { expect_transcript(history, transcript) }
+  })
+}

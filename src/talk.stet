@@ -66,16 +66,22 @@ fn Session.next_line(edit self, edit connection: listener.Connection) -> List<u8
 // Gives the calls a turn, sends what came of it, and lets the other connections run.
 fn Session.work(edit self, edit connection: listener.Connection) {
   edit calls = @calls else return
-
-  // Nothing waits between these two, so a call always finishes on the latest grid.
-  restarted = catch_up(edit calls)
-  answers = calls.take_turn(cells_per_turn)
-
-  version = calls.grid.version
+  lines = advance(edit calls)
   if calls.is_empty() { @calls = none }
-  connection.send(restarted + answers.map(answer => answer_line(answer, version)).join(""))
+  connection.send(lines)
   connection.flush()
   if tasks.sleep(0s) is not :woke { fail listener.EndReason.aborted }
+}
+
+// Returns a line about each call that restarts or finishes.
+fn advance(edit calls: Calls) -> Text uses Latest, tasks {
+  // Nothing here waits and lets an edit in, so a call always finishes on the latest grid.
+  claim never uses tasks except [shared_state.read]
+  claim before Calls.take_turn { catch_up returned _ }
+
+  restarted = catch_up(edit calls)
+  answers = calls.take_turn(cells_per_turn)
+  restarted + answers.map(answer => answer_line(answer, calls.grid.version)).join("")
 }
 
 // Restarts the calls that have been touched by edits, and returns a line about each.
