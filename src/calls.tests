@@ -124,3 +124,12 @@ test "calls past a quota are all refused" {
   calls.add(List.filled(10, large))
   expect calls.add([small]) fails Refusal.too_many_calls
 }
+
+test "a connection may have 2,000 calls, and another once one has finished" {
+  var calls = Calls(wording(), zeros())
+  call = call_for("a", :center, span(0, 0))
+  calls.add(List.filled(2000, call))
+  expect calls.add([call]) fails Refusal.too_many_calls
+  expect calls.take_turn(1).size == 1
+  calls.add([call])
+}

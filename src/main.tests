@@ -132,6 +132,13 @@ test "a refused command says why, and changes nothing" with scenarios {
       ("edit rain 0 0 0-4 1", "outside_grid"),
       ("edit rain 0 0 0 101", "bad_value"),
       ("edit wind 0 0 0 -1", "bad_value"),
+      ("edit wind 0 0 0 501", "bad_value"),
+      ("edit rain 0 0 0 -1", "bad_value"),
+      ("edit temperature 0 0 0 -201", "bad_value"),
+      ("edit temperature 0 0 0 401", "bad_value"),
+      ("edit rain 1-0 0 0 1", "bad_syntax"),
+      ("edit rain 0 0", "bad_syntax"),
+      ("districts coast", "bad_syntax"),
       ("edit rain 0 0 0 1.5", "bad_value"),
       ("edit rain 0 0 0", "wrong_value_count"),
       ("edit rain 0 0-2 0 1 2", "wrong_value_count"),
@@ -150,6 +157,15 @@ test "a refused command says why, and changes nothing" with scenarios {
     }
 
     expect send("a", "get rain 0 0 0\n") == "values 0 .\n"
+  })
+}
+
+test "each element takes the ends of its range" with scenarios {
+  with_server(() => {
+    for (element, ends) in [("rain", "0 100"), ("wind", "0 500"), ("temperature", "-200 400")] {
+      _ = send("a", "edit {element} 0 0-1 0 {ends}\n")
+      expect send("a", "get {element} 0 0-1 0\n").ends_with(" {ends}\n")
+    }
   })
 }
 

@@ -101,6 +101,7 @@ fn main() {
   check(next_line(edit reader), "accepted day {district_count}")
   if answers(edit reader) != expected_answers("day", "Dry. Mild.", []) { panic("wrong paragraphs") }
 
+  ask(edit editor, "get wind 0 0 0".pad_end(8 << 20), "values 3 70")
   ask(edit editor, "x".repeat((8 << 20) + 1), "error line_too_long")
 
   // So does one whose calls are unfinished at shutdown. They take a few tenths of a second.
