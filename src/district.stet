@@ -12,10 +12,37 @@ pub fn Run.is_inside(self, shape: Shape) -> Bool {
 
 pub type District {
   pub readonly name: Text,
-  pub readonly runs: List<Run>,  // These have each cell once.
+  pub readonly runs: List<Run>,
   pub readonly cell_count: Size,
   bounds: Block,
 } where runs.size <= max_side * max_side
+  claim are_in_order(@runs)
+  claim every run in @runs {
+    @bounds.has(run.row, run.columns.first) and @bounds.has(run.row, run.columns.last)
+  }
+
+  // No smaller block would hold the cells.
+  claim any run in @runs { run.row == @bounds.rows.first }
+  claim any run in @runs { run.row == @bounds.rows.last }
+  claim any run in @runs { run.columns.first == @bounds.columns.first }
+  claim any run in @runs { run.columns.last == @bounds.columns.last }
+
+// Each run ends before the next begins, so no cell is counted twice.
+spec fn are_in_order(runs: [Run]) -> Bool {
+  every later in 0..runs.size, earlier in 0..later {
+    runs[earlier].row < runs[later].row
+      or (runs[earlier].row == runs[later].row
+        and runs[earlier].columns.last < runs[later].columns.first)
+  }
+}
+
+spec fn hold(runs: [Run], row: Int, column: Int) -> Bool {
+  any run in runs {
+    run.row == row and run.columns.first <= column <= run.columns.last
+  }
+}
+
+pub spec fn District.has(self, row: Int, column: Int) -> Bool { hold(@runs, row, column) }
 
 // Where a cell is along one axis. A middle row or column belongs to neither half.
 pub type Position = before | middle | after
@@ -27,15 +54,23 @@ pub data Reading { value: Value, north_to_south: Position, west_to_east: Positio
 pub fn District.new(name: Str, blocks: [Block]) -> District {
   require not blocks.is_empty()
 
+  claim every row: Index, column: Index {
+    result.has(row, column) == any block in blocks { block.has(row, column) }
+  }
+
   bounds = Block {
     columns: span_around(blocks.map(block => block.columns)),
     rows: span_around(blocks.map(block => block.rows)),
   }
 
   var runs = List<Run>()
-  for row in bounds.rows.first..=bounds.rows.last {
-    spans = blocks.filter(block => block.rows.has(row)).map(block => block.columns)
-    for columns in merged(spans) { runs.push(Run { row, columns }) }
+  for row in bounds.rows.first..bounds.rows.last + 1 {
+    invariant are_in_order(runs) and every run in runs { bounds.rows.first <= run.row < row }
+    invariant every y: Index, x: Index {
+      hold(runs, y, x) == (y < row and any block in blocks { block.has(y, x) })
+    }
+
+    runs.append(runs_in(blocks, row))
   }
 
   District { name, runs, cell_count: runs.sum(run => run.columns.size()), bounds }
@@ -43,7 +78,21 @@ pub fn District.new(name: Str, blocks: [Block]) -> District {
 
 pub fn District.is_inside(self, shape: Shape) -> Bool { @runs.all(run => run.is_inside(shape)) }
 
+fn runs_in(blocks: [Block], row: Index) -> List<Run> {
+  claim are_in_order(result) and every run in result { run.row == row }
+  claim every column: Index {
+    hold(result, row, column) == any block in blocks { block.has(row, column) }
+  }
+
+  spans = blocks.filter(block => block.rows.has(row)).map(block => block.columns)
+  merged(spans).map(columns => Run { row, columns })
+}
+
 fn span_around(spans: [Span]) -> Span {
+  claim every span in spans { result.first <= span.first and span.last <= result.last }
+  claim any span in spans { span.first == result.first }
+  claim any span in spans { span.last == result.last }
+
   var whole = spans[0]
   for span in spans { whole = whole.joined(span) }
   whole
@@ -51,8 +100,16 @@ fn span_around(spans: [Span]) -> Span {
 
 // Joins the spans that overlap or touch.
 fn merged(spans: [Span]) -> List<Span> {
+  claim are_apart(result)
+  claim every index: Index { spans_have(result, index) == spans_have(spans, index) }
+
   var apart = List<Span>()
-  for span in spans.sorted_by(span => span.first) {
+  sorted = spans.sorted_by(span => span.first)
+  for at, span in sorted {
+    invariant are_apart(apart)
+    invariant every done in apart, left in at..sorted.size { done.first <= sorted[left].first }
+    invariant every index: Index { spans_have(apart, index) == spans_have(sorted[..at], index) }
+
     if apart.last() is some(previous) and span.first <= previous.last + 1 {
       apart[apart.size - 1] = previous.joined(span)
     } else {
@@ -61,6 +118,14 @@ fn merged(spans: [Span]) -> List<Span> {
   }
 
   apart
+}
+
+spec fn are_apart(spans: [Span]) -> Bool {
+  every later in 0..spans.size, earlier in 0..later { spans[earlier].last < spans[later].first }
+}
+
+spec fn spans_have(spans: [Span], index: Int) -> Bool {
+  any span in spans { span.first <= index <= span.last }
 }
 
 // Pairs the cells' values, which are in the order of `runs`, with their positions. Returns none if

@@ -39,6 +39,10 @@ pub data Block { columns: Span, rows: Span }
 
 pub fn Block.cell_count(self) -> Int { @columns.size() * @rows.size() }
 
+pub spec fn Block.has(self, row: Int, column: Int) -> Bool {
+  @rows.first <= row <= @rows.last and @columns.first <= column <= @columns.last
+}
+
 pub fn Shape.has_block(self, block: Block) -> Bool {
   block.columns.last < @columns and block.rows.last < @rows
 }
