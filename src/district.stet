@@ -44,11 +44,60 @@ spec fn hold(runs: [Run], row: Int, column: Int) -> Bool {
 
 pub spec fn District.has(self, row: Int, column: Int) -> Bool { hold(@runs, row, column) }
 
+pub spec data Cell { row: Int, column: Int }
+
+// The runs' cells, one by one.
+pub spec fn cells_in(runs: [Run]) -> [Cell] {
+  claim result.size <= runs.size * max_side
+  claim every cell: Cell { result.has(cell) == hold(runs, cell.row, cell.column) }
+
+  last = runs.last() else return []
+  cells_in(runs[..runs.size - 1]) + last.cells()
+}
+
+spec fn Run.cells(self) -> [Cell] {
+  claim every cell: Cell { result.has(cell) == hold([self], cell.row, cell.column) } by {
+    prove if hold([self], cell.row, cell.column) { result[cell.column - @columns.first] == cell }
+  }
+
+  range_list(@columns.first, @columns.last + 1).map(column => Cell { row: @row, column })
+}
+
+// No cell counts twice toward a threshold.
+pub proof fn cells_differ(district: District) {
+  spec cells = cells_in(district.runs)
+  claim every later in 0..cells.size, earlier in 0..later { cells[earlier] != cells[later] }
+
+  cells_of_runs_differ(district.runs)
+}
+
+proof fn cells_of_runs_differ(runs: [Run]) {
+  require are_in_order(runs)
+
+  spec cells = cells_in(runs)
+  claim every later in 0..cells.size, earlier in 0..later { cells[earlier] != cells[later] }
+
+  if runs.size > 0 { cells_of_runs_differ(runs[..runs.size - 1]) }
+}
+
 // Where a cell is along one axis. A middle row or column belongs to neither half.
 pub type Position = before | middle | after
 
 // One cell's value, and where it is in its district.
 pub data Reading { value: Value, north_to_south: Position, west_to_east: Position }
+
+pub spec fn District.reading(self, cell: Cell, value: Value) -> Reading {
+  Reading {
+    value,
+    north_to_south: side_of(@bounds.rows, cell.row),
+    west_to_east: side_of(@bounds.columns, cell.column),
+  }
+}
+
+spec fn side_of(span: Span, index: Int) -> Position {
+  if 2 * index == span.first + span.last { return :middle }
+  if 2 * index < span.first + span.last { :before } else { :after }
+}
 
 // The blocks may overlap.
 pub fn District.new(name: Str, blocks: [Block]) -> District {
@@ -131,11 +180,31 @@ spec fn spans_have(spans: [Span], index: Int) -> Bool {
 // Pairs the cells' values, which are in the order of `runs`, with their positions. Returns none if
 // a cell has no value.
 pub fn District.readings(self, values: [Value?]) -> List<Reading>? {
+  spec cells = cells_in(@runs)
+  claim if values.size == cells.size { (result is none) == values.has(none) }
+  claim if result is some(found) {
+    found.size == cells.size <= values.size and every at, reading in found {
+      values[at] is some(value) and reading == @reading(cells[at], value)
+    }
+  }
+
   var readings = List<Reading>()
   readings.reserve(values.size)
-  for run in @runs {
+  for at, run in @runs {
+    invariant readings.size == cells_in(@runs[..at]).size <= values.size
+    invariant every done, reading in readings {
+      values[done] is some(value) and reading == @reading(cells_in(@runs[..at])[done], value)
+    }
+
     north_to_south = position_in(@bounds.rows, run.row)
-    for column in run.columns.first..=run.columns.last {
+    for column in run.columns.first..run.columns.last + 1 {
+      invariant readings.size
+        == cells_in(@runs[..at]).size + column - run.columns.first
+        <= values.size
+      invariant every done, reading in readings {
+        values[done] is some(value) and reading == @reading(cells_in(@runs[..at + 1])[done], value)
+      }
+
       value = try values[readings.size]
       west_to_east = position_in(@bounds.columns, column)
       readings.push(Reading { value, north_to_south, west_to_east })

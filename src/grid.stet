@@ -1,6 +1,6 @@
 // The forecasters' hourly grids. A copy of a Grid is a cheap snapshot, since it shares every row
 // of cells with the original until an edit replaces that row.
-import ./district { District, Run }
+import ./district { Cell, District, Run, cells_in }
 import ./elements { ByElement, Element, Value, by_element }
 import ./refusal { Refusal }
 import ./shape { Block, Index, Shape, Span }
@@ -43,6 +43,13 @@ pub fn Grid.cells(self, element: Element, hour: Int, row: Index, columns: Span) 
   @layers.of(element)[hour][row].cells[columns.first..columns.last + 1]
 }
 
+// One cell's value. There's none outside the grid.
+pub spec fn Grid.value(self, element: Element, hour: Int, cell: Cell) -> Value? {
+  layer = try @layers.of(element).get(hour)
+  row = try layer.value.get(cell.row)
+  try row.cells.value.get(cell.column)
+}
+
 // A district's values at one hour, in the order of its runs.
 pub type Values = ByElement<List<Value?>>
 
@@ -50,6 +57,9 @@ pub fn Grid.values(self, district: District, hour: Int) -> Values {
   proved require 0 <= hour < @shape.hours and district.is_inside(@shape)
 
   claim never panics
+  claim every element: Element {
+    result.of(element) == cells_in(district.runs).map(cell => @value(element, hour, cell))
+  }
 
   by_element(element => @values_of(element, district, hour))
 }
@@ -70,6 +80,7 @@ spec fn Grid.joined_cells(self, element: Element, hour: Int, runs: [Run]) -> [Va
   require 0 <= hour < @shape.hours and every run in runs { run.is_inside(@shape) }
 
   claim result.size <= runs.size * shape.max_side
+  claim result == cells_in(runs).map(cell => @value(element, hour, cell))
 
   last = runs.last() else return []
   @joined_cells(element, hour, runs[..runs.size - 1])
