@@ -5,18 +5,32 @@ import ./outline { Clause, Timing, Warning }
 import ./phrases { Links, PhraseTable, Phrases, Words }
 import ./summary { Place, Summary }
 
-// The warnings come first, and then a sentence for each element.
+// What's chosen to be said of one element.
+pub data Topic { warnings: List<Warning>, clauses: List<Clause> }
+
 pub fn compose(wording: PhraseTable, hours: [ByElement<Summary>]) -> Text {
   require not hours.is_empty()
 
+  word(wording, by_element(element => topic(hours.map(hour => hour.of(element)))))
+}
+
+fn topic(summaries: [Summary]) -> Topic {
+  Topic { warnings: outline.warnings(summaries), clauses: outline.outline(summaries) }
+}
+
+// The warnings come first, and then a sentence for each element.
+pub fn word(wording: PhraseTable, topics: ByElement<Topic>) -> Text {
+  claim names_warnings(result, wording, topics)
+
   links = wording.links
-  var warning_texts = List<Text>(), sentences = List<Text>()
+  var sentences = List<Text>()
+  if warning_sentence(wording, topics) is some(text) { sentences.push(text) }
+  spec opening = sentences
   for element in Element.all {
+    invariant opening.is_prefix_of(sentences)
+
     known = wording.phrases.of(element)
-    summaries = hours.map(hour => hour.of(element))
-    warnings = outline.warnings(summaries)
-    clauses = outline.outline(summaries)
-    for warning in warnings { warning_texts.push(word_warning(links, known, warning)) }
+    Topic { warnings, clauses } = topics.of(element)
 
     // A sentence is left out if it would only repeat a warning.
     if not clauses.all(clause => warnings.any(warning => repeats(known, clause, warning))) {
@@ -24,11 +38,59 @@ pub fn compose(wording: PhraseTable, hours: [ByElement<Summary>]) -> Text {
     }
   }
 
-  if not warning_texts.is_empty() {
-    sentences.insert(0, sentence("{links.warning} {warning_texts.join("; ")}"))
+  if sentences.is_empty() { return sentence(links.nothing) }
+  prove every element in Element.all, warning in topics.of(element).warnings {
+    names(sentences.join(" "), wording.phrases.of(element), warning)
+  } by {
+    prove names(sentences[0], wording.phrases.of(element), warning)
+    joining_keeps(sentences, " ", wording.phrases.of(element)[warning.extent.mention.phrase].words)
   }
 
-  if sentences.is_empty() { sentence(links.nothing) } else { sentences.join(" ") }
+  sentences.join(" ")
+}
+
+// The text has the words of every hazard that's warned of.
+pub spec fn names_warnings(text: [u8], wording: PhraseTable, topics: ByElement<Topic>) -> Bool {
+  every element in Element.all, warning in topics.of(element).warnings {
+    names(text, wording.phrases.of(element), warning)
+  }
+}
+
+spec fn names(text: [u8], known: Phrases, warning: Warning) -> Bool {
+  known.get(warning.extent.mention.phrase) is some(phrase) and text.contains(phrase.words)
+}
+
+// Returns none if there's nothing to warn of.
+fn warning_sentence(wording: PhraseTable, topics: ByElement<Topic>) -> Text? {
+  claim (result is none) == every element: Element { topics.of(element).warnings.is_empty() }
+  claim if result is some(text) { names_warnings(text, wording, topics) }
+
+  links = wording.links
+  var texts = List<Text>()
+  for at, element in Element.all {
+    invariant texts.is_empty()
+      == every done in Element.all[..at] { topics.of(done).warnings.is_empty() }
+    invariant every done in Element.all[..at], warning in topics.of(done).warnings {
+      any text in texts { names(text, wording.phrases.of(done), warning) }
+    }
+
+    known = wording.phrases.of(element)
+    texts.append(topics.of(element).warnings.map(warning => word_warning(links, known, warning)))
+  }
+
+  if texts.is_empty() { return none }
+  opening = "{capitalized(links.warning)} "
+  list = texts.join("; ")
+  text = "{opening}{list}."
+  prove every element in Element.all, warning in topics.of(element).warnings {
+    names(text, wording.phrases.of(element), warning)
+  } by {
+    spec words = wording.phrases.of(element)[warning.extent.mention.phrase].words
+    joining_keeps(texts, "; ", words)
+    surrounding_keeps(opening, list, ".", words)
+  }
+
+  text
 }
 
 // Whether the clause would only say what the warning does. Their exact hours may differ.
@@ -43,6 +105,8 @@ fn change_words(known: Phrases, clause: Clause) -> Words? {
 }
 
 fn word_warning(links: Links, known: Phrases, warning: Warning) -> Text {
+  claim names(result, known, warning)
+
   Warning { extent, peak } = warning
   text = qualified(links, known[extent.mention.phrase].words, extent.mention.place, extent.timing())
   worst = peak else return text
@@ -67,6 +131,8 @@ fn word_outline(links: Links, known: Phrases, clauses: [Clause]) -> Text {
 
 // Adds where and when to a phrase.
 fn qualified(links: Links, words: Str, place: Place, timing: Timing) -> Text {
+  claim appears_at(result, words, 0)
+
   place_words = match place {
     :widespread => ""
     :north => " {links.north}"
@@ -87,7 +153,38 @@ fn qualified(links: Links, words: Str, place: Place, timing: Timing) -> Text {
   "{words}{place_words}{timing_words}"
 }
 
-fn sentence(text: Str) -> Text {
+fn sentence(text: Str) -> Text { "{capitalized(text)}." }
+
+fn capitalized(text: Str) -> Text {
   first = text.chars.first() else panic("a phrase isn't blank")
-  "{unicode.title_char(first)}{text[first.utf8_size()..]}."
+  "{unicode.title_char(first)}{text[first.utf8_size()..]}"
+}
+
+// ## Words aren't lost when texts are put together
+
+proof fn surrounding_keeps(before: [u8], text: [u8], after: [u8], words: [u8]) {
+  require text.contains(words)
+
+  claim (before + text + after).contains(words)
+
+  prove every at in 0..=text.size {
+    if appears_at(text, words, at) { appears_at(before + text + after, words, before.size + at) }
+  }
+}
+
+proof fn joining_keeps(texts: [[u8]], separator: [u8], words: [u8]) {
+  require any text in texts { text.contains(words) }
+
+  claim texts.join(separator).contains(words)
+
+  if texts.size > 1 {
+    earlier = texts[..texts.size - 1]
+    last = texts[texts.size - 1]
+    if last.contains(words) {
+      surrounding_keeps(earlier.join(separator) + separator, last, [], words)
+    } else {
+      joining_keeps(earlier, separator, words)
+      surrounding_keeps([], earlier.join(separator), separator + last, words)
+    }
+  }
 }
