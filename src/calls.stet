@@ -1,14 +1,15 @@
 // One connection's unfinished calls. A call asks for one district's paragraph, and is worked on an
 // hour at a time, in turn with the others, so a short one doesn't wait for a long one.
-import ./district { District }
+import ./district { District, cells_in }
 import ./elements { ByElement, Element }
 import ./grid { Comparison, Grid }
-import ./paragraph
+import ./paragraph { Topic }
 import ./phrases { PhraseTable }
 import ./refusal { Refusal }
 import ./setup { Name }
 import ./shape { Shape, Span }
 import ./summary { Summary, summarize }
+import ./support { Subject, describes }
 
 // These bound a connection's memory, and the time that it takes to check its calls after an edit.
 const max_calls = 2 * setup.max_districts
@@ -43,9 +44,18 @@ spec fn is_current(progress: Progress, wording: PhraseTable, grid: Grid) -> Bool
   call.is_inside(grid.shape)
     and summaries.size < call.hours.size()
     and every at, hour in summaries {
-      hour
-        == summarize_hour(wording, call.district, grid.values(call.district, call.hours.first + at))
+      is_summary_of(hour, wording, call.district, grid.values(call.district, call.hours.first + at))
     }
+}
+
+spec fn is_summary_of(
+  summary: HourSummary,
+  wording: PhraseTable,
+  district: District,
+  values: grid.Values,
+) -> Bool {
+  summarize_hour(wording, district, values) returns _
+    and summary == summarize_hour(wording, district, values)
 }
 
 // The answer is the one that reading every hour from this grid gives.
@@ -57,6 +67,15 @@ spec fn comes_from(answer: Answer, wording: PhraseTable, grid: Grid) -> Bool {
       range_list(0, hours.size())
         .map(at => summarize_hour(wording, district, grid.values(district, hours.first + at))),
     )
+}
+
+// What the answer has to be for these cells, without regard to how it's worked out.
+spec fn is_true_of(answer: Answer, wording: PhraseTable, grid: Grid) -> Bool {
+  subject = Subject { grid, district: answer.call.district.value, hours: answer.call.hours }
+  text = answer.paragraph else return subject.has_gap()
+  not subject.has_gap()
+    and subject.supports_text(wording, text)
+    and subject.has_hazards_named(wording, text)
 }
 
 spec fn Calls.times_waiting(self, call: Call) -> Int { @unfinished.count(it => it.call == call) }
@@ -138,6 +157,7 @@ pub fn Calls.catch_up(edit self, take latest: Grid) -> List<Call> {
 // goes on from there. Returns the answers of the calls that finished.
 pub fn Calls.take_turn(edit self, cell_budget: Int) -> List<Answer> {
   claim @grid == old @grid and every answer in result { comes_from(answer, @wording, @grid) }
+  claim @wording == old @wording and every answer in result { is_true_of(answer, @wording, @grid) }
   claim every call: Call {
     (old self).times_waiting(call) == @times_waiting(call) + result.count(it => it.call == call)
   }
@@ -156,6 +176,7 @@ pub fn Calls.take_turn(edit self, cell_budget: Int) -> List<Answer> {
 fn Calls.step(edit self) -> Answer? {
   claim identical(@grid, old @grid) and identical(@wording, old @wording)
   claim if result is some(answer) { comes_from(answer, @wording, @grid) }
+  claim if result is some(answer) { is_true_of(answer, @wording, @grid) }
   claim every call: Call {
     (old self).times_waiting(call)
       == @times_waiting(call) + if result?.call == call { 1 } else { 0 }
@@ -172,7 +193,16 @@ fn Calls.step(edit self) -> Answer? {
     return none
   }
 
-  Answer { call, paragraph: paragraph_from(@wording, progress.summaries) }
+  spec subject = Subject { grid: @grid, district: call.district.value, hours: call.hours }
+  prove every at, summary in progress.summaries {
+    sums_up(summary, @wording, subject, call.hours.first + at)
+  } by {
+    hour_is_summed_up(summary, @wording, subject, call.hours.first + at)
+  }
+
+  answer = Answer { call, paragraph: paragraph_from(@wording, progress.summaries) }
+  proof answer_is_true(answer, progress.summaries, @wording, @grid)
+  answer
 }
 
 fn summarize_hour(wording: PhraseTable, district: District, values: grid.Values) -> HourSummary {
@@ -210,5 +240,86 @@ spec fn has_changed(call: Call, before: Grid, after: Grid) -> Bool {
   any hour in call.hours.first..=call.hours.last, element in Element.all, run in call.district.runs {
     before.cells(element, hour, run.row, run.columns)
       != after.cells(element, hour, run.row, run.columns)
+  }
+}
+
+// ## From the cells to the answer
+
+// The summary is none just if a cell has no value at that hour, and otherwise describes the cells.
+spec fn sums_up(summary: HourSummary, wording: PhraseTable, subject: Subject, hour: Int) -> Bool {
+  (summary is none) == (any element in Element.all, cell in cells_in(subject.district.runs) {
+    subject.grid.value(element, hour, cell) is none
+  })
+    and if summary is some(found) {
+      every element: Element {
+        describes(
+          found.of(element),
+          wording.coverage,
+          wording.phrases.of(element),
+          subject.readings(element, hour),
+        )
+      }
+    }
+}
+
+proof fn hour_is_summed_up(
+  summary: HourSummary,
+  wording: PhraseTable,
+  subject: Subject,
+  hour: Size,
+) {
+  require hour < subject.grid.shape.hours and subject.district.is_inside(subject.grid.shape)
+  require is_summary_of(
+    summary,
+    wording,
+    subject.district,
+    subject.grid.values(subject.district, hour),
+  )
+
+  claim sums_up(summary, wording, subject, hour)
+
+  values = subject.grid.values(subject.district, hour)
+  prove every element: Element {
+    if subject.district.readings(values.of(element)) is some(readings) {
+      readings == subject.readings(element, hour)
+    }
+  }
+}
+
+proof fn answer_is_true(
+  answer: Answer,
+  summaries: [HourSummary],
+  wording: PhraseTable,
+  grid: Grid,
+) {
+  spec subject = Subject { grid, district: answer.call.district.value, hours: answer.call.hours }
+
+  require summaries.size == subject.hours.size()
+  require every at, summary in summaries {
+    sums_up(summary, wording, subject, subject.hours.first + at)
+  }
+
+  require answer.paragraph == paragraph_from(wording, summaries)
+
+  claim is_true_of(answer, wording, grid)
+
+  prove subject.has_gap() == summaries.has(none)
+  if answer.paragraph is some(text) {
+    hours = summaries.filter_map(hour => hour)
+    prove hours.size == summaries.size and every at, hour in hours { summaries[at] == hour }
+    prove every element: Element {
+      subject.weather(wording, element).is_summed_up_by(hours.map(hour => hour.of(element)))
+    }
+
+    prove subject.supports_text(wording, text)
+    prove every topics: ByElement<Topic> {
+      if paragraph.names_warnings(text, wording, topics) and every element: Element {
+        subject.weather(wording, element).bears_out(topics.of(element))
+      } {
+        subject.has_hazards_named(wording, text)
+      }
+    } by {
+      support.hazards_are_named(subject, wording, topics, text)
+    }
   }
 }

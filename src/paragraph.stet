@@ -4,6 +4,7 @@ import ./elements { ByElement, Element, by_element }
 import ./outline { Clause, Timing, Warning }
 import ./phrases { Links, PhraseTable, Phrases, Words }
 import ./summary { Place, Summary }
+import ./support { Weather }
 
 // What's chosen to be said of one element.
 pub data Topic { warnings: List<Warning>, clauses: List<Clause> }
@@ -11,10 +12,28 @@ pub data Topic { warnings: List<Warning>, clauses: List<Clause> }
 pub fn compose(wording: PhraseTable, hours: [ByElement<Summary>]) -> Text {
   require not hours.is_empty()
 
-  word(wording, by_element(element => topic(hours.map(hour => hour.of(element)))))
+  claim any topics: ByElement<Topic> {
+    result == word(wording, topics)
+      and names_warnings(result, wording, topics)
+      and every element: Element {
+        follows_from(topics.of(element), hours.map(hour => hour.of(element)))
+      }
+  }
+
+  topics = by_element(element => topic(hours.map(hour => hour.of(element))))
+  word(wording, topics)
+}
+
+// The topic is true of any weather that the summaries are true of.
+pub spec fn follows_from(topic: Topic, summaries: [Summary]) -> Bool {
+  every weather: Weather {
+    if weather.is_summed_up_by(summaries) { weather.bears_out(topic) }
+  }
 }
 
 fn topic(summaries: [Summary]) -> Topic {
+  claim follows_from(result, summaries)
+
   Topic { warnings: outline.warnings(summaries), clauses: outline.outline(summaries) }
 }
 

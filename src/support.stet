@@ -1,8 +1,13 @@
 // What it means for the grid to support a phrase. The claims use these terms, and the code that
 // chooses phrases doesn't, so that one slip can't change both.
-import ./district { Reading }
-import ./phrases { Coverage, Phrase }
-import ./summary { Place }
+import ./phrases { Coverage, Phrase, PhraseTable, Phrases }
+import ./outline { Clause, Warning, warns_of }
+import ./paragraph { Topic }
+import ./summary { Place, Summary }
+import ./district { Cell, District, Reading, cells_in }
+import ./elements { ByElement, Element }
+import ./grid { Grid }
+import ./shape { Span }
 
 pub spec fn fits(phrase: Phrase, reading: Reading) -> Bool {
   phrase.at_least <= reading.value <= phrase.at_most
@@ -71,4 +76,186 @@ pub spec fn supports_warning(
         if fits(phrase, reading) { is_in(place, reading) }
       }
     }
+}
+
+// The summary is true of the readings, and leaves out no hazard.
+pub spec fn describes(
+  summary: Summary,
+  coverage: Coverage,
+  known: Phrases,
+  readings: [Reading],
+) -> Bool {
+  (if summary.headline is some(it) {
+    it.phrase < known.size and supports(coverage, known[it.phrase], it.place, readings)
+  } else {
+    every phrase in known { not covers(phrase, :scattered, coverage.scattered, readings) }
+  })
+    and (every it in summary.hazards {
+      it.phrase < known.size and supports_warning(coverage, known[it.phrase], it.place, readings)
+    })
+    and every at, phrase in known {
+      if is_hazard(phrase, readings) {
+        any it in summary.hazards { it.phrase == at }
+      }
+    }
+}
+
+// ## Through the hours of a call
+
+// One element in a district, with a list of readings for each of a call's hours.
+pub spec data Weather { coverage: Coverage, known: Phrases, hourly: List<List<Reading>> }
+
+// All that's said is supported, and nothing is left out that has to be said.
+pub spec fn Weather.bears_out(self, topic: Topic) -> Bool {
+  (every clause in topic.clauses { @supports_clause(clause) and @supports_change(clause) })
+    and (every warning in topic.warnings { @supports_both_parts(warning) })
+    and @is_warned_of(topic.warnings)
+    and @is_worded_at(0, topic.clauses)
+    and @is_worded_at(@hourly.size - 1, topic.clauses)
+}
+
+pub spec fn Weather.supports_clause(self, clause: Clause) -> Bool {
+  clause.hours.size == @hourly.size
+    and @known.get(clause.mention.phrase) is some(phrase)
+    and every at, readings in @hourly {
+      if clause.hours[at] { supports(@coverage, phrase, clause.mention.place, readings) }
+    }
+}
+
+// A change needs another phrase that could be said in the hour before.
+pub spec fn Weather.supports_change(self, clause: Clause) -> Bool {
+  if not clause.is_change { return true }
+  clause.hours.find(true) is some(first)
+    and @hourly.get(first - 1) is some(readings)
+    and any other, phrase in @known {
+      other != clause.mention.phrase and covers(phrase, :scattered, @coverage.scattered, readings)
+    }
+}
+
+pub spec fn Weather.supports_both_parts(self, warning: Warning) -> Bool {
+  @supports_alert(warning.extent)
+    and if warning.peak is some(peak) {
+      @supports_alert(peak)
+        and peak.mention.phrase == warning.extent.mention.phrase
+        and peak.mention.place is :widespread
+    }
+}
+
+pub spec fn Weather.supports_alert(self, clause: Clause) -> Bool {
+  clause.hours.size == @hourly.size
+    and @known.get(clause.mention.phrase) is some(phrase)
+    and every at, readings in @hourly {
+      if clause.hours[at] {
+        supports_warning(@coverage, phrase, clause.mention.place, readings)
+      }
+    }
+}
+
+pub spec fn Weather.is_warned_of(self, warnings: [Warning]) -> Bool {
+  every at, readings in @hourly {
+    every id, phrase in @known {
+      if is_hazard(phrase, readings) {
+        any warning in warnings { warns_of(warning, id, at) }
+      }
+    }
+  }
+}
+
+// If any phrase may be said of the hour, a clause speaks of it.
+pub spec fn Weather.is_worded_at(self, at: Int, clauses: [Clause]) -> Bool {
+  readings = @hourly.get(at) else return true
+  (every phrase in @known {
+    not covers(phrase, :scattered, @coverage.scattered, readings)
+  }) or any clause in clauses { clause.hours.get(at) == true }
+}
+
+pub spec fn Weather.is_summed_up_by(self, summaries: [Summary]) -> Bool {
+  summaries.size == @hourly.size
+    and every at, summary in summaries { describes(summary, @coverage, @known, @hourly[at]) }
+}
+
+// ## In the grid
+
+// A district through some hours, in one version of the grid.
+pub spec data Subject { grid: Grid, district: District, hours: Span }
+
+pub spec fn Subject.has_gap(self) -> Bool {
+  any element in Element.all, hour in @hours.first..=@hours.last, cell in cells_in(@district.runs) {
+    @grid.value(element, hour, cell) is none
+  }
+}
+
+// This is only used where there's no gap.
+pub spec fn Subject.readings(self, element: Element, hour: Int) -> List<Reading> {
+  cells_in(@district.runs)
+    .map(cell => @district.reading(cell, @grid.value(element, hour, cell) else 0))
+}
+
+pub spec fn Subject.weather(self, wording: PhraseTable, element: Element) -> Weather {
+  Weather {
+    coverage: wording.coverage,
+    known: wording.phrases.of(element),
+    hourly: range_list(0, @hours.size()).map(at => @readings(element, @hours.first + at)),
+  }
+}
+
+// The text is the wording of clauses and warnings that the cells bear out.
+pub spec fn Subject.supports_text(self, wording: PhraseTable, text: Text) -> Bool {
+  any topics: ByElement<Topic> {
+    text == paragraph.word(wording, topics)
+      and every element: Element { @weather(wording, element).bears_out(topics.of(element)) }
+  }
+}
+
+// The harm that must never happen is a hazardous cell that the text is silent about. This is said
+// of the cells and the text alone, without the terms above.
+pub spec fn Subject.has_hazards_named(self, wording: PhraseTable, text: Text) -> Bool {
+  every element in Element.all, hour in @hours.first..=@hours.last, phrase in wording.phrases.of(
+    element
+  ) {
+    every cell: Cell {
+      if phrase.hazardous
+          and @district.has(cell.row, cell.column)
+          and @grid.value(element, hour, cell) is some(value)
+          and phrase.at_least <= value <= phrase.at_most {
+        text.contains(phrase.words)
+      }
+    }
+  }
+}
+
+pub proof fn hazards_are_named(
+  subject: Subject,
+  wording: PhraseTable,
+  topics: ByElement<Topic>,
+  text: Text,
+) {
+  require paragraph.names_warnings(text, wording, topics)
+  require every element: Element {
+    subject.weather(wording, element).bears_out(topics.of(element))
+  }
+
+  claim subject.has_hazards_named(wording, text)
+
+  prove every element in Element.all, hour in subject.hours.first..=subject.hours.last, id in 0..wording.phrases.of(
+    element
+  ).size {
+    if is_hazard(wording.phrases.of(element)[id], subject.readings(element, hour)) {
+      text.contains(wording.phrases.of(element)[id].words)
+    }
+  } by {
+    weather = subject.weather(wording, element)
+    at = hour - subject.hours.first
+    prove weather.is_warned_of(topics.of(element).warnings)
+    prove weather.hourly[at] == subject.readings(element, hour)
+  }
+
+  prove every element in Element.all, hour in subject.hours.first..=subject.hours.last, cell: Cell {
+    if subject.district.has(cell.row, cell.column)
+        and subject.grid.value(element, hour, cell) is some(value) {
+      any reading in subject.readings(element, hour) { reading.value == value }
+    }
+  } by {
+    prove cells_in(subject.district.runs).has(cell)
+  }
 }

@@ -56,10 +56,10 @@ fn Scene.paragraph(self, wording: PhraseTable, palette: Palette) -> Text {
 }
 
 // `values` has one for each of the call's hours.
-data Cell { x: Int, y: Int, values: List<Value> }
+data Station { x: Int, y: Int, values: List<Value> }
 
-fn Scene.cells(self, element: Element, palette: Palette) -> List<Cell> {
-  var cells = List<Cell>()
+fn Scene.cells(self, element: Element, palette: Palette) -> List<Station> {
+  var cells = List<Station>()
   for y in 0..5 {
     for x in 0..5 {
       if not (@area.has(x, y) or @annex?.has(x, y) == true) { continue }
@@ -71,7 +71,7 @@ fn Scene.cells(self, element: Element, palette: Palette) -> List<Cell> {
         palette.of(element)[levels[levels.size - 1]]
       })
 
-      cells.push(Cell { x, y, values })
+      cells.push(Station { x, y, values })
     }
   }
 
@@ -81,7 +81,7 @@ fn Scene.cells(self, element: Element, palette: Palette) -> List<Cell> {
 // ## What's true of it
 
 // One element in the district. A phrase is named by its position in `phrases`.
-data Facts { cells: List<Cell>, phrases: List<Phrase>, coverage: Coverage }
+data Facts { cells: List<Station>, phrases: List<Phrase>, coverage: Coverage }
 
 const opposites: List<(Text, Text)> = [
   ("in the north", "in the south"),
@@ -95,7 +95,7 @@ fn Facts.each_hour(self, holds: fn(Int) -> Bool) -> List<Bool> {
 }
 
 // The cells of the half that the words name, or all of them if they name none.
-fn Facts.cells_in(self, place: Str) -> List<Cell> {
+fn Facts.cells_in(self, place: Str) -> List<Station> {
   xs = @cells.map(cell => cell.x).sorted()
   ys = @cells.map(cell => cell.y).sorted()
   @cells.filter(cell => {
