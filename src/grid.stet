@@ -33,7 +33,35 @@ spec fn has_shape(rows: [Row], shape: Shape) -> Bool {
 // all the cells, or one for each, row by row. A none leaves its cell as it is.
 pub data Patch { element: Element, hours: Span, block: Block, values: List<Value?> }
 
+spec fn Patch.value_for(self, cell: Cell) -> Value? {
+  if not @block.has(cell.row, cell.column) { return none }
+  if @values.size == 1 { return @values[0] }
+  Block { columns, rows } = @block
+  try @values.get((cell.row - rows.first) * columns.size() + cell.column - columns.first)
+}
+
+// The value that the last patch to give the cell one does, if any does.
+spec fn written(patches: [Patch], element: Element, hour: Int, cell: Cell) -> Value? {
+  last = patches.last() else return none
+  if last.element == element
+      and last.hours.first <= hour <= last.hours.last
+      and last.value_for(cell) is some(value) {
+    return value
+  }
+
+  written(patches[..patches.size - 1], element, hour, cell)
+}
+
+spec fn Patch.is_valid(self, shape: Shape) -> Bool {
+  @hours.last < shape.hours
+    and @block.columns.last < shape.columns
+    and @block.rows.last < shape.rows
+    and (@values.size == 1 or @values.size == @block.cell_count())
+}
+
 pub fn Grid.new(shape: Shape) -> Grid {
+  claim every element: Element, hour: Int, cell: Cell { result.value(element, hour, cell) is none }
+
   row = Row { cells: Frozen.of(List.filled(shape.columns, none)) }
   layer: Layer = Frozen.of(List.filled(shape.rows, row))
   Grid { shape, layers: by_element(_ => List.filled(shape.hours, layer)) }
@@ -45,9 +73,11 @@ pub fn Grid.cells(self, element: Element, hour: Int, row: Index, columns: Span) 
 
 // One cell's value. There's none outside the grid.
 pub spec fn Grid.value(self, element: Element, hour: Int, cell: Cell) -> Value? {
-  layer = try @layers.of(element).get(hour)
-  row = try layer.value.get(cell.row)
-  try row.cells.value.get(cell.column)
+  value_in((try @layers.of(element).get(hour)).value, cell)
+}
+
+spec fn value_in(rows: [Row], cell: Cell) -> Value? {
+  try (try rows.get(cell.row)).cells.value.get(cell.column)
 }
 
 // A district's values at one hour, in the order of its runs.
@@ -91,25 +121,74 @@ spec fn Grid.joined_cells(self, element: Element, hour: Int, runs: [Run]) -> [Va
 pub fn Grid.apply(edit self, patches: [Patch]) {
   claim if succeeds { @version == old @version + 1 }
   claim if fails { identical(self, old self) }
+  claim succeeds == @allows(patches)
 
-  @check(patches)
-  for element in Element.all {
-    for hour in 0..@shape.hours {
-      if not patches.any(patch => patch.is_for(element, hour)) { continue }
-      edit layer = @layers.of(element)[hour]
-      var rows = layer.value
-      for patch in patches {
-        if patch.is_for(element, hour) { patch.paint(edit rows) }
-      }
-
-      layer = Frozen.of(rows)
+  // Each cell gets the value that's written to it, and the rest keep theirs.
+  claim if succeeds {
+    every element: Element, hour: Int, cell: Cell {
+      @value(element, hour, cell)
+        == (written(patches, element, hour, cell) else (old self).value(element, hour, cell))
     }
   }
 
+  @check(patches)
+  for element in Element.all { paint_layers(edit @layers.of(element), element, patches) }
   @version += 1
 }
 
+spec fn Grid.allows(self, patches: [Patch]) -> Bool {
+  (every patch in patches { patch.is_valid(@shape) })
+    and patches.sum(patch => patch.hours.size() * patch.block.rows.size())
+      <= 3 * @shape.hours * @shape.rows + 100_000
+}
+
+fn paint_layers(edit layers: List<Layer>, element: Element, patches: [Patch]) {
+  claim layers.size == (old layers).size
+  claim every hour, layer in layers {
+    is_painted(layer.value, (old layers)[hour].value, patches, element, hour)
+  }
+
+  for hour in 0..layers.size {
+    invariant layers.size == (old layers).size
+    invariant every done in 0..hour {
+      is_painted(layers[done].value, (old layers)[done].value, patches, element, done)
+    }
+
+    invariant every left in hour..layers.size { identical(layers[left], (old layers)[left]) }
+
+    if not patches.any(patch => patch.is_for(element, hour)) {
+      prove every cell: Cell { written(patches, element, hour, cell) is none }
+      continue
+    }
+
+    var rows = layers[hour].value
+    for at, patch in patches {
+      invariant is_painted(rows, layers[hour].value, patches[..at], element, hour)
+
+      if patch.is_for(element, hour) { patch.paint(edit rows) }
+    }
+
+    layers[hour] = Frozen.of(rows)
+  }
+}
+
+spec fn is_painted(
+  rows: [Row],
+  before: [Row],
+  patches: [Patch],
+  element: Element,
+  hour: Int,
+) -> Bool {
+  rows.size == before.size
+    and (every at, row in rows { row.cells.size == before[at].cells.size })
+    and every cell: Cell {
+      value_in(rows, cell) == (written(patches, element, hour, cell) else value_in(before, cell))
+    }
+}
+
 fn Grid.check(self, patches: [Patch]) {
+  claim succeeds == @allows(patches)
+
   for patch in patches {
     if not (@shape.has_hours(patch.hours) and @shape.has_block(patch.block)) {
       fail Refusal.outside_grid
@@ -133,12 +212,40 @@ fn Patch.is_for(self, element: Element, hour: Int) -> Bool {
 fn Patch.paint(self, edit rows: List<Row>) {
   claim rows.size == (old rows).size
   claim every at, row in rows { row.cells.size == (old rows)[at].cells.size }
+  claim every cell: Cell {
+    value_in(rows, cell) == (@value_for(cell) else value_in(old rows, cell))
+  }
 
   Block { columns, rows: span } = @block
-  for row in span.first..=span.last {
+  for row in span.first..span.last + 1 {
+    invariant rows.size == (old rows).size
+    invariant every at, it in rows { it.cells.size == (old rows)[at].cells.size }
+    invariant every cell: Cell {
+      value_in(rows, cell)
+        == if cell.row < row {
+          @value_for(cell) else value_in(old rows, cell)
+        } else {
+          value_in(old rows, cell)
+        }
+    }
+
     var cells = rows[row].cells.value
     start = (row - span.first) * columns.size()
     for offset in 0..columns.size() {
+      invariant cells.size == rows[row].cells.size
+      invariant every column, value in cells {
+        value
+          == if column < columns.first + offset {
+            @value_for(Cell { row, column }) else rows[row].cells[column]
+          } else {
+            rows[row].cells[column]
+          }
+      }
+
+      invariant every column in cells.size..columns.first + offset {
+        @value_for(Cell { row, column }) is none
+      }
+
       if @values[if @values.size == 1 { 0 } else { start + offset }] is some(value) {
         cells[columns.first + offset] = value
       }
