@@ -155,7 +155,6 @@ fn merged(spans: [Span]) -> List<Span> {
   var apart = List<Span>()
   sorted = spans.sorted_by(span => span.first)
   for at, span in sorted {
-    invariant are_apart(apart)
     invariant every done in apart, left in at..sorted.size { done.first <= sorted[left].first }
     invariant every index: Index { spans_have(apart, index) == spans_have(sorted[..at], index) }
 
@@ -201,9 +200,6 @@ pub fn District.readings(self, values: [Value?]) -> List<Reading>? {
       invariant readings.size
         == cells_in(@runs[..at]).size + column - run.columns.first
         <= values.size
-      invariant every done, reading in readings {
-        values[done] is some(value) and reading == @reading(cells_in(@runs[..at + 1])[done], value)
-      }
 
       value = try values[readings.size]
       west_to_east = position_in(@bounds.columns, column)

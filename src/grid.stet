@@ -149,17 +149,9 @@ fn paint_layers(edit layers: List<Layer>, element: Element, patches: [Patch]) {
   }
 
   for hour in 0..layers.size {
-    invariant layers.size == (old layers).size
-    invariant every done in 0..hour {
-      is_painted(layers[done].value, (old layers)[done].value, patches, element, done)
-    }
-
     invariant every left in hour..layers.size { identical(layers[left], (old layers)[left]) }
 
-    if not patches.any(patch => patch.is_for(element, hour)) {
-      prove every cell: Cell { written(patches, element, hour, cell) is none }
-      continue
-    }
+    if not patches.any(patch => patch.is_for(element, hour)) { continue }
 
     var rows = layers[hour].value
     for at, patch in patches {
@@ -218,8 +210,6 @@ fn Patch.paint(self, edit rows: List<Row>) {
 
   Block { columns, rows: span } = @block
   for row in span.first..span.last + 1 {
-    invariant rows.size == (old rows).size
-    invariant every at, it in rows { it.cells.size == (old rows)[at].cells.size }
     invariant every cell: Cell {
       value_in(rows, cell)
         == if cell.row < row {
@@ -232,7 +222,6 @@ fn Patch.paint(self, edit rows: List<Row>) {
     var cells = rows[row].cells.value
     start = (row - span.first) * columns.size()
     for offset in 0..columns.size() {
-      invariant cells.size == rows[row].cells.size
       invariant every column, value in cells {
         value
           == if column < columns.first + offset {

@@ -44,10 +44,7 @@ pub fn word(wording: PhraseTable, topics: ByElement<Topic>) -> Text {
   links = wording.links
   var sentences = List<Text>()
   if warning_sentence(wording, topics) is some(text) { sentences.push(text) }
-  spec opening = sentences
   for element in Element.all {
-    invariant opening.is_prefix_of(sentences)
-
     known = wording.phrases.of(element)
     Topic { warnings, clauses } = topics.of(element)
 
@@ -57,15 +54,7 @@ pub fn word(wording: PhraseTable, topics: ByElement<Topic>) -> Text {
     }
   }
 
-  if sentences.is_empty() { return sentence(links.nothing) }
-  prove every element in Element.all, warning in topics.of(element).warnings {
-    names(sentences.join(" "), wording.phrases.of(element), warning)
-  } by {
-    prove names(sentences[0], wording.phrases.of(element), warning)
-    joining_keeps(sentences, " ", wording.phrases.of(element)[warning.extent.mention.phrase].words)
-  }
-
-  sentences.join(" ")
+  if sentences.is_empty() { sentence(links.nothing) } else { sentences.join(" ") }
 }
 
 // The text has the words of every hazard that's warned of.
@@ -98,18 +87,9 @@ fn warning_sentence(wording: PhraseTable, topics: ByElement<Topic>) -> Text? {
   }
 
   if texts.is_empty() { return none }
-  opening = "{capitalized(links.warning)} "
   list = texts.join("; ")
-  text = "{opening}{list}."
-  prove every element in Element.all, warning in topics.of(element).warnings {
-    names(text, wording.phrases.of(element), warning)
-  } by {
-    spec words = wording.phrases.of(element)[warning.extent.mention.phrase].words
-    joining_keeps(texts, "; ", words)
-    surrounding_keeps(opening, list, ".", words)
-  }
-
-  text
+  prove names_warnings(list, wording, topics)
+  "{capitalized(links.warning)} {list}."
 }
 
 // Whether the clause would only say what the warning does. Their exact hours may differ.
@@ -177,33 +157,4 @@ fn sentence(text: Str) -> Text { "{capitalized(text)}." }
 fn capitalized(text: Str) -> Text {
   first = text.chars.first() else panic("a phrase isn't blank")
   "{unicode.title_char(first)}{text[first.utf8_size()..]}"
-}
-
-// ## Words aren't lost when texts are put together
-
-proof fn surrounding_keeps(before: [u8], text: [u8], after: [u8], words: [u8]) {
-  require text.contains(words)
-
-  claim (before + text + after).contains(words)
-
-  prove every at in 0..=text.size {
-    if appears_at(text, words, at) { appears_at(before + text + after, words, before.size + at) }
-  }
-}
-
-proof fn joining_keeps(texts: [[u8]], separator: [u8], words: [u8]) {
-  require any text in texts { text.contains(words) }
-
-  claim texts.join(separator).contains(words)
-
-  if texts.size > 1 {
-    earlier = texts[..texts.size - 1]
-    last = texts[texts.size - 1]
-    if last.contains(words) {
-      surrounding_keeps(earlier.join(separator) + separator, last, [], words)
-    } else {
-      joining_keeps(earlier, separator, words)
-      surrounding_keeps([], earlier.join(separator), separator + last, words)
-    }
-  }
 }
