@@ -97,6 +97,14 @@ test "nor does it when one hazard takes over from another, unless it has change 
   expect compose(wording, hours) == "Warning: ice at first; heat later. Ice, turning hot later."
 }
 
+test "a sentence is kept if its place or timing differs from the warning's" {
+  expect compose(english, [hour(wind: mostly(0, :north).with_hazard(:scattered))])
+    == "Warning: gales in places. Gales in the north."
+
+  hours = [mostly(0, :north), blank].map(it => hour(wind: it.with_hazard(:north)))
+  expect compose(english, hours) == "Warning: gales in the north. Gales in the north at first."
+}
+
 test "the table can replace the linking words" {
   expect compose(english, [hour()]) == "Nothing to report."
   french = PhraseTable { ..english, links: Links { nothing: "état inconnu" } }
