@@ -4,6 +4,7 @@
 - Should the grids survive a restart? SPEC.md doesn't say so, and they're kept in memory only. A workstation has to send them again.
 - Who may edit? SPEC.md has no sign-in, so anyone who can reach the port may.
 - Should a district with missing values still get its warnings? For now it gets `incomplete` and no words, since a partial paragraph could pass for a whole one.
+- Should `change` words need their own phrase to have spread? They're used whenever another phrase described the hour before. So with overlapping ranges, "frost" can be followed by "turning cold", though it was cold all along.
 
 ## Rules that must always hold
 1. Every phrase is supported by the grid under the supplied thresholds.
@@ -18,7 +19,7 @@
 - Each hour is described by the first phrase that's widespread, or else by the first that's scattered. If there's neither, nothing is said of that hour.
 - A sentence words the opening and closing spells, the most notable phrase between them, and any there that takes over a third of the hours. Other spells are left out, but a hazard's warning never is.
 - An opening spell drops "at first" if it lasts at least half the hours and another clause follows.
-- Warnings come first, then rain, wind and temperature. A sentence that would only repeat a warning is left out, and a paragraph with no phrases is "Nothing to report."
+- Warnings come first, then rain, wind and temperature. A sentence is left out if each of its clauses has the same words, place and timing as a warning, and a paragraph with no phrases is "Nothing to report."
 - Writing the value that a cell already has restarts nothing. Edits that land between two turns of a call's work restart it once, or not at all if they cancel out.
 - A call restarts for as long as edits keep changing its values. A paragraph that has been sent isn't sent again.
 - A district that's named twice in a request gets one call. Request names needn't be unique.

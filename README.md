@@ -63,22 +63,42 @@ more blocks of cells, and the wording:
 - `links` is optional, and replaces words such as "in the north" and "later" (src/phrases.stet).
 
 ## What's proved
-These hold for every grid and phrase table, whenever the code returns.
-- Each phrase and place that's chosen meets the thresholds in every hour that it speaks of, and the
-  choice of "at first", "later", "for a time" or "at times" matches those hours.
-- If a hazardous phrase fits one cell at one hour, a warning that covers that hour is chosen.
+These hold for every grid, district and phrase table, whenever the code returns. src/support.stet
+has the terms that the first three are stated in.
+- If a hazardous phrase fits one of the district's cells in one of the call's hours, the paragraph
+  has that phrase's words, and a warning that covers that hour is chosen.
+- A paragraph is worded from chosen phrases and places, each of which meets the thresholds in the
+  grid's cells in every hour that it speaks of. One counts as a change only if a different phrase
+  could be said of the hour before. The choice of "at first", "later", "for a time" or "at times"
+  matches its hours.
+- A call is `incomplete` if and only if one of its cells has no value in one of its hours.
+- A district has each cell of its blocks once, and no other. Its halves are those of the smallest
+  rectangle around it.
 - A call's answer is exactly what reading all its hours from one version of the grid gives.
 - On moving to a newer grid, a call restarts if and only if one of its cells has changed in one of
   its hours. The others keep all their progress.
-- An accepted call stays in line until it's answered, and is answered at most once.
-- An edit that the grid refuses leaves it unchanged.
+- An accepted call stays in its connection's line until it's answered, and leaves it then.
+- The grid accepts an edit if and only if it fits the grid and the limits. Each cell then has the
+  last value that the edit gives it, and the rest keep theirs. An edit that it refuses changes
+  nothing.
+
+The proofs begin at a parsed command and a district's blocks, and end at the text of an answer.
 
 ## What's only tested
-- Finding a district's cells and halves, and handing each element's values to its own phrases.
-- Turning the chosen phrases into text. One test reads the text back, and checks it against the
-  cells of generated grids.
-- That an edit writes just the cells it names, and that every call does finish.
-- The protocol, including that each connection moves to the latest grid before it works.
+- Putting the chosen phrases into words, beyond naming each hazard: the words for places, times and
+  changes, their order, and dropping an "at first" or a sentence that repeats a warning. So is the
+  choice among phrases that are all supported. src/support.tests reads the text back, and checks it
+  against the cells of generated grids, with the example's table and with generated ones.
+- Reading the setup file and the commands, and writing the replies.
+- That a connection keeps its calls until each is answered, and moves to the latest grid before it
+  works. The compiler does check that nothing waits between that move and the work. One test has
+  three workstations make generated requests and edits at once.
+- That every call does finish, even at shutdown or after its client has closed its sending side.
+- The limits in NOTES.md, and the idle timeout.
+
+That the server never panics isn't proved. Indexes and arithmetic that the compiler can't prove safe
+are checked at run time, and a failure ends that connection. The refusals `out_of_memory` and
+`server_full` aren't tested.
 
 test/run.stet runs the built server on the largest grid, with 1,000 districts. Wording them all for
 200 hours takes about 3 seconds on one core, and the server needs about 650 MB.
