@@ -39,6 +39,15 @@ test "every district gets a paragraph" with scenarios {
   })
 }
 
+test "rain that returns to half of a district is worded" with scenarios {
+  with_server(() => {
+    _ = send("a", fair_day + "edit rain 0 0-3 0-3 80; rain 5-10 0-3 0-1 80\n")
+    expect send("a", "forecast x 0-11 coast\n").lines()[1]
+      == "paragraph x coast 2 Rain at first, rain in the north for a time, clearing later. "
+        + "Light winds. Mild."
+  })
+}
+
 // Each line is read after a turn of work, so these edits arrive while the calls are unfinished.
 test "an edit restarts just the calls whose values it changes" with scenarios {
   with_server(() => {
