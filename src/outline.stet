@@ -50,6 +50,20 @@ pub spec fn takes_over(clause: Clause, mentions: [Mention?]) -> Bool {
     and previous.phrase != clause.mention.phrase
 }
 
+// The hour has a phrase that comes and goes, with other weather both before and after.
+spec fn is_interlude(at: Size, mentions: [Mention?]) -> Bool {
+  mentions.get(at) is some(some(it))
+    and (any earlier in 0..at { mentions[earlier]?.phrase != it.phrase })
+    and any later in at..mentions.size { mentions[later]?.phrase != it.phrase }
+}
+
+// The weather has changed by this hour, and will change again.
+spec fn is_between_changes(at: Size, mentions: [Mention?]) -> Bool {
+  at < mentions.size
+    and (any earlier in 0..=at { mentions[earlier] != mentions[0] })
+    and any later in at..mentions.size { mentions[later] != mentions[mentions.size - 1] }
+}
+
 // Whatever is true of a half or of the whole district is also true in places.
 pub spec fn implies(known: Mention, said: Mention) -> Bool {
   known.phrase == said.phrase and (known.place == said.place or said.place is :scattered)
@@ -148,6 +162,18 @@ pub fn outline(summaries: [Summary]) -> List<Clause> {
 
   claim if summaries[summaries.size - 1].headline is not none {
     any clause in result { clause.hours[summaries.size - 1] }
+  }
+
+  // Weather that comes and goes is only passed over for other such weather that's as notable.
+  spec mentions = summaries.map(summary => summary.headline)
+  claim every at, mention in mentions {
+    if is_interlude(at, mentions) and mention is some(it) {
+      any clause in result, hour in 0..mentions.size {
+        clause.mention.phrase <= it.phrase
+          and clause.hours[hour]
+          and is_between_changes(hour, mentions)
+      }
+    }
   }
 
   headlines = summaries.map(summary => summary.headline)

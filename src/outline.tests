@@ -92,3 +92,29 @@ test "an outline is short, and says how the hours begin and end" (
     expect clauses.count(clause => clause.hours[at] and clause.mention.phrase == hours[at].0) == 1
   }
 }
+
+fn expect_passing_weather_worded(headlines: [Mention?]) {
+  clauses = outline(headlines.map(headline => Summary { headline, hazards: [] }))
+  expect clauses.size <= 5
+
+  runs = headlines.chunks_by(it => it?.phrase).map(run => run.filter_map(it => it?.phrase))
+  passing = runs[1..max(runs.size - 1, 1)].flat_map(run => run)
+  most_notable = runs.flat_map(run => run).min()
+  for phrase in passing {
+    if phrase == most_notable or passing.count(it => it == phrase) * 3 > headlines.size {
+      expect clauses.any(it => {
+        it.mention.phrase == phrase and it.timing() is :for_a_time | :at_times
+      })
+    }
+  }
+}
+
+// This tries every run of six such hours.
+test "weather that comes and goes is said to, if it's the most notable or it lasts" {
+  kinds = "0 0n 0w 1 1n -".words().map(mention_in)
+  for day in 0..kinds.size.pow(6) {
+    expect_passing_weather_worded(
+      List.filled_by(6, hour => kinds[day / kinds.size.pow(hour) % kinds.size])
+    )
+  }
+}
