@@ -50,16 +50,31 @@ pub spec fn takes_over(clause: Clause, mentions: [Mention?]) -> Bool {
     and previous.phrase != clause.mention.phrase
 }
 
+// Weather that comes and goes is only passed over for other such weather that's as notable.
+spec fn words_interludes(clauses: [Clause], mentions: [Mention?]) -> Bool {
+  every at, mention in mentions {
+    if is_interlude(at, mentions) and mention is some(it) {
+      any clause in clauses {
+        clause.mention.phrase <= it.phrase and speaks_between(clause, mentions)
+      }
+    }
+  }
+}
+
+spec fn speaks_between(clause: Clause, mentions: [Mention?]) -> Bool {
+  any at, is_meant in clause.hours { is_meant and is_between_changes(at, mentions) }
+}
+
 // The hour has a phrase that comes and goes, with other weather both before and after.
-spec fn is_interlude(at: Size, mentions: [Mention?]) -> Bool {
+spec fn is_interlude(at: Int, mentions: [Mention?]) -> Bool {
   mentions.get(at) is some(some(it))
     and (any earlier in 0..at { mentions[earlier]?.phrase != it.phrase })
     and any later in at..mentions.size { mentions[later]?.phrase != it.phrase }
 }
 
 // The weather has changed by this hour, and will change again.
-spec fn is_between_changes(at: Size, mentions: [Mention?]) -> Bool {
-  at < mentions.size
+spec fn is_between_changes(at: Int, mentions: [Mention?]) -> Bool {
+  0 <= at < mentions.size
     and (any earlier in 0..=at { mentions[earlier] != mentions[0] })
     and any later in at..mentions.size { mentions[later] != mentions[mentions.size - 1] }
 }
@@ -164,46 +179,92 @@ pub fn outline(summaries: [Summary]) -> List<Clause> {
     any clause in result { clause.hours[summaries.size - 1] }
   }
 
-  // Weather that comes and goes is only passed over for other such weather that's as notable.
-  spec mentions = summaries.map(summary => summary.headline)
-  claim every at, mention in mentions {
-    if is_interlude(at, mentions) and mention is some(it) {
-      any clause in result, hour in 0..mentions.size {
-        clause.mention.phrase <= it.phrase
-          and clause.hours[hour]
-          and is_between_changes(hour, mentions)
-      }
-    }
-  }
+  claim words_interludes(result, summaries.map(summary => summary.headline))
 
   headlines = summaries.map(summary => summary.headline)
   final = headlines.size - 1
   opening_end = headlines.find_where(it => it != headlines[0]) else headlines.size
   closing_start = (headlines.find_last_where(it => it != headlines[final]) else final) + 1
-  between = headlines[opening_end..closing_start].filter_map(it => it?.phrase)
 
-  var clauses = featured(between, headlines.size).map(phrase => clause_about(phrase, headlines))
+  var clauses = middle_clauses(headlines)
+  spec middle = clauses
   if headlines[0] is some(mention) and not clauses.any(clause => clause.hours[0]) {
-    clauses.push(
-      clause_of(mention, List.filled_by(headlines.size, at => at < opening_end), headlines)
-    )
+    hours = List.filled_by(headlines.size, at => at < opening_end)
+    prove hours[0]
+    clauses.push(clause_of(mention, hours, headlines))
   }
 
   if headlines[final] is some(mention) and not clauses.any(clause => clause.hours[final]) {
     hours = List.filled_by(headlines.size, at => at >= closing_start)
+    prove hours[final]
     clauses.push(clause_of(mention, hours, headlines))
   }
 
-  clauses.sorted_by(clause => clause.first_hour())
+  sorted = clauses.sorted_by(clause => clause.first_hour())
+  proof interludes_stay_worded(middle, sorted, headlines)
+  sorted
+}
+
+proof fn interludes_stay_worded(clauses: [Clause], more: [Clause], mentions: [Mention?]) {
+  require words_interludes(clauses, mentions) and every clause in clauses { more.has(clause) }
+
+  claim words_interludes(more, mentions)
+}
+
+// Says what stands out between the opening and closing spells.
+fn middle_clauses(headlines: [Mention?]) -> List<Clause> {
+  claim every clause in result { agrees(clause, headlines) }
+  claim every clause in result {
+    if clause.is_change { takes_over(clause, headlines) }
+  }
+
+  claim words_interludes(result, headlines)
+
+  start = spell_length(headlines)
+  end = max(start, headlines.size - spell_length(headlines.reversed()))
+  prove every at in 0..headlines.size {
+    if is_interlude(at, headlines) { start <= at < end }
+  }
+
+  prove every at in start..end { is_between_changes(at, headlines) }
+
+  between = headlines[start..end].filter_map(it => it?.phrase)
+  prove every at in start..end {
+    if headlines[at] is some(it) { between.has(it.phrase) }
+  }
+
+  featured(between, headlines.size).map(phrase => clause_about(phrase, headlines, start, end))
+}
+
+// How many hours the first spell lasts. A widespread one takes in the patchy hours of its phrase
+// that lead from it to other weather, since those aren't news.
+fn spell_length(headlines: [Mention?]) -> Size {
+  claim result <= headlines.size
+  claim every at in 0..result { headlines[at]?.phrase == headlines[0]?.phrase }
+  claim result == headlines.size or any at in 0..=result { headlines[at] != headlines[0] }
+
+  first = headlines[0]
+  steady = headlines.find_where(it => it != first) else return headlines.size
+  other = headlines.find_where(it => it?.phrase != first?.phrase) else return steady
+  if first?.place is :widespread and not headlines[steady..other].has(first) {
+    other
+  } else {
+    steady
+  }
 }
 
 // Given the phrase of each hour between the opening and closing spells, returns the most notable,
 // and any that takes more than a third of the call's hours.
 fn featured(between: [PhraseId], hour_count: Size) -> List<PhraseId> {
   claim every phrase in result { between.has(phrase) }
+  claim if between.min() is some(phrase) { result.has(phrase) }
 
   var chosen = List<PhraseId>()
-  for phrase in between {
+  for at, phrase in between {
+    invariant every done in between[..at] {
+      if done == between.min() { chosen.has(done) }
+    }
+
     if phrase == between.min() or between.count(it => it == phrase) * 3 > hour_count {
       chosen.push_unique(phrase)
     }
@@ -212,19 +273,22 @@ fn featured(between: [PhraseId], hour_count: Size) -> List<PhraseId> {
   chosen
 }
 
-// Speaks of the hours in which the phrase is widespread, if there are any, or else of all of its.
-fn clause_about(phrase: PhraseId, headlines: [Mention?]) -> Clause {
-  proved require headlines.any(it => it?.phrase == phrase)
+// Speaks of the hours in which the phrase is widespread, if there are any in `start..end`, or else
+// of those in which it's patchy.
+fn clause_about(phrase: PhraseId, headlines: [Mention?], start: Size, end: Size) -> Clause {
+  proved require start <= end <= headlines.size
+  proved require any at in start..end { headlines[at]?.phrase == phrase }
 
+  claim result.mention.phrase == phrase and any at in start..end { result.hours.get(at) == true }
   claim agrees(result, headlines)
   claim if result.is_change { takes_over(result, headlines) }
 
   widespread = Mention { phrase, place: :widespread }
-  if headlines.has(widespread) {
+  if headlines[start..end].has(widespread) {
     return clause_of(widespread, headlines.map(it => it == widespread), headlines)
   }
 
-  places = headlines.map(it => place_of(phrase, it))
+  places = headlines.map(it => if it == widespread { none } else { place_of(phrase, it) })
   mention = Mention { phrase, place: common_place(places) }
   clause_of(mention, places.map(place => place is not none), headlines)
 }

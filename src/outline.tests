@@ -50,6 +50,15 @@ test "weather that moves about is scattered, unless it's widespread for a time" 
   expect outline_of("2 1n 1 1w 2") == "2 at_first, 1 for_a_time, to 2 later"
 }
 
+test "a widespread spell takes in its patchy edges, but not a later spell of its phrase" {
+  expect outline_of("0 0n 0p 2") == "0 at_first, to 2 later"
+  expect outline_of("2 0p 0n 0") == "2 at_first, 0 later"
+  expect outline_of("0 0n 2 1 2 2") == "0 at_first, to 1 for_a_time, to 2 later"
+  expect outline_of("0 2 0n 2") == "0 at_first, to 0 north for_a_time, to 2 later"
+  expect outline_of("2 0n 2 0") == "2 at_first, to 0 north for_a_time, to 0 later"
+  expect outline_of("0 0n 0") == "0 at_first, 0 north for_a_time, 0 later"
+}
+
 // Here an hour lists its hazards, as in "0n+1".
 fn warnings_of(day: Str) -> Text {
   summaries = day.words().map(word => {
