@@ -48,6 +48,14 @@ test "rain that returns to half of a district is worded" with scenarios {
   })
 }
 
+test "a mild spell that never comes back is said to be 'at first'" with scenarios {
+  with_server(() => {
+    _ = send("a", fair_day + "edit temperature 6-11 0-3 0-3 -3; temperature 8-9 0-3 0-3 3\n")
+    expect send("a", "forecast x 0-11 coast\n").lines()[1]
+      == "paragraph x coast 2 Dry. Light winds. Mild at first, frost at times."
+  })
+}
+
 // Each line is read after a turn of work, so these edits arrive while the calls are unfinished.
 test "an edit restarts just the calls whose values it changes" with scenarios {
   with_server(() => {
