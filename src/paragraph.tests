@@ -110,3 +110,17 @@ test "the table can replace the linking words" {
   french = PhraseTable { ..english, links: Links { nothing: "état inconnu" } }
   expect compose(french, [hour()]) == "État inconnu."
 }
+
+// This tries every run of six such hours.
+test "a phrase with no timing holds to the last hour, unless something comes later" {
+  kinds = [mostly(0), mostly(0, :north), mostly(1), blank]
+  for day in 0..kinds.size.pow(6) {
+    winds = List.filled_by(6, at => kinds[day / kinds.size.pow(at) % kinds.size])
+    text = compose(english, winds.map(wind => hour(wind: wind)))
+    for at, words in ["Gales", "Gales in the north", "Breezy"] {
+      if text.starts_with("{words},") and not text.ends_with(" later.") or text == "{words}." {
+        expect winds.all(wind => wind == kinds[at])
+      }
+    }
+  }
+}

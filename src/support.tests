@@ -211,6 +211,7 @@ fn expect_warnings(facts: Facts, alerts: [Alert]) {
   }
 }
 
+// A reader takes a clause with no timing to last to the end, unless it has a sequel that's "later".
 fn expect_supported(facts: Facts, said: Statement, has_sequel: Bool) {
   Statement { phrase, place, timing, is_change, .. } = said
   hours =
@@ -248,7 +249,7 @@ fn expect_supported(facts: Facts, said: Statement, has_sequel: Bool) {
 // `clauses` is empty if the element has no sentence.
 fn expect_sentence(facts: Facts, clauses: [Statement], alerts: [Alert]) {
   for at, said in clauses {
-    expect_supported(facts, said, has_sequel: at + 1 < clauses.size)
+    expect_supported(facts, said, has_sequel: clauses[at + 1..].any(it => it.timing == "later"))
   }
 
   // An opening spell with no timing is a long "at first".
