@@ -19,7 +19,7 @@
 - Each hour is described by the first phrase that's widespread, or else by the first that's scattered. If there's neither, nothing is said of that hour.
 - A sentence words the opening and closing spells, the most notable phrase between them, and any there that takes over a third of the hours. Other spells are left out, but a hazard's warning never is.
 - A widespread opening or closing spell takes in the patchy hours of its phrase that lie between it and other weather.
-- An opening spell drops "at first" if it lasts at least half the hours and another clause follows.
+- An opening spell drops "at first" if it lasts at least half the hours and the sentence ends with a "later".
 - Warnings come first, then rain, wind and temperature. A sentence is left out if each of its clauses has the same words, place and timing as a warning, and a paragraph with no phrases is "Nothing to report."
 - Writing the value that a cell already has restarts nothing. Edits that land between two turns of a call's work restart it once, or not at all if they cancel out.
 - A call restarts for as long as edits keep changing its values. A paragraph that has been sent isn't sent again.

@@ -114,12 +114,14 @@ fn word_warning(links: Links, known: Phrases, warning: Warning) -> Text {
 
 fn word_outline(links: Links, known: Phrases, clauses: [Clause]) -> Text {
   var texts = List<Text>()
-  for at, clause in clauses {
+  has_sequel = clauses.any(clause => clause.timing() is :later)
+  for clause in clauses {
     words = change_words(known, clause) else known[clause.mention.phrase].words
 
-    // A long opening spell needs no "at first", if the next clause says what becomes of it.
+    // A long opening spell needs no "at first", if a "later" says what becomes of it. Without one,
+    // it would seem to last to the end.
     is_understood = clause.timing() is :at_first
-      and at + 1 < clauses.size
+      and has_sequel
       and clause.hours.count(is_meant => is_meant) * 2 >= clause.hours.size
     timing: Timing = if is_understood { :throughout } else { clause.timing() }
     texts.push(qualified(links, words, clause.mention.place, timing))
