@@ -6,6 +6,7 @@ import io
 import net
 import settings
 import server/listener
+import ./client { ask, check, next_line }
 
 const district_count = 1000
 const everywhere = "0-199 0-499 0-499"
@@ -30,21 +31,6 @@ fn setup_json() -> Text {
 
   grid = `{"columns": 500, "rows": 500, "hours": 200}`
   "\{\"grid\": {grid}, \"districts\": [{districts.join(", ")}], \"wording\": {wording}}"
-}
-
-fn next_line(edit connection: listener.Connection) -> Text {
-  connection.read_line(8 << 20).utf8_lossy()
-}
-
-fn check(actual: Str, expected: Str) {
-  if actual != expected {
-    panic("expected {expected}, but got {actual.first_bytes(200)}")
-  }
-}
-
-fn ask(edit connection: listener.Connection, line: Str, expected: Str) {
-  connection.send("{line}\n")
-  check(next_line(edit connection), expected)
 }
 
 // Sorts the lines that arrive until every district has its paragraph, and drops their versions.
