@@ -1,5 +1,5 @@
 // Runs the built server with too little memory for its grid.
-import ./client { ask, with_small_server }
+import ./client { ask, check, next_line, with_small_server }
 
 // The grids take about 50 MB, and the old ones are kept until an edit of them all is complete.
 fn refuses_an_edit_that_has_no_room() {
@@ -14,4 +14,46 @@ fn refuses_an_edit_that_has_no_room() {
   })
 }
 
-fn main() { refuses_an_edit_that_has_no_room() }
+// Writes `step` more hours of every element at a time, until the grid is full or the memory is.
+// Each edit is either made or refused, and the server goes on answering calls.
+fn fills_up_safely(size: (Int, Int, Int), rows: Int, step: Int) {
+  with_small_server(size, connection => {
+    var version = 0
+    for first in 0..size.2 by step {
+      cells = "{first}-{min(first + step, size.2) - 1} 0-{size.0 - 1} 0-{rows - 1}"
+      connection.send("edit rain {cells} 1; wind {cells} 1; temperature {cells} 1\n")
+      reply = next_line(edit connection)
+      is_made = reply == "edited {version + 1}"
+
+      // A row takes less than this, so such an edit leaves half of the memory free.
+      has_room = 3 * (first + step) * (rows * (4 * size.0 + 200) + 8 * size.1) < 50_000_000
+      if not is_made and (has_room or reply != "error out_of_memory") {
+        panic("{size}: got {reply} for {cells}")
+      }
+
+      if is_made { version += 1 }
+      ask(edit connection, "forecast x {first}", "accepted x 1")
+      answer = if is_made {
+        "paragraph x corner {version} Nothing to report."
+      } else {
+        "incomplete x corner {version}"
+      }
+
+      check(next_line(edit connection), answer)
+    }
+  })
+}
+
+fn main() {
+  refuses_an_edit_that_has_no_room()
+  for size in [
+    (1, 1024, 384),
+    (24, 1024, 384),
+    (360, 360, 384),
+    (513, 500, 194),
+    (1024, 1024, 47),
+  ] {
+    for step in [1, 7, 30, 384] { fills_up_safely(size, size.1, step) }
+    fills_up_safely(size, 1, 384)
+  }
+}
