@@ -178,6 +178,24 @@ spec fn is_painted(
     }
 }
 
+// At most how many bytes the edit's new rows take. The ones that they replace don't count against
+// that, since they're kept until the edit is complete. Fails if `apply` would.
+pub fn Grid.memory_for(self, patches: [Patch]) -> Int {
+  @check(patches)
+  var rows_written = Map<(Element, Int), Int>()
+  for patch in patches {
+    for hour in patch.hours.first..=patch.hours.last {
+      rows_written.get_or_insert((patch.element, hour), 0) += patch.block.rows.size()
+    }
+  }
+
+  // A cell takes 3 or 4 bytes, depending on the build, and a layer 8 for each row. The allocator
+  // may round a list up by a quarter.
+  row_size = 5 * @shape.columns + 128
+  layer_size = 10 * @shape.rows + 128
+  rows_written.values().sum(count => min(count, @shape.rows) * row_size + layer_size)
+}
+
 fn Grid.check(self, patches: [Patch]) {
   claim succeeds == @allows(patches)
 

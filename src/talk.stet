@@ -138,7 +138,8 @@ fn Session.forecast(edit self, request: Name, hours: Span, names: [Name]) -> Tex
 }
 
 fn edit_grid(patches: [Patch]) -> Text {
-  if not config.has_memory_for_growth() { fail Refusal.out_of_memory }
+  bytes = shared_state.read(Latest, grid => grid.memory_for(patches))
+  if not config.has_memory_for_growth(bytes) { fail Refusal.out_of_memory }
   shared_state.change(Latest, (grid, _) => {
     grid.apply(patches)
     "edited {grid.version}"

@@ -1,16 +1,16 @@
 // Runs the built server with too little memory for its grid.
 import ./client { ask, check, next_line, with_small_server }
 
-// The grids take about 50 MB, and the old ones are kept until an edit of them all is complete.
+// The grids take up to 50 MB, and the old ones are kept until an edit of them all is complete.
 fn refuses_an_edit_that_has_no_room() {
-  with_small_server((500, 500, 20), connection => {
-    everywhere = "0-19 0-499 0-499"
+  with_small_server((500, 500, 15), connection => {
+    everywhere = "0-14 0-499 0-499"
     ask(edit connection, "edit rain {everywhere} 0; wind {everywhere} 0", "edited 1")
     ask(edit connection, "edit temperature {everywhere} 0", "edited 2")
     all = "edit rain {everywhere} 1; wind {everywhere} 1; temperature {everywhere} 1"
     ask(edit connection, all, "error out_of_memory")
     ask(edit connection, "get rain 0 0 0", "values 2 0")
-    ask(edit connection, "edit rain {everywhere} 1", "edited 3")
+    ask(edit connection, "edit rain 0-4 0-499 0-499 1", "edited 3")
   })
 }
 
@@ -25,7 +25,7 @@ fn fills_up_safely(size: (Int, Int, Int), rows: Int, step: Int) {
       reply = next_line(edit connection)
       is_made = reply == "edited {version + 1}"
 
-      // A row takes less than this, so such an edit leaves half of the memory free.
+      // Such an edit leaves about half of the memory free.
       has_room = 3 * (first + step) * (rows * (4 * size.0 + 200) + 8 * size.1) < 50_000_000
       if not is_made and (has_room or reply != "error out_of_memory") {
         panic("{size}: got {reply} for {cells}")
