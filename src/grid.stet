@@ -148,19 +148,60 @@ fn paint_layers(edit layers: List<Layer>, element: Element, patches: [Patch]) {
     is_painted(layer.value, (old layers)[hour].value, patches, element, hour)
   }
 
-  for hour in 0..layers.size {
-    invariant every left in hour..layers.size { identical(layers[left], (old layers)[left]) }
-
-    if not patches.any(patch => patch.is_for(element, hour)) { continue }
-
-    var rows = layers[hour].value
-    for at, patch in patches {
-      invariant is_painted(rows, layers[hour].value, patches[..at], element, hour)
-
-      if patch.is_for(element, hour) { patch.paint(edit rows) }
+  var drafts: List<Draft> = List.filled(layers.size, none)
+  for at, patch in patches {
+    invariant drafts.size == layers.size
+    invariant every hour, layer in layers {
+      is_painted(rows_of(drafts[hour], layer), layer.value, patches[..at], element, hour)
     }
 
-    layers[hour] = Frozen.of(rows)
+    if patch.element == element { patch.paint_drafts(edit drafts, layers) }
+  }
+
+  spec painted = drafts
+  for hour in 0..layers.size {
+    invariant drafts.size == layers.size == (old layers).size
+    invariant every done in 0..hour {
+      identical(layers[done].value, rows_of(painted[done], (old layers)[done]))
+    }
+
+    invariant every left in hour..layers.size {
+      identical(layers[left], (old layers)[left]) and identical(drafts[left], painted[left])
+    }
+
+    if drafts[hour].take() is some(rows) { layers[hour] = Frozen.of(rows) }
+  }
+}
+
+// A layer's rows while an edit is changing them, or none until it does. If they were frozen, each
+// patch would copy them all.
+type Draft = List<Row>?
+
+spec fn rows_of(draft: Draft, layer: Layer) -> List<Row> { draft else layer.value }
+
+fn Patch.paint_drafts(self, edit drafts: List<Draft>, layers: [Layer]) {
+  proved require drafts.size == layers.size
+
+  claim drafts.size == layers.size
+  claim every hour, layer in layers {
+    was = rows_of((old drafts)[hour], layer)
+    is_painted(rows_of(drafts[hour], layer), was, [self], @element, hour)
+  }
+
+  for hour in @hours.first..@hours.last + 1 {
+    invariant drafts.size == layers.size
+    invariant every at, layer in layers {
+      if @hours.first <= at < hour {
+        was = rows_of((old drafts)[at], layer)
+        is_painted(rows_of(drafts[at], layer), was, [self], @element, at)
+      } else {
+        identical(drafts[at], (old drafts)[at])
+      }
+    }
+
+    var rows = drafts[hour].take() else copy layers[hour].value
+    @paint(edit rows)
+    drafts[hour] = rows
   }
 }
 
@@ -213,10 +254,6 @@ fn Grid.check(self, patches: [Patch]) {
   if rows_written > Element.all.size * @shape.hours * @shape.rows + max_extra_rows {
     fail Refusal.edit_too_large
   }
-}
-
-fn Patch.is_for(self, element: Element, hour: Int) -> Bool {
-  @element == element and @hours.has(hour)
 }
 
 fn Patch.paint(self, edit rows: List<Row>) {
