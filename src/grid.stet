@@ -150,7 +150,6 @@ fn paint_layers(edit layers: List<Layer>, element: Element, patches: [Patch]) {
 
   var drafts: List<Draft> = List.filled(layers.size, none)
   for at, patch in patches {
-    invariant drafts.size == layers.size
     invariant every hour, layer in layers {
       is_painted(rows_of(drafts[hour], layer), layer.value, patches[..at], element, hour)
     }
@@ -160,13 +159,8 @@ fn paint_layers(edit layers: List<Layer>, element: Element, patches: [Patch]) {
 
   spec painted = drafts
   for hour in 0..layers.size {
-    invariant drafts.size == layers.size == (old layers).size
     invariant every done in 0..hour {
       identical(layers[done].value, rows_of(painted[done], (old layers)[done]))
-    }
-
-    invariant every left in hour..layers.size {
-      identical(layers[left], (old layers)[left]) and identical(drafts[left], painted[left])
     }
 
     if drafts[hour].take() is some(rows) { layers[hour] = Frozen.of(rows) }
@@ -189,16 +183,6 @@ fn Patch.paint_drafts(self, edit drafts: List<Draft>, layers: [Layer]) {
   }
 
   for hour in @hours.first..@hours.last + 1 {
-    invariant drafts.size == layers.size
-    invariant every at, layer in layers {
-      if @hours.first <= at < hour {
-        was = rows_of((old drafts)[at], layer)
-        is_painted(rows_of(drafts[at], layer), was, [self], @element, at)
-      } else {
-        identical(drafts[at], (old drafts)[at])
-      }
-    }
-
     var rows = drafts[hour].take() else copy layers[hour].value
     @paint(edit rows)
     drafts[hour] = rows

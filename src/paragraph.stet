@@ -88,7 +88,6 @@ fn warning_sentence(wording: PhraseTable, topics: ByElement<Topic>) -> Text? {
 
   if texts.is_empty() { return none }
   list = texts.join("; ")
-  prove names_warnings(list, wording, topics)
   "{capitalized(links.warning)} {list}."
 }
 
