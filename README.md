@@ -66,12 +66,16 @@ more blocks of cells, and the wording:
 These hold for every grid, district and phrase table, whenever the code returns. src/support.stet
 has the terms that the first three are stated in.
 - If a hazardous phrase fits one of the district's cells in one of the call's hours, the paragraph
-  has that phrase's words, and a warning that covers that hour is chosen.
+  has that phrase's words, and a warning that covers that hour is chosen. An `incomplete` call has
+  no paragraph, and so no warning.
 - A paragraph is worded from chosen phrases and places, each of which meets the thresholds in the
-  grid's cells in every hour that it speaks of. One counts as a change only if a different phrase
-  could be said of the hour before. The choice of "at first", "later", "for a time" or "at times"
-  matches its hours.
+  grid's cells in every hour that it speaks of. The choice of "at first", "later", "for a time" or
+  "at times" matches its hours. One counts as a change only if a different phrase could be said of
+  the hour before, but nothing checks that its `change` words suit that change.
 - A call is `incomplete` if and only if one of its cells has no value in one of its hours.
+- If an hour's phrase has other weather both before and after it, then it or a more notable phrase
+  is chosen for some of the hours between the first change and the last. That this choice reaches
+  the paragraph is only tested.
 - A district has each cell of its blocks once, and no other. Its halves are those of the smallest
   rectangle around it.
 - A call's answer is exactly what reading all its hours from one version of the grid gives.
@@ -80,25 +84,29 @@ has the terms that the first three are stated in.
 - An accepted call stays in its connection's line until it's answered, and leaves it then.
 - The grid accepts an edit if and only if it fits the grid and the limits. Each cell then has the
   last value that the edit gives it, and the rest keep theirs. An edit that it refuses changes
-  nothing.
+  nothing. The server may refuse an edit before that, for a value out of range or for lack of memory.
 
 The proofs begin at a parsed command and a district's blocks, and end at the text of an answer.
 
 ## What's only tested
 - Putting the chosen phrases into words, beyond naming each hazard: the words for places, times and
   changes, their order, and dropping an "at first" or a sentence that repeats a warning. So is the
-  choice among phrases that are all supported. src/support.tests reads the text back, and checks it
-  against the cells of generated grids, with the example's table and with generated ones.
+  choice among phrases and places that are all supported. src/support.tests reads the text back, and
+  checks it against the cells of generated grids, with the example's table and with generated ones.
 - Reading the setup file and the commands, and writing the replies.
 - That a connection keeps its calls until each is answered, and moves to the latest grid before it
   works. The compiler does check that nothing waits between that move and the work. One test has
   three workstations make generated requests and edits at once.
 - That every call does finish, even at shutdown or after its client has closed its sending side.
 - The limits in NOTES.md, and the idle timeout.
+- That an edit with no room in memory is refused (test/memory.stet), and that an edit's time depends
+  on the rows that it writes and not on the rest of the grid (test/patches.stet).
 
 That the server never panics isn't proved. Indexes and arithmetic that the compiler can't prove safe
-are checked at run time, and a failure ends that connection. The refusals `out_of_memory` and
-`server_full` aren't tested.
+are checked at run time, and a failure ends that connection. Not tested are `server_full`,
+`out_of_memory` for a forecast, and the 60-second timeouts.
 
 test/run.stet runs the built server on the largest grid, with 1,000 districts. Wording them all for
-200 hours takes about 3 seconds on one core, and the server needs about 650 MB.
+200 hours takes about 3 seconds on one core, and the grids take 470 to 650 MB, depending on the
+build. Replacing them all in one edit briefly doubles that, so allow 2.5 GB. The server takes its
+limit from STET_MEMORY, as in `STET_MEMORY=2500M`, or else from its container or machine.
