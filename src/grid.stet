@@ -203,8 +203,8 @@ spec fn is_painted(
     }
 }
 
-// At most how many bytes the edit's new rows take. The ones that they replace don't count against
-// that, since they're kept until the edit is complete. Fails if `apply` would.
+// At most how many bytes the edit's new rows take. Nothing is taken off for the ones that they
+// replace, which are kept until the edit is complete. Fails if `apply` would.
 pub fn Grid.memory_for(self, patches: [Patch]) -> Int {
   @check(patches)
   var rows_written = Map<(Element, Int), Int>()
