@@ -1,12 +1,8 @@
 # Notes
 
 ## Open questions
-- Should the grids survive a restart? SPEC.md doesn't say so, and they're kept in memory only. A workstation has to send them again.
-- Who may edit? SPEC.md has no sign-in, so anyone who can reach the port may.
 - Should a district with missing values still get its warnings? For now it gets `incomplete` and no words, since a partial paragraph could pass for a whole one. So one missing temperature hides a storm that covers the whole district, though SPEC.md says that a hazardous value is mentioned. The `incomplete` line could carry the warnings instead.
 - Should `change` words need their own phrase to have spread? They're used whenever another phrase described the hour before. So with overlapping ranges, "frost" can be followed by "turning cold", though it was cold all along. With a gap between ranges, "rain in the south" can be followed by "clearing in the north", where it was always dry. Using the plain words there would also rule out "easing to showers" after "rain", in a table like the example's.
-- Is it enough to word the spells that "Other rules" lists? A phrase that's widespread for one hour in the morning and covers the north all afternoon is worded just as "rain for a time". A lesser phrase that takes a third of the hours or less is left out. Saying more would make paragraphs longer.
-- May districts overlap heavily? If they cover the largest grid more than ten times over, a request for all of them and all its hours gets `too_many_calls`, and has to be made in parts.
 
 ## Rules that must always hold
 1. Every phrase is supported by the grid under the supplied thresholds.
@@ -30,6 +26,6 @@
 - A connection is closed, and its calls are lost, if its client stops for 60 seconds in the middle of a line, or leaves the server waiting that long to send. So a client has to keep reading while it sends.
 - Values are whole numbers: rain 0 to 100, wind 0 to 500 and temperature -200 to 400, in the phrase table's units.
 - A grid has at most 1,024 columns, 1,024 rows, 384 hours and 50 million cell-hours. A setup has at most 1,000 districts, and 50 phrases for each element. Names have up to 64 letters, digits, hyphens and underscores.
-- A line has at most 8 MiB, and an edit may write at most 100,000 more rows than all the grids have. A connection may have 2,000 unfinished calls, over at most 500 million cell-hours.
+- A line has at most 8 MiB, and an edit may write at most 100,000 more rows than all the grids have. A connection may have 2,000 unfinished calls, over at most 500 million cell-hours. So districts that overlap heavily may have to be requested in parts.
 - An edit is refused with `out_of_memory` if its rows, at about 5 bytes a cell, would take the server past 70% of its memory. The rows that it replaces still count, so a smaller edit may be accepted. So do the old rows that a slow client's calls still hold.
 - If memory runs out while a connection reads a long line or works on its calls, that connection is reset. The grids are kept.
