@@ -23,6 +23,13 @@ fn send(connection: Str, text: Str) -> Text {
   write_bytes(connection, text, 1s).bytes().utf8_lossy()
 }
 
+// Asks for all of the district's hours, and returns the one line that follows the acceptance.
+fn answer_for(district: Str) -> Text {
+  reply = send("a", "forecast q 0-11 {district}\n")
+  expect reply.starts_with("accepted q 1\n") and reply.count("\n") == 2
+  reply.lines()[1]
+}
+
 const fair_day = "edit rain 0-11 0-7 0-3 0; wind 0-11 0-7 0-3 5; temperature 0-11 0-7 0-3 15\n"
 
 test "every district gets a paragraph" with scenarios {
@@ -114,6 +121,35 @@ test "a district that lacks a value gets no paragraph" with scenarios {
     expect send("a", "forecast x 0-1 lake\n") == "accepted x 1\nincomplete x lake 2\n"
     expect send("a", "forecast y 0 lake\n")
       .ends_with("paragraph y lake 2 Dry. Light winds. Cold.\n")
+  })
+}
+
+test "a missing temperature doesn't hide a storm" with scenarios {
+  with_server(() => {
+    _ = send("a", "edit rain 0-11 0-7 0-3 90; wind 0-11 0-7 0-3 120; temperature 0-10 0-7 0-3 5\n")
+    expect answer_for("coast") == "incomplete q coast 1 Warning: storm-force winds."
+    _ = send("a", "edit temperature 11 0-7 0-3 5\n")
+    expect answer_for("coast") == "paragraph q coast 2 Warning: storm-force winds. Rain. Cold."
+  })
+}
+
+const lone_gale = "edit wind 4 0 0 70; temperature 0-11 0-7 0-3 15; temperature 6-11 0-3 2-3 40\n"
+
+test "a hazard has no place or time if its own element lacks a value" with scenarios {
+  with_server(() => {
+    _ = send("a", lone_gale)
+    expect answer_for("coast")
+      == "incomplete q coast 1 Warning: gales, extent unknown; extreme heat in the south later."
+    expect answer_for("lake") == "incomplete q lake 1"
+  })
+}
+
+test "the setup can replace 'extent unknown'" with scenarios {
+  links = `"links": {"extent_unknown": "data missing"}, "coverage"`
+  with_setup(setup_json.replace(`"coverage"`, links), () => {
+    _ = send("a", lone_gale)
+    expect answer_for("coast")
+      == "incomplete q coast 1 Warning: gales, data missing; extreme heat in the south later."
   })
 }
 
