@@ -72,10 +72,12 @@ spec fn comes_from(answer: Answer, wording: PhraseTable, grid: Grid) -> Bool {
 // What the answer has to be for these cells, without regard to how it's worked out.
 spec fn is_true_of(answer: Answer, wording: PhraseTable, grid: Grid) -> Bool {
   subject = Subject { grid, district: answer.call.district.value, hours: answer.call.hours }
-  text = answer.paragraph else return subject.has_gap()
-  not subject.has_gap()
-    and subject.supports_text(wording, text)
-    and subject.has_hazards_named(wording, text)
+  subject.has_hazards_named(wording, answer.paragraph else "")
+    and if answer.paragraph is some(text) {
+      not subject.has_gap() and subject.supports_text(wording, text)
+    } else {
+      subject.has_gap()
+    }
 }
 
 spec fn Calls.times_waiting(self, call: Call) -> Int { @unfinished.count(it => it.call == call) }

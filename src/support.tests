@@ -1,7 +1,7 @@
 // These tests read the finished text, as a member of the public would, and check it against the
 // cells of the grid with arithmetic of their own.
 import json
-import ./calls { Call, Calls }
+import ./calls { Answer, Call, Calls }
 import ./district { District }
 import ./elements { ByElement, Element, Value, by_element }
 import ./grid { Grid, Patch }
@@ -38,7 +38,7 @@ fn Scene.layers(self) -> List<Stroke> {
   [Stroke { hours: (0, 4), area: everywhere, levels: by_element(_ => 0) }] + @strokes
 }
 
-fn Scene.paragraph(self, wording: PhraseTable, palette: Palette) -> Text {
+fn Scene.grid(self, palette: Palette) -> Grid {
   var grid = Grid.new(Shape { columns: 5, rows: 5, hours: 5 })
   for stroke in @layers() {
     grid.apply(Element.all.map(element => {
@@ -47,12 +47,20 @@ fn Scene.paragraph(self, wording: PhraseTable, palette: Palette) -> Text {
     }))
   }
 
+  grid
+}
+
+fn Scene.answer(self, wording: PhraseTable, grid: Grid) -> Answer {
   district = Frozen.of(District.new("vale", [@area, @annex else @area].map(it => it.block())))
   var calls = Calls(Frozen.of(wording), grid)
   calls.add([Call { request: "x", district, hours: span(@hours) }])
   loop {
-    if calls.take_turn(1) is [answer] { return answer.paragraph else panic("incomplete") }
+    if calls.take_turn(1) is [answer] { return answer }
   }
+}
+
+fn Scene.paragraph(self, wording: PhraseTable, palette: Palette) -> Text {
+  @answer(wording, @grid(palette)).paragraph else panic("incomplete")
 }
 
 // `values` has one for each of the call's hours.
@@ -301,20 +309,27 @@ fn expect_true_text(scene: Scene, wording: PhraseTable, palette: Palette) {
 
 const setup_json: [u8] = embed "../example/setup.json"
 
-test "the example's text is supported by the cells, and names every hazard" (scene: Scene) {
-  palette: Palette = ByElement {
-    rain: [29, 30, 69, 70, 0],
-    wind: [19, 39, 62, 88, 89],
-    temperature: [10, -10, 0, 28, 38],
-  }
+fn example_table() -> PhraseTable {
+  setup.Setup(json.decode<SetupFile>(setup_json)).wording.value
+}
 
-  expect_true_text(scene, setup.Setup(json.decode<SetupFile>(setup_json)).wording, palette)
+const example_palette: Palette = ByElement {
+  rain: [29, 30, 69, 70, 0],
+  wind: [19, 39, 62, 88, 89],
+  temperature: [10, -10, 0, 28, 38],
+}
+
+test "the example's text is supported by the cells, and names every hazard" (scene: Scene) {
+  expect_true_text(scene, example_table(), example_palette)
 }
 
 data Entry { levels: Ends, hazardous: Bool, has_change: Bool }
 
-// Each level is its own value. Wind's second phrase is "wind-1", and its change words "to-wind-1".
-fn expect_true_text_with(scene: Scene, entries: ByElement<List<Entry>>, coverage: Coverage) {
+// Each level is its own value.
+const plain_palette: Palette = by_element(_ => [0, 1, 2, 3, 4])
+
+// Wind's second phrase is "wind-1", and its change words "to-wind-1".
+fn table_of(entries: ByElement<List<Entry>>, shares: (Percent, Percent)) -> PhraseTable {
   phrases: ByElement<Phrases> = by_element(element => {
     List.filled_by(entries.of(element).size, at => {
       Entry { levels, hazardous, has_change } = entries.of(element)[at]
@@ -328,7 +343,8 @@ fn expect_true_text_with(scene: Scene, entries: ByElement<List<Entry>>, coverage
     })
   })
 
-  expect_true_text(scene, PhraseTable { coverage, phrases }, by_element(_ => [0, 1, 2, 3, 4]))
+  coverage = Coverage { widespread: max(shares.0, shares.1), scattered: min(shares.0, shares.1) }
+  PhraseTable { coverage, phrases }
 }
 
 test "so is the text from a phrase for each value" (scene: Scene, has_change: Bool) {
@@ -336,7 +352,7 @@ test "so is the text from a phrase for each value" (scene: Scene, has_change: Bo
     Entry { levels: (level, level), hazardous: level >= 2, has_change }
   })
 
-  expect_true_text_with(scene, by_element(_ => entries), Coverage { widespread: 70, scattered: 30 })
+  expect_true_text(scene, table_of(by_element(_ => entries), (70, 30)), plain_palette)
 }
 
 type Entries = List<Entry> where it.size <= 6
@@ -346,6 +362,88 @@ test "so is the text from any table, with its overlaps and gaps" (
   entries: ByElement<Entries>,
   shares: (Percent, Percent),
 ) {
-  coverage = Coverage { widespread: max(shares.0, shares.1), scattered: min(shares.0, shares.1) }
-  expect_true_text_with(scene, by_element(element => entries.of(element)), coverage)
+  wording = table_of(by_element(element => entries.of(element)), shares)
+  expect_true_text(scene, wording, plain_palette)
+}
+
+// ## With values missing
+
+// Cells that nobody has given a value.
+data Hole { element: Element, hours: Ends, area: Area }
+
+fn is_missing(holes: [Hole], element: Element, hour: Int, x: Int, y: Int) -> Bool {
+  holes.any(it => it.element == element and span(it.hours).has(hour) and it.area.has(x, y))
+}
+
+// No edit takes a value away, so this copies the rest into a new grid.
+fn with_holes(whole: Grid, holes: [Hole]) -> Grid {
+  var grid = Grid.new(whole.shape)
+  for element in Element.all {
+    for hour in 0..5 {
+      values = List.filled_by(25, at => {
+        (x, y) = (at % 5, at / 5)
+        value = whole.cells(element, hour, y, span((x, x)))[0]
+        if is_missing(holes, element, hour, x, y) { none } else { value }
+      })
+
+      grid.apply([Patch { element, hours: span((hour, hour)), block: everywhere.block(), values }])
+    }
+  }
+
+  grid
+}
+
+// The element's values in the call's cells and hours.
+fn Scene.values(self, element: Element, palette: Palette, holes: [Hole]) -> List<Value?> {
+  @cells(element, palette).flat_map(cell => {
+    List.filled_by(cell.values.size, at => {
+      is_lost = is_missing(holes, element, span(@hours).first + at, cell.x, cell.y)
+      if is_lost { none } else { some(cell.values[at]) }
+    })
+  })
+}
+
+// An element that has all its values is compared with the scene's paragraph, which the tests above
+// check.
+fn expect_every_warning(scene: Scene, holes: [Hole], wording: PhraseTable, palette: Palette) {
+  whole = scene.paragraph(wording, palette)
+  usual = whole.strip_prefix("Warning: ").map(rest => rest.cut('.').0.split_text("; ").list())
+  var warnings = List<Text>(), is_complete = true
+  for element in Element.all {
+    values = scene.values(element, palette, holes)
+    if values.has(none) {
+      is_complete = false
+      for phrase in wording.phrases.of(element) {
+        fits = values.any(it => it is some(value) and phrase.at_least <= value <= phrase.at_most)
+        if phrase.hazardous and fits { warnings.push("{phrase.words}, extent unknown") }
+      }
+    } else {
+      for text in usual else [] {
+        if read_alert(wording, text).extent.element == element { warnings.push(text) }
+      }
+    }
+  }
+
+  text = scene.answer(wording, with_holes(scene.grid(palette), holes)).paragraph
+  if is_complete {
+    expect text == whole
+  } else if warnings.is_empty() {
+    expect text is none
+  } else {
+    expect text == "Warning: {warnings.join("; ")}."
+  }
+}
+
+test "whichever values are missing, the rest get their warnings" (scene: Scene, holes: List<Hole>) {
+  expect_every_warning(scene, holes, example_table(), example_palette)
+}
+
+test "so they do from any table" (
+  scene: Scene,
+  holes: List<Hole>,
+  entries: ByElement<Entries>,
+  shares: (Percent, Percent),
+) {
+  wording = table_of(by_element(element => entries.of(element)), shares)
+  expect_every_warning(scene, holes, wording, plain_palette)
 }
