@@ -1,16 +1,16 @@
 # Notes
 
 ## Open questions
-- Should a district with missing values still get its warnings? For now it gets `incomplete` and no words, since a partial paragraph could pass for a whole one. So one missing temperature hides a storm that covers the whole district, though SPEC.md says that a hazardous value is mentioned. The `incomplete` line could carry the warnings instead.
 - Should `change` words need their own phrase to have spread? They're used whenever another phrase described the hour before. So with overlapping ranges, "frost" can be followed by "turning cold", though it was cold all along. With a gap between ranges, "rain in the south" can be followed by "clearing in the north", where it was always dry. Using the plain words there would also rule out "easing to showers" after "rain", in a table like the example's.
 
 ## Rules that must always hold
 1. Every phrase is supported by the grid under the supplied thresholds.
-2. A value marked hazardous is mentioned in its paragraph, even if it covers only one cell for one hour.
+2. A hazardous value in a call's cells and hours is named in its answer, even if it covers only one cell for one hour, and even if other values are missing.
 3. No paragraph mixes values from before and after an edit.
 4. An edit restarts the unfinished calls whose values it changes, and no others.
 5. Every call that's accepted gets exactly one answer, unless its connection ends first.
 6. An edit changes just the cells that it names, and one that's refused changes nothing.
+7. An `incomplete` line comes from one version of the grid, and never gives a place or time for a hazard whose element has missing values.
 
 ## Other rules
 - A district's halves are those of the smallest rectangle around it. A middle row or column is in neither half.

@@ -42,8 +42,13 @@ call ends with one of the first two.
 | Line | |
 |-|-|
 | `paragraph REQUEST DISTRICT VERSION TEXT` | The paragraph for that version of the grid, which was the latest when the call finished. |
-| `incomplete REQUEST DISTRICT VERSION` | One of the district's cells has no value for one of the hours. |
+| `incomplete REQUEST DISTRICT VERSION [WARNING]` | One of the district's cells has no value for one of the hours. WARNING is the warning sentence, if a value that it does have is hazardous. |
 | `restarted REQUEST DISTRICT VERSION` | An edit changed the call's values, so it has begun again. |
+
+In an `incomplete` line, an element that has all its values gets the warnings that a paragraph would
+give. If it lacks any, its hazards have no place or time, and a missing value is never a hazard:
+
+    incomplete today coast 1 Warning: gales, extent unknown; extreme heat in the south later.
 
 A refused command changes nothing, and gets `error` and a reason from src/refusal.stet. The server
 closes the connection after `error unknown_command`, `error line_too_long` and `error server_full`.
@@ -60,19 +65,22 @@ more blocks of cells, and the wording:
   widespread in that half and less than scattered in the south, and likewise for the other halves.
 - A hazardous phrase gets a warning if it fits one cell for one hour. A warning names a half only
   if all of the hazard is there.
-- `links` is optional, and replaces words such as "in the north" and "later" (src/phrases.stet).
+- `links` is optional, and replaces words such as "in the north", "later" and "extent unknown", by
+  keys such as `north`, `later` and `extent_unknown` (src/phrases.stet).
 
 ## What's proved
 These hold for every grid, district and phrase table, whenever the code returns. src/support.stet
-has the terms that the first three are stated in.
-- If a hazardous phrase fits one of the district's cells in one of the call's hours, the paragraph
-  has that phrase's words, and a warning that covers that hour is chosen. An `incomplete` call has
-  no paragraph, and so no warning.
+has the terms that the first four are stated in.
+- If a hazardous phrase fits one of the district's cells in one of the call's hours, the answer has
+  that phrase's words, whichever other values are missing. If its element has all its values, a
+  warning that covers that hour is chosen.
 - A paragraph is worded from chosen phrases and places, each of which meets the thresholds in the
   grid's cells in every hour that it speaks of. The choice of "at first", "later", "for a time" or
   "at times" matches its hours. One counts as a change only if a different phrase could be said of
   the hour before, but nothing checks that its `change` words suit that change.
 - A call is `incomplete` if and only if one of its cells has no value in one of its hours.
+- An `incomplete` call's text is worded from just the hazards that its cells have. A place and a
+  time are chosen for one if and only if its element has all its values, and the cells support them.
 - If an hour's phrase has other weather both before and after it, then it or a more notable phrase
   is chosen for some of the hours between the first change and the last. That this choice reaches
   the paragraph is only tested.

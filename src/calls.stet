@@ -1,15 +1,15 @@
 // One connection's unfinished calls. A call asks for one district's paragraph, and is worked on an
 // hour at a time, in turn with the others, so a short one doesn't wait for a long one.
 import ./district { District, cells_in }
-import ./elements { ByElement, Element }
+import ./elements { ByElement, Element, by_element }
 import ./grid { Comparison, Grid }
 import ./paragraph { Topic }
 import ./phrases { PhraseTable }
 import ./refusal { Refusal }
 import ./setup { Name }
 import ./shape { Shape, Span }
-import ./summary { Summary, summarize }
-import ./support { Subject, describes }
+import ./summary { Summary, Survey, survey }
+import ./support { Subject }
 
 // These bound a connection's memory, and the time that it takes to check its calls after an edit.
 const max_calls = 2 * setup.max_districts
@@ -23,11 +23,12 @@ fn Call.is_inside(self, shape: Shape) -> Bool {
 
 fn Call.cell_hours(self) -> Int { @district.cell_count * @hours.size() }
 
-// A call has no paragraph if one of its cells has no value at one of its hours.
-pub data Answer { call: Call, paragraph: Text? }
+pub data Answer { call: Call, report: Report }
 
-// This is none if a cell has no value.
-type HourSummary = ByElement<Summary>?
+// A call is incomplete if one of its cells has no value at one of its hours.
+pub type Report = paragraph(Text) | incomplete(warning: Text?)
+
+type HourSummary = ByElement<Survey>
 
 // `summaries` has the hours that have been read so far.
 type Progress { call: Call, summaries: List<HourSummary> = [] }
@@ -62,7 +63,7 @@ spec fn is_summary_of(
 spec fn comes_from(answer: Answer, wording: PhraseTable, grid: Grid) -> Bool {
   Call { district, hours, .. } = answer.call
   answer.call.is_inside(grid.shape)
-    and answer.paragraph == paragraph_from(
+    and answer.report == report_from(
       wording,
       range_list(0, hours.size())
         .map(at => summarize_hour(wording, district, grid.values(district, hours.first + at))),
@@ -72,12 +73,18 @@ spec fn comes_from(answer: Answer, wording: PhraseTable, grid: Grid) -> Bool {
 // What the answer has to be for these cells, without regard to how it's worked out.
 spec fn is_true_of(answer: Answer, wording: PhraseTable, grid: Grid) -> Bool {
   subject = Subject { grid, district: answer.call.district.value, hours: answer.call.hours }
-  subject.has_hazards_named(wording, answer.paragraph else "")
-    and if answer.paragraph is some(text) {
-      not subject.has_gap() and subject.supports_text(wording, text)
-    } else {
-      subject.has_gap()
+  match answer.report {
+    :paragraph(text) => {
+      not subject.has_gap()
+        and subject.supports_text(wording, text)
+        and subject.has_hazards_named(wording, text)
     }
+    :incomplete(warning) => {
+      subject.has_gap()
+        and subject.supports_warning_text(wording, warning)
+        and subject.has_hazards_named(wording, warning else "")
+    }
+  }
 }
 
 spec fn Calls.times_waiting(self, call: Call) -> Int { @unfinished.count(it => it.call == call) }
@@ -202,23 +209,29 @@ fn Calls.step(edit self) -> Answer? {
     hour_is_summed_up(summary, @wording, subject, call.hours.first + at)
   }
 
-  answer = Answer { call, paragraph: paragraph_from(@wording, progress.summaries) }
+  answer = Answer { call, report: report_from(@wording, progress.summaries) }
   proof answer_is_true(answer, progress.summaries, @wording, @grid)
   answer
 }
 
 fn summarize_hour(wording: PhraseTable, district: District, values: grid.Values) -> HourSummary {
-  PhraseTable { coverage, phrases: known, .. } = wording
-  ByElement {
-    rain: summarize(coverage, known.rain, try district.readings(values.rain)),
-    wind: summarize(coverage, known.wind, try district.readings(values.wind)),
-    temperature: summarize(coverage, known.temperature, try district.readings(values.temperature)),
-  }
+  by_element(element => {
+    survey(wording.coverage, wording.phrases.of(element), district, values.of(element))
+  })
 }
 
-fn paragraph_from(wording: PhraseTable, summaries: [HourSummary]) -> Text? {
-  if summaries.has(none) { return none }
-  paragraph.compose(wording, summaries.filter_map(hour => hour))
+fn report_from(wording: PhraseTable, summaries: [HourSummary]) -> Report {
+  hours = summaries.filter_map(if_whole)
+  if hours.size < summaries.size { return :incomplete(paragraph.warn(wording, summaries)) }
+  :paragraph(paragraph.compose(wording, hours))
+}
+
+fn if_whole(hour: HourSummary) -> ByElement<Summary>? {
+  ByElement {
+    rain: try hour.rain.summary(),
+    wind: try hour.wind.summary(),
+    temperature: try hour.temperature.summary(),
+  }
 }
 
 // What a call has read is still right for a grid in which none of its cells has changed.
@@ -247,21 +260,10 @@ spec fn has_changed(call: Call, before: Grid, after: Grid) -> Bool {
 
 // ## From the cells to the answer
 
-// The summary is none just if a cell has no value at that hour, and otherwise describes the cells.
 spec fn sums_up(summary: HourSummary, wording: PhraseTable, subject: Subject, hour: Int) -> Bool {
-  (summary is none) == (any element in Element.all, cell in cells_in(subject.district.runs) {
-    subject.grid.value(element, hour, cell) is none
-  })
-    and if summary is some(found) {
-      every element: Element {
-        describes(
-          found.of(element),
-          wording.coverage,
-          wording.phrases.of(element),
-          subject.readings(element, hour),
-        )
-      }
-    }
+  every element: Element {
+    subject.is_surveyed_by(summary.of(element), wording, element, hour)
+  }
 }
 
 proof fn hour_is_summed_up(
@@ -281,6 +283,7 @@ proof fn hour_is_summed_up(
   claim sums_up(summary, wording, subject, hour)
 
   values = subject.grid.values(subject.district, hour)
+  prove every element: Element { values.of(element) == subject.values(element, hour) }
   prove every element: Element {
     if subject.district.readings(values.of(element)) is some(readings) {
       readings == subject.readings(element, hour)
@@ -301,14 +304,25 @@ proof fn answer_is_true(
     sums_up(summary, wording, subject, subject.hours.first + at)
   }
 
-  require answer.paragraph == paragraph_from(wording, summaries)
+  require answer.report == report_from(wording, summaries)
 
   claim is_true_of(answer, wording, grid)
 
-  prove subject.has_gap() == summaries.has(none)
-  if answer.paragraph is some(text) {
-    hours = summaries.filter_map(hour => hour)
-    prove hours.size == summaries.size and every at, hour in hours { summaries[at] == hour }
+  support.gap_is_a_lack(subject)
+  prove every at, summary in summaries {
+    (if_whole(summary) is none)
+      == any element: Element { subject.values(element, subject.hours.first + at).has(none) }
+  }
+
+  prove subject.has_gap() == any summary in summaries { if_whole(summary) is none }
+  if answer.report is :incomplete(warning) {
+    support.warning_is_true(subject, wording, summaries, warning)
+  }
+
+  if answer.report is :paragraph(text) {
+    hours = summaries.filter_map(if_whole)
+    prove hours.size == summaries.size
+      and every at, hour in hours { if_whole(summaries[at]) == hour }
     prove every element: Element {
       subject.weather(wording, element).is_summed_up_by(hours.map(hour => hour.of(element)))
     }

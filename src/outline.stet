@@ -1,7 +1,7 @@
 // Finds the changes in one element through a call's hours, and chooses which to word.
 import ./district { Reading }
 import ./phrases { Coverage, PhraseId, Phrases }
-import ./summary { Mention, Place, Summary, summarize }
+import ./summary { Mention, Place, Summary, Survey, summarize }
 import ./support { supports, supports_warning }
 
 // One thing that a paragraph says.
@@ -157,6 +157,49 @@ fn warning_about(phrase: PhraseId, summaries: [Summary]) -> Warning? {
   }
 
   Warning { extent, peak: Clause { mention: Mention { phrase, place: :widespread }, hours: worst } }
+}
+
+// One element's hazards. If it lacks a value, nobody can say where or when they stop.
+pub type Hazards = located(List<Warning>) | unlocated(List<PhraseId>)
+
+pub spec fn Hazards.ids(self) -> List<PhraseId> {
+  match self {
+    :located(found) => found.map(warning => warning.extent.mention.phrase)
+    :unlocated(ids) => ids
+  }
+}
+
+pub fn hazards(surveys: [Survey]) -> Hazards {
+  claim (result is :unlocated(_)) == any survey in surveys { survey is :partial(_) }
+  claim if result is :located(found) {
+    found == warnings(surveys.filter_map(survey => survey.summary()))
+  }
+
+  claim every id: PhraseId {
+    result.ids().has(id) == any survey in surveys { survey.has_hazard(id) }
+  }
+
+  if surveys.all(survey => survey is :whole(_)) {
+    summaries = surveys.filter_map(survey => survey.summary())
+    prove summaries.size == surveys.size
+      and every at, summary in summaries { surveys[at] == :whole(summary) }
+    prove every warning in warnings(summaries) {
+      any survey in surveys { survey.has_hazard(warning.extent.mention.phrase) }
+    }
+
+    return :located(warnings(summaries))
+  }
+
+  var found = List<PhraseId>()
+  for phrase in 0..phrases.max_phrases {
+    invariant every id: PhraseId {
+      found.has(id) == (id < phrase and any survey in surveys { survey.has_hazard(id) })
+    }
+
+    if surveys.any(survey => survey.has_hazard(u8(phrase))) { found.push(u8(phrase)) }
+  }
+
+  :unlocated(found)
 }
 
 // Says how the hours begin, what stands out in between, and how they end, in that order. That's at

@@ -1,9 +1,9 @@
 // Puts a district's hourly summaries into words.
 import unicode
 import ./elements { ByElement, Element, by_element }
-import ./outline { Clause, Timing, Warning }
+import ./outline { Clause, Hazards, Timing, Warning }
 import ./phrases { Links, PhraseTable, Phrases, Words }
-import ./summary { Place, Summary }
+import ./summary { Place, Summary, Survey }
 import ./support { Weather }
 
 // What's chosen to be said of one element.
@@ -22,6 +22,12 @@ pub fn compose(wording: PhraseTable, hours: [ByElement<Summary>]) -> Text {
 
   topics = by_element(element => topic(hours.map(hour => hour.of(element))))
   word(wording, topics)
+}
+
+// All that's said of a call that lacks a value. Returns none if there's nothing to warn of.
+pub fn warn(wording: PhraseTable, hours: [ByElement<Survey>]) -> Text? {
+  hazards = by_element(element => outline.hazards(hours.map(hour => hour.of(element))))
+  warning_sentence(wording, hazards)
 }
 
 // The topic is true of any weather that the summaries are true of.
@@ -43,7 +49,8 @@ pub fn word(wording: PhraseTable, topics: ByElement<Topic>) -> Text {
 
   links = wording.links
   var sentences = List<Text>()
-  if warning_sentence(wording, topics) is some(text) { sentences.push(text) }
+  hazards: ByElement<Hazards> = by_element(element => :located(topics.of(element).warnings))
+  if warning_sentence(wording, hazards) is some(text) { sentences.push(text) }
   for element in Element.all {
     known = wording.phrases.of(element)
     Topic { warnings, clauses } = topics.of(element)
@@ -60,35 +67,48 @@ pub fn word(wording: PhraseTable, topics: ByElement<Topic>) -> Text {
 // The text has the words of every hazard that's warned of.
 pub spec fn names_warnings(text: [u8], wording: PhraseTable, topics: ByElement<Topic>) -> Bool {
   every element in Element.all, warning in topics.of(element).warnings {
-    names(text, wording.phrases.of(element), warning)
+    names(text, wording.phrases.of(element), warning.extent.mention.phrase)
   }
 }
 
-spec fn names(text: [u8], known: Phrases, warning: Warning) -> Bool {
-  known.get(warning.extent.mention.phrase) is some(phrase) and text.contains(phrase.words)
+pub spec fn names(text: [u8], known: Phrases, id: Int) -> Bool {
+  known.get(id) is some(phrase) and text.contains(phrase.words)
 }
 
 // Returns none if there's nothing to warn of.
-fn warning_sentence(wording: PhraseTable, topics: ByElement<Topic>) -> Text? {
-  claim (result is none) == every element: Element { topics.of(element).warnings.is_empty() }
-  claim if result is some(text) { names_warnings(text, wording, topics) }
+pub fn warning_sentence(wording: PhraseTable, hazards: ByElement<Hazards>) -> Text? {
+  claim (result is none) == every element: Element { hazards.of(element).ids().is_empty() }
+  claim if result is some(text) {
+    every element in Element.all, id in hazards.of(element).ids() {
+      names(text, wording.phrases.of(element), id)
+    }
+  }
 
   links = wording.links
   var texts = List<Text>()
   for at, element in Element.all {
     invariant texts.is_empty()
-      == every done in Element.all[..at] { topics.of(done).warnings.is_empty() }
-    invariant every done in Element.all[..at], warning in topics.of(done).warnings {
-      any text in texts { names(text, wording.phrases.of(done), warning) }
+      == every done in Element.all[..at] { hazards.of(done).ids().is_empty() }
+    invariant every done in Element.all[..at], id in hazards.of(done).ids() {
+      any text in texts { names(text, wording.phrases.of(done), id) }
     }
 
-    known = wording.phrases.of(element)
-    texts.append(topics.of(element).warnings.map(warning => word_warning(links, known, warning)))
+    texts.append(word_hazards(links, wording.phrases.of(element), hazards.of(element)))
   }
 
   if texts.is_empty() { return none }
   list = texts.join("; ")
   "{capitalized(links.warning)} {list}."
+}
+
+fn word_hazards(links: Links, known: Phrases, hazards: Hazards) -> List<Text> {
+  claim result.size == hazards.ids().size
+  claim every at, id in hazards.ids() { names(result[at], known, id) }
+
+  match hazards {
+    :located(warnings) => warnings.map(warning => word_warning(links, known, warning))
+    :unlocated(ids) => ids.map(id => "{known[id].words}, {links.extent_unknown}")
+  }
 }
 
 // Whether the clause would only say what the warning does. Their exact hours may differ.
@@ -103,7 +123,7 @@ fn change_words(known: Phrases, clause: Clause) -> Words? {
 }
 
 fn word_warning(links: Links, known: Phrases, warning: Warning) -> Text {
-  claim names(result, known, warning)
+  claim names(result, known, warning.extent.mention.phrase)
 
   Warning { extent, peak } = warning
   text = qualified(links, known[extent.mention.phrase].words, extent.mention.place, extent.timing())

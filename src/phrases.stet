@@ -46,7 +46,8 @@ pub data Links {
   for_a_time: Words = "for a time",
   at_times: Words = "at times",
   warning: Words = "warning:",
-  nothing: Words = "nothing to report",  // the whole paragraph, if no phrase fits
+  extent_unknown: Words = "extent unknown",  // after a hazard whose element lacks a value
+  nothing: Words = "nothing to report",      // the whole paragraph, if no phrase fits
 }
 
 pub data PhraseTable { coverage: Coverage, phrases: ByElement<Phrases>, links: Links = Links {} }

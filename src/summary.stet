@@ -1,8 +1,10 @@
 // Summarizes one element in one district at one hour.
-import ./district { Reading }
+import ./district { District, Reading, cells_in }
 import ./elements { Value, max_value, min_value }
 import ./phrases { Coverage, Percent, Phrase, PhraseId, Phrases }
-import ./support { covers, fits, is_hazard, is_in, supports, supports_warning }
+import ./support {
+  covers, describes, fits, is_hazard, is_hazard_among, is_in, supports, supports_warning,
+}
 
 // Where in a district a phrase applies, from the widest place to the vaguest.
 pub type Place = widespread | north | south | east | west | scattered
@@ -18,6 +20,65 @@ pub data Summary {
 
 pub fn Summary.hazard_place(self, phrase: PhraseId) -> Place? {
   @hazards.first_where(hazard => hazard.phrase == phrase)?.place
+}
+
+// If a cell has no value, all that can be told is which hazardous phrases fit the others.
+pub type Survey = whole(Summary) | partial(hazards: List<PhraseId>)
+
+pub fn Survey.summary(self) -> Summary? {
+  if self is :whole(summary) { summary } else { none }
+}
+
+pub fn Survey.has_hazard(self, phrase: PhraseId) -> Bool {
+  match self {
+    :whole(summary) => summary.hazards.any(hazard => hazard.phrase == phrase)
+    :partial(hazards) => hazards.has(phrase)
+  }
+}
+
+// `values` are in the order of the district's runs.
+pub fn survey(
+  coverage: Coverage,
+  phrases: Phrases,
+  district: District,
+  values: [Value?],
+) -> Survey {
+  spec has_every_cell = values.size == cells_in(district.runs).size
+  claim if has_every_cell { (result is :partial(_)) == values.has(none) }
+  claim if has_every_cell {
+    every id: PhraseId {
+      result.has_hazard(id) == (id < phrases.size and is_hazard_among(phrases[id], values))
+    }
+  }
+
+  claim if result is :whole(summary) {
+    district.readings(values) is some(readings) and describes(summary, coverage, phrases, readings)
+  }
+
+  readings = district.readings(values) else return :partial(hazards_among(phrases, values))
+  prove if has_every_cell {
+    every phrase in phrases {
+      is_hazard(phrase, readings) == is_hazard_among(phrase, values)
+    }
+  }
+
+  :whole(summarize(coverage, phrases, readings))
+}
+
+fn hazards_among(phrases: Phrases, values: [Value?]) -> List<PhraseId> {
+  claim every id: PhraseId {
+    result.has(id) == (id < phrases.size and is_hazard_among(phrases[id], values))
+  }
+
+  present = values.filter_map(value => value)
+  var hazards = List<PhraseId>()
+  for at, phrase in phrases {
+    if phrase.hazardous and present.any(value => phrase.at_least <= value <= phrase.at_most) {
+      hazards.push(u8(at))
+    }
+  }
+
+  hazards
 }
 
 pub fn summarize(coverage: Coverage, phrases: Phrases, readings: [Reading]) -> Summary {

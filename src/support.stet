@@ -1,11 +1,11 @@
 // What it means for the grid to support a phrase. The claims use these terms, and the code that
 // chooses phrases doesn't, so that one slip can't change both.
-import ./phrases { Coverage, Phrase, PhraseTable, Phrases }
-import ./outline { Clause, Warning, warns_of }
+import ./phrases { Coverage, Phrase, PhraseId, PhraseTable, Phrases }
+import ./outline { Clause, Hazards, Warning, warns_of }
 import ./paragraph { Topic }
-import ./summary { Place, Summary }
+import ./summary { Place, Summary, Survey }
 import ./district { Cell, District, Reading, cells_in }
-import ./elements { ByElement, Element }
+import ./elements { ByElement, Element, Value, by_element }
 import ./grid { Grid }
 import ./shape { Span }
 
@@ -59,6 +59,12 @@ pub spec fn favors(
 
 pub spec fn is_hazard(phrase: Phrase, readings: [Reading]) -> Bool {
   phrase.hazardous and any reading in readings { fits(phrase, reading) }
+}
+
+pub spec fn is_hazard_among(phrase: Phrase, values: [Value?]) -> Bool {
+  phrase.hazardous and any it in values {
+    it is some(value) and phrase.at_least <= value <= phrase.at_most
+  }
 }
 
 // A warning of the phrase may name the place, at the hour of these readings.
@@ -185,7 +191,19 @@ pub spec fn Subject.has_gap(self) -> Bool {
   }
 }
 
-// This is only used where there's no gap.
+pub spec fn Subject.values(self, element: Element, hour: Int) -> List<Value?> {
+  cells_in(@district.runs).map(cell => @grid.value(element, hour, cell))
+}
+
+pub spec fn Subject.lacks(self, element: Element) -> Bool {
+  any hour in @hours.first..=@hours.last { @values(element, hour).has(none) }
+}
+
+pub spec fn Subject.has_hazard(self, known: Phrases, id: Int, element: Element, hour: Int) -> Bool {
+  0 <= id < known.size and is_hazard_among(known[id], @values(element, hour))
+}
+
+// This is only used where the element has all its values.
 pub spec fn Subject.readings(self, element: Element, hour: Int) -> List<Reading> {
   cells_in(@district.runs)
     .map(cell => @district.reading(cell, @grid.value(element, hour, cell) else 0))
@@ -196,6 +214,51 @@ pub spec fn Subject.weather(self, wording: PhraseTable, element: Element) -> Wea
     coverage: wording.coverage,
     known: wording.phrases.of(element),
     hourly: range_list(0, @hours.size()).map(at => @readings(element, @hours.first + at)),
+  }
+}
+
+// The survey is partial just if a cell has no value. Either way, it has just the cells' hazards.
+pub spec fn Subject.is_surveyed_by(
+  self,
+  survey: Survey,
+  wording: PhraseTable,
+  element: Element,
+  hour: Int,
+) -> Bool {
+  known = wording.phrases.of(element)
+  (survey is :partial(_)) == @values(element, hour).has(none)
+    and (every id: PhraseId {
+      survey.has_hazard(id) == @has_hazard(known, id, element, hour)
+    })
+    and if survey is :whole(summary) {
+      describes(summary, wording.coverage, known, @readings(element, hour))
+    }
+}
+
+// No hazard is left out or made up. They have places and times just if no value is missing.
+pub spec fn Subject.bears_out(
+  self,
+  hazards: Hazards,
+  wording: PhraseTable,
+  element: Element,
+) -> Bool {
+  weather = @weather(wording, element)
+  (every id: PhraseId {
+    hazards.ids().has(id)
+      == any hour in @hours.first..=@hours.last { @has_hazard(weather.known, id, element, hour) }
+  })
+    and (hazards is :unlocated(_)) == @lacks(element)
+    and if hazards is :located(warnings) {
+      (every warning in warnings { weather.supports_both_parts(warning) })
+        and weather.is_warned_of(warnings)
+    }
+}
+
+// The text is just the warning sentence for hazards that the cells bear out.
+pub spec fn Subject.supports_warning_text(self, wording: PhraseTable, text: Text?) -> Bool {
+  any hazards: ByElement<Hazards> {
+    text == paragraph.warning_sentence(wording, hazards)
+      and every element: Element { @bears_out(hazards.of(element), wording, element) }
   }
 }
 
@@ -258,4 +321,88 @@ pub proof fn hazards_are_named(
   } by {
     prove cells_in(subject.district.runs).has(cell)
   }
+}
+
+pub proof fn warning_is_true(
+  subject: Subject,
+  wording: PhraseTable,
+  hours: [ByElement<Survey>],
+  warning: Text?,
+) {
+  require hours.size == subject.hours.size()
+  require every at in 0..hours.size, element: Element {
+    subject.is_surveyed_by(hours[at].of(element), wording, element, subject.hours.first + at)
+  }
+
+  require warning == paragraph.warn(wording, hours)
+
+  claim subject.supports_warning_text(wording, warning)
+  claim subject.has_hazards_named(wording, warning else "")
+
+  hazards = by_element(element => outline.hazards(hours.map(hour => hour.of(element))))
+  prove warning == paragraph.warning_sentence(wording, hazards)
+  prove every element: Element { subject.bears_out(hazards.of(element), wording, element) } by {
+    hazards_are_true(subject, wording, element, hours.map(hour => hour.of(element)))
+  }
+
+  listed_hazards_are_named(subject, wording, hazards, warning else "")
+}
+
+proof fn listed_hazards_are_named(
+  subject: Subject,
+  wording: PhraseTable,
+  hazards: ByElement<Hazards>,
+  text: Text,
+) {
+  require every element: Element { subject.bears_out(hazards.of(element), wording, element) }
+  require every element in Element.all, id in hazards.of(element).ids() {
+    paragraph.names(text, wording.phrases.of(element), id)
+  }
+
+  claim subject.has_hazards_named(wording, text)
+
+  prove every element in Element.all, hour in subject.hours.first..=subject.hours.last, cell: Cell {
+    if subject.district.has(cell.row, cell.column) {
+      subject.values(element, hour).has(subject.grid.value(element, hour, cell))
+    }
+  } by {
+    prove cells_in(subject.district.runs).has(cell)
+  }
+
+  prove every element in Element.all, hour in subject.hours.first..=subject.hours.last, id: PhraseId {
+    if subject.has_hazard(wording.phrases.of(element), id, element, hour) {
+      text.contains(wording.phrases.of(element)[id].words)
+    }
+  }
+}
+
+proof fn hazards_are_true(
+  subject: Subject,
+  wording: PhraseTable,
+  element: Element,
+  surveys: [Survey],
+) {
+  require surveys.size == subject.hours.size()
+  require every at, survey in surveys {
+    subject.is_surveyed_by(survey, wording, element, subject.hours.first + at)
+  }
+
+  claim subject.bears_out(outline.hazards(surveys), wording, element)
+
+  prove every hour in subject.hours.first..=subject.hours.last {
+    subject.is_surveyed_by(surveys[hour - subject.hours.first], wording, element, hour)
+  }
+
+  prove subject.lacks(element) == any survey in surveys { survey is :partial(_) }
+
+  if not subject.lacks(element) {
+    summaries = surveys.filter_map(survey => survey.summary())
+    prove summaries.size == surveys.size
+      and every at, summary in summaries { surveys[at] == :whole(summary) }
+    prove subject.weather(wording, element).is_summed_up_by(summaries)
+  }
+}
+
+pub proof fn gap_is_a_lack(subject: Subject) {
+  claim subject.has_gap() == any element: Element { subject.lacks(element) }
 }

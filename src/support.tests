@@ -60,7 +60,8 @@ fn Scene.answer(self, wording: PhraseTable, grid: Grid) -> Answer {
 }
 
 fn Scene.paragraph(self, wording: PhraseTable, palette: Palette) -> Text {
-  @answer(wording, @grid(palette)).paragraph else panic("incomplete")
+  :paragraph(text) = @answer(wording, @grid(palette)).report else panic("incomplete")
+  text
 }
 
 // `values` has one for each of the call's hours.
@@ -424,13 +425,13 @@ fn expect_every_warning(scene: Scene, holes: [Hole], wording: PhraseTable, palet
     }
   }
 
-  text = scene.answer(wording, with_holes(scene.grid(palette), holes)).paragraph
+  report = scene.answer(wording, with_holes(scene.grid(palette), holes)).report
   if is_complete {
-    expect text == whole
+    expect report == :paragraph(whole)
   } else if warnings.is_empty() {
-    expect text is none
+    expect report == :incomplete(none)
   } else {
-    expect text == "Warning: {warnings.join("; ")}."
+    expect report == :incomplete("Warning: {warnings.join("; ")}.")
   }
 }
 

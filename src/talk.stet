@@ -93,7 +93,11 @@ fn catch_up(edit calls: Calls) -> Text {
 
 fn answer_line(answer: Answer, version: Int) -> Text {
   about = describe(answer.call, version)
-  if answer.paragraph is some(text) { "paragraph {about} {text}\n" } else { "incomplete {about}\n" }
+  match answer.report {
+    :paragraph(text) => "paragraph {about} {text}\n"
+    :incomplete(some(warning)) => "incomplete {about} {warning}\n"
+    :incomplete(none) => "incomplete {about}\n"
+  }
 }
 
 fn describe(call: Call, version: Int) -> Text { "{call.request} {call.district.name} {version}" }
