@@ -69,8 +69,8 @@ type Step =
 // A call that the model expects an answer to, after exactly `turns_left` more turns.
 data Expected { call: Call, area: Area, turns_left: Int }
 
-test "edits restart just the calls that they touch, and no answer mixes grids" (steps: List<Step>) {
-  var grid = zeros(), calls = Calls(wording(), grid), model = List<Expected>()
+fn expect_restarts_and_answers(start: Grid, steps: [Step]) {
+  var grid = start, calls = Calls(wording(), grid), model = List<Expected>()
   for at, step in steps + [Step.turn, :turn, :turn] {
     match step {
       :ask(area, (first, last)) => {
@@ -102,6 +102,14 @@ test "edits restart just the calls that they touch, and no answer mixes grids" (
   }
 
   expect calls.is_empty()
+}
+
+test "edits restart just the calls that they touch, and no answer mixes grids" (steps: List<Step>) {
+  expect_restarts_and_answers(zeros(), steps)
+}
+
+test "the same holds while the grid is still being filled in" (steps: List<Step>) {
+  expect_restarts_and_answers(Grid.new(zeros().shape), steps)
 }
 
 test "a turn stops at its budget, and the next goes on from there" {

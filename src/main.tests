@@ -153,6 +153,35 @@ test "the setup can replace 'extent unknown'" with scenarios {
   })
 }
 
+// There's never any rain. Each edit changes both of the other elements, so any mixture would show.
+test "no incomplete line mixes grids while another workstation edits" with scenarios {
+  with_server(() => {
+    _ = send("a", "edit wind 0-11 0-7 0-3 120; temperature 0-10 0-7 0-3 40\n")
+    edits = "edit wind 0-11 0-7 0-3 70; temperature 11 0-7 0-3 40\n"
+      + "edit wind 0-11 0-7 0-3 5; temperature 0-11 0-7 0-3 15\n"
+    requests = ["forecast x 0-11 coast\n", edits, "forecast x 0-11 coast\n"]
+    replies = simulate(only: [], () => tasks.map_index(3, i => send("client-{i}", requests[i])))
+    for reply in [replies[0], replies[2]] {
+      expect reply.lines().last() is some(
+        "incomplete x coast 1 Warning: storm-force winds; extreme heat, extent unknown."
+          | "incomplete x coast 2 Warning: gales; extreme heat." | "incomplete x coast 3"
+      )
+    }
+  })
+}
+
+test "filling a gap restarts a call, whose hazard then gets its place and time" with scenarios {
+  with_server(() => {
+    _ = send("a", "edit wind 1-11 0-3 0-3 5; wind 0 0 0 70\n")
+    expect send("a", "forecast x 0-11 coast\nedit wind 0 1-3 0-3 5; wind 0 0 1-3 5\n").lines() == [
+      "accepted x 1",
+      "edited 2",
+      "restarted x coast 2",
+      "incomplete x coast 2 Warning: gales in the north at first.",
+    ]
+  })
+}
+
 test "workstations share the grid" with scenarios {
   with_server(() => {
     expect send("a", "edit temperature 0-5 1-2 0-1 -3\n") == "edited 1\n"
