@@ -63,6 +63,42 @@ test "a mild spell that never comes back is said to be 'at first'" with scenario
   })
 }
 
+test "it doesn't turn cold where it was cold all along" with scenarios {
+  with_setup(setup_json.replace(`"cold"`, `"cold", "change": "turning cold"`), () => {
+    _ = send("a", fair_day + "edit temperature 6-11 0-3 0-3 5\n")
+    expect answer_for("coast") == "paragraph q coast 2 Dry. Light winds. Mild, turning cold later."
+    _ = send("a", "edit temperature 0-5 0-3 0-3 -3\n")
+    expect answer_for("coast") == "paragraph q coast 3 Dry. Light winds. Frost, cold later."
+  })
+}
+
+const showers_entry = `{"words": "showers", "at_least": 30},`
+
+test "it doesn't clear where it was always dry" with scenarios {
+  with_setup(setup_json.replace(showers_entry, ""), () => {
+    _ = send("a", fair_day + "edit rain 0-5 0-3 2-3 90; rain 6-11 0-3 2-3 50\n")
+    expect answer_for("coast")
+      == "paragraph q coast 2 Rain in the south, dry in the north later. Light winds. Mild."
+  })
+}
+
+test "rain eases to showers only if their ranges are kept apart" with scenarios {
+  (limit, words) = each(("", "showers"), (`"at_most": 69,`, "easing to showers"))
+  entry = showers_entry.replace(`"words"`, limit + `"change": "easing to showers", "words"`)
+  with_setup(setup_json.replace(showers_entry, entry), () => {
+    _ = send("a", fair_day + "edit rain 0-5 0-3 0-3 90; rain 6-11 0-3 0-3 50\n")
+    expect answer_for("coast") == "paragraph q coast 2 Rain, {words} later. Light winds. Mild."
+  })
+}
+
+test "a district clears though half of it was dry already" with scenarios {
+  with_server(() => {
+    _ = send("a", fair_day + "edit rain 0-6 0-3 0-1 50\n")
+    expect answer_for("coast")
+      == "paragraph q coast 2 Showers in the north, clearing later. Light winds. Mild."
+  })
+}
+
 // Each line is read after a turn of work, so these edits arrive while the calls are unfinished.
 test "an edit restarts just the calls whose values it changes" with scenarios {
   with_server(() => {
