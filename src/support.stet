@@ -113,7 +113,9 @@ pub spec data Weather { coverage: Coverage, known: Phrases, hourly: List<List<Re
 
 // All that's said is supported, and nothing is left out that has to be said.
 pub spec fn Weather.bears_out(self, topic: Topic) -> Bool {
-  (every clause in topic.clauses { @supports_clause(clause) and @supports_change(clause) })
+  (every clause in topic.clauses {
+    @supports_clause(clause) and @supports_change(clause) and not @announces_old_news(clause)
+  })
     and (every warning in topic.warnings { @supports_both_parts(warning) })
     and @is_warned_of(topic.warnings)
     and @is_worded_at(0, topic.clauses)
@@ -135,6 +137,19 @@ pub spec fn Weather.supports_change(self, clause: Clause) -> Bool {
     and @hourly.get(first - 1) is some(readings)
     and any other, phrase in @known {
       other != clause.mention.phrase and covers(phrase, :scattered, @coverage.scattered, readings)
+    }
+}
+
+// The clause gets change words, though its phrase covered its place in the hour before.
+pub spec fn Weather.announces_old_news(self, clause: Clause) -> Bool {
+  clause.is_change
+    and @known.get(clause.mention.phrase) is some(phrase)
+    and phrase.change is not none
+    and clause.hours.find(true) is some(first)
+    and @hourly.get(first - 1) is some(readings)
+    and match clause.mention.place {
+      :scattered => covers(phrase, :scattered, @coverage.scattered, readings)
+      place => covers(phrase, place, @coverage.widespread, readings)
     }
 }
 

@@ -147,8 +147,13 @@ fn Facts.headline(self, hour: Int) -> Int? {
   none
 }
 
-fn Facts.takes_over(self, phrase: Int, hour: Int) -> Bool {
-  hour > 0 and @headline(hour - 1) is some(previous) and previous != phrase
+// Another phrase described the hour before, and this one didn't yet cover the place.
+fn Facts.takes_over(self, phrase: Int, place: Str, hour: Int) -> Bool {
+  percent = if place == "in places" { @coverage.scattered } else { @coverage.widespread }
+  hour > 0
+    and @headline(hour - 1) is some(previous)
+    and previous != phrase
+    and not @reaches(phrase, place, hour - 1, percent)
 }
 
 // ## What the text says
@@ -234,7 +239,7 @@ fn expect_supported(facts: Facts, said: Statement, has_sequel: Bool) {
     else => hours[..if has_sequel { hours.size.ceil_div(2) } else { hours.size }].all(it => it)
   }
 
-  // Change words are for a clause that begins where another phrase ends, and only for that.
+  // Change words are for a clause that takes over from another phrase, and only for that.
   if facts.phrases[phrase].change is none { return }
   may_begin = facts.each_hour(
     hour => hours[hour] and match timing {
@@ -250,7 +255,7 @@ fn expect_supported(facts: Facts, said: Statement, has_sequel: Bool) {
     .each_hour(hour => {
       may_begin[hour]
         and not (place == "" and hour > 0 and hours[hour - 1])
-        and facts.takes_over(phrase, hour) == is_change
+        and facts.takes_over(phrase, place, hour) == is_change
     })
     .has(true)
 }
@@ -365,6 +370,27 @@ test "so is the text from any table, with its overlaps and gaps" (
 ) {
   wording = table_of(by_element(element => entries.of(element)), shares)
   expect_true_text(scene, wording, plain_palette)
+}
+
+// This tries every pair of hours in a district of four cells, with ranges that overlap and with a
+// gap between them. A clause that's "later" then has just one hour to begin in.
+test "change words are used just when their phrase is new to the place" {
+  levels = each([(2, 2), (1, 2), (0, 0)], [(2, 2), (0, 0)])
+  entries = levels.map(it => Entry { levels: it, hazardous: false, has_change: true })
+  wording = table_of(ByElement { rain: entries, wind: [], temperature: [] }, (75, 50))
+  for day in 0..3.pow(8) {
+    strokes = List.filled_by(8, at => {
+      (hour, x, y) = (at / 4, at / 2 % 2, at % 2)
+      Stroke {
+        hours: (hour, hour),
+        area: Area { columns: (x, x), rows: (y, y) },
+        levels: by_element(_ => day / 3.pow(at) % 3),
+      }
+    })
+
+    area = Area { columns: (0, 1), rows: (0, 1) }
+    expect_true_text(Scene { strokes, area, annex: none, hours: (0, 1) }, wording, plain_palette)
+  }
 }
 
 // ## With values missing
