@@ -1,7 +1,7 @@
 # Notes
 
 ## Open questions
-- Should `change` words need their own phrase to have spread? They're used whenever another phrase described the hour before. So with overlapping ranges, "frost" can be followed by "turning cold", though it was cold all along. With a gap between ranges, "rain in the south" can be followed by "clearing in the north", where it was always dry. Using the plain words there would also rule out "easing to showers" after "rain", in a table like the example's.
+None.
 
 ## Rules that must always hold
 1. Every phrase is supported by the grid under the supplied thresholds.
@@ -11,10 +11,12 @@
 5. Every call that's accepted gets exactly one answer, unless its connection ends first.
 6. An edit changes just the cells that it names, and one that's refused changes nothing.
 7. An `incomplete` line comes from one version of the grid, and never gives a place or time for a hazard whose element has missing values.
+8. Change words are never said of a place that their phrase already covered in the hour before.
 
 ## Other rules
 - A district's halves are those of the smallest rectangle around it. A middle row or column is in neither half.
 - Each hour is described by the first phrase that's widespread, or else by the first that's scattered. If there's neither, nothing is said of that hour.
+- Change words are judged by the hour before a clause's first hour alone, even if it's "at times". A clause that begins in the call's first hour never has them.
 - A sentence words the opening and closing spells, the most notable phrase between them, and any there that takes over a third of the hours. Other spells are left out, but a hazard's warning never is.
 - A widespread opening or closing spell takes in the patchy hours of its phrase that lie between it and other weather.
 - An opening spell drops "at first" if it lasts at least half the hours and the sentence ends with a "later".

@@ -59,10 +59,18 @@ more blocks of cells, and the wording:
 
 - `phrases` lists each element's phrases, with the most notable first. A phrase's `words` fit the
   values from `at_least` to `at_most`. It may be `hazardous`, and may have `change` words, such as
-  "clearing", which are used when it takes over from another phrase.
+  "clearing".
 - `coverage` has two percentages. A phrase is said of a district if it fits `widespread` percent of
   the cells, and "in places" if it fits `scattered` percent. It's then "in the north" if it's
   widespread in that half and less than scattered in the south, and likewise for the other halves.
+- `change` words are used when a phrase takes over from another, unless it already covered the place
+  that's named in the hour before. To cover the district or a half is to fit `widespread` percent of
+  its cells, and to cover "in places" is to fit `scattered` percent of the district's. This has two
+  limits:
+  - "Easing to showers" won't follow "rain" unless their ranges are kept apart. In the example,
+    "showers" fits every value that "rain" does, so it would need `"at_most": 69`.
+  - The table can't tell a rise from a fall. "Easing to showers" would follow "dry" too, so choose
+    words that suit both, such as "turning showery".
 - A hazardous phrase gets a warning if it fits one cell for one hour. A warning names a half only
   if all of the hazard is there.
 - `links` is optional, and replaces words such as "in the north", "later" and "extent unknown", by
@@ -70,14 +78,15 @@ more blocks of cells, and the wording:
 
 ## What's proved
 These hold for every grid, district and phrase table, whenever the code returns. src/support.stet
-has the terms that the first four are stated in.
+has the terms that the first five are stated in.
 - If a hazardous phrase fits one of the district's cells in one of the call's hours, the answer has
   that phrase's words, whichever other values are missing. If its element has all its values, a
   warning that covers that hour is chosen.
 - A paragraph is worded from chosen phrases and places, each of which meets the thresholds in the
   grid's cells in every hour that it speaks of. The choice of "at first", "later", "for a time" or
-  "at times" matches its hours. One counts as a change only if a different phrase could be said of
-  the hour before, but nothing checks that its `change` words suit that change.
+  "at times" matches its hours.
+- Change words are only chosen if a different phrase could be said of the hour before, and their own
+  phrase didn't cover the place then. That they are used whenever they're due is only tested.
 - A call is `incomplete` if and only if one of its cells has no value in one of its hours.
 - An `incomplete` call's text is worded from just the hazards that its cells have. A place and a
   time are chosen for one if and only if its element has all its values, and the cells support them.

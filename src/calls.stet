@@ -1,14 +1,15 @@
 // One connection's unfinished calls. A call asks for one district's paragraph, and is worked on an
 // hour at a time, in turn with the others, so a short one doesn't wait for a long one.
-import ./district { District, cells_in }
+import ./district { District }
 import ./elements { ByElement, Element, by_element }
 import ./grid { Comparison, Grid }
+import ./outline { Clause }
 import ./paragraph { Topic }
 import ./phrases { PhraseTable }
 import ./refusal { Refusal }
 import ./setup { Name }
 import ./shape { Shape, Span }
-import ./summary { Summary, Survey, survey }
+import ./summary { Mention, Summary, Survey, is_covering, survey }
 import ./support { Subject }
 
 // These bound a connection's memory, and the time that it takes to check its calls after an edit.
@@ -22,6 +23,10 @@ fn Call.is_inside(self, shape: Shape) -> Bool {
 }
 
 fn Call.cell_hours(self) -> Int { @district.cell_count * @hours.size() }
+
+spec fn Call.subject(self, grid: Grid) -> Subject {
+  Subject { grid, district: @district.value, hours: @hours }
+}
 
 pub data Answer { call: Call, report: Report }
 
@@ -64,7 +69,9 @@ spec fn comes_from(answer: Answer, wording: PhraseTable, grid: Grid) -> Bool {
   Call { district, hours, .. } = answer.call
   answer.call.is_inside(grid.shape)
     and answer.report == report_from(
+      answer.call,
       wording,
+      grid,
       range_list(0, hours.size())
         .map(at => summarize_hour(wording, district, grid.values(district, hours.first + at))),
     )
@@ -72,7 +79,7 @@ spec fn comes_from(answer: Answer, wording: PhraseTable, grid: Grid) -> Bool {
 
 // What the answer has to be for these cells, without regard to how it's worked out.
 spec fn is_true_of(answer: Answer, wording: PhraseTable, grid: Grid) -> Bool {
-  subject = Subject { grid, district: answer.call.district.value, hours: answer.call.hours }
+  subject = answer.call.subject(grid)
   match answer.report {
     :paragraph(text) => {
       not subject.has_gap()
@@ -163,7 +170,8 @@ pub fn Calls.catch_up(edit self, take latest: Grid) -> List<Call> {
 }
 
 // Reads one more hour for each call, but stops once it has read `cell_budget` cells. The next turn
-// goes on from there. Returns the answers of the calls that finished.
+// goes on from there. Returns the answers of the calls that finished. The few hours that are read
+// again to word their changes aren't counted.
 pub fn Calls.take_turn(edit self, cell_budget: Int) -> List<Answer> {
   claim @grid == old @grid and every answer in result { comes_from(answer, @wording, @grid) }
   claim @wording == old @wording and every answer in result { is_true_of(answer, @wording, @grid) }
@@ -202,17 +210,19 @@ fn Calls.step(edit self) -> Answer? {
     return none
   }
 
-  spec subject = Subject { grid: @grid, district: call.district.value, hours: call.hours }
+  spec subject = call.subject(@grid)
   prove every at, summary in progress.summaries {
     sums_up(summary, @wording, subject, call.hours.first + at)
   } by {
     hour_is_summed_up(summary, @wording, subject, call.hours.first + at)
   }
 
-  answer = Answer { call, report: report_from(@wording, progress.summaries) }
+  answer = Answer { call, report: report_from(call, @wording, @grid, progress.summaries) }
   proof answer_is_true(answer, progress.summaries, @wording, @grid)
   answer
 }
+
+// ## Wording a call
 
 fn summarize_hour(wording: PhraseTable, district: District, values: grid.Values) -> HourSummary {
   by_element(element => {
@@ -220,10 +230,75 @@ fn summarize_hour(wording: PhraseTable, district: District, values: grid.Values)
   })
 }
 
-fn report_from(wording: PhraseTable, summaries: [HourSummary]) -> Report {
+fn report_from(call: Call, wording: PhraseTable, grid: Grid, summaries: [HourSummary]) -> Report {
   hours = summaries.filter_map(if_whole)
   if hours.size < summaries.size { return :incomplete(paragraph.warn(wording, summaries)) }
-  :paragraph(paragraph.compose(wording, hours))
+  :paragraph(paragraph_from(call, wording, grid, hours))
+}
+
+fn paragraph_from(
+  call: Call,
+  wording: PhraseTable,
+  grid: Grid,
+  hours: [ByElement<Summary>],
+) -> Text {
+  claim any topics: ByElement<Topic> {
+    result == paragraph.word(wording, topics)
+      and paragraph.names_warnings(result, wording, topics)
+      and every element: Element {
+        weather = call.subject(grid).weather(wording, element)
+        if weather.is_summed_up_by(hours.map(hour => hour.of(element))) {
+          weather.is_told_by(topics.of(element))
+        }
+      }
+  }
+
+  topics = by_element(
+    element => topic_from(call, wording, grid, element, hours.map(hour => hour.of(element)))
+  )
+  paragraph.word(wording, topics)
+}
+
+fn topic_from(
+  call: Call,
+  wording: PhraseTable,
+  grid: Grid,
+  element: Element,
+  summaries: [Summary],
+) -> Topic {
+  spec weather = call.subject(grid).weather(wording, element)
+  claim if weather.is_summed_up_by(summaries) { weather.is_told_by(result) }
+
+  Topic { warnings, clauses } = paragraph.topic(summaries)
+  checked = clauses.map(clause => {
+    is_change = clause.is_change and not is_old_news(call, wording, grid, element, clause)
+    Clause { ..clause, is_change }
+  })
+
+  Topic { warnings, clauses: checked }
+}
+
+// Whether the clause's change words would be said of a place that its phrase already covered. The
+// hour before is read again, since keeping every phrase's coverage would double a call's memory.
+fn is_old_news(
+  call: Call,
+  wording: PhraseTable,
+  grid: Grid,
+  element: Element,
+  clause: Clause,
+) -> Bool {
+  require call.is_inside(grid.shape)
+    and clause.is_change
+    and 0 < clause.first_hour() < call.hours.size()
+
+  claim result == call.subject(grid).weather(wording, element).announces_old_news(clause)
+
+  Mention { phrase: id, place } = clause.mention
+  phrase = wording.phrases.of(element)[id]
+  if phrase.change is none { return false }
+  values = grid.values(call.district, call.hours.first + clause.first_hour() - 1)
+  readings = call.district.readings(values.of(element)) else panic("the call has all its values")
+  is_covering(wording.coverage, phrase, place, readings)
 }
 
 fn if_whole(hour: HourSummary) -> ByElement<Summary>? {
@@ -233,6 +308,8 @@ fn if_whole(hour: HourSummary) -> ByElement<Summary>? {
     temperature: try hour.temperature.summary(),
   }
 }
+
+// ## After an edit
 
 // What a call has read is still right for a grid in which none of its cells has changed.
 proof fn stays_current(progress: Progress, wording: PhraseTable, before: Grid, after: Grid) {
@@ -297,14 +374,14 @@ proof fn answer_is_true(
   wording: PhraseTable,
   grid: Grid,
 ) {
-  spec subject = Subject { grid, district: answer.call.district.value, hours: answer.call.hours }
+  spec subject = answer.call.subject(grid)
 
   require summaries.size == subject.hours.size()
   require every at, summary in summaries {
     sums_up(summary, wording, subject, subject.hours.first + at)
   }
 
-  require answer.report == report_from(wording, summaries)
+  require answer.report == report_from(answer.call, wording, grid, summaries)
 
   claim is_true_of(answer, wording, grid)
 

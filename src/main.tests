@@ -99,6 +99,28 @@ test "a district clears though half of it was dry already" with scenarios {
   })
 }
 
+test "a change is judged by the right hour in a call that starts late" with scenarios {
+  with_server(() => {
+    _ = send("a", fair_day + "edit rain 6-8 0-3 0-3 90\n")
+    expect send("a", "forecast x 6-11 coast\n").lines()[1]
+      == "paragraph x coast 2 Rain, clearing later. Light winds. Mild."
+  })
+}
+
+test "plain words that only repeat the warnings are left out" with scenarios {
+  contents = setup_json
+    .replace(`"at_most": 88`, `"change": "easing to gales"`)
+    .replace(`{"words": "breezy", "at_least": 20},`, "")
+  with_setup(contents, () => {
+    _ = send(
+      "a",
+      fair_day + "edit wind 0-3 0-3 0-3 25; wind 4-7 0-3 0-3 95; wind 8-11 0-3 0-3 70\n",
+    )
+    expect answer_for("coast")
+      == "paragraph q coast 2 Warning: storm-force winds for a time; gales later. Dry. Mild."
+  })
+}
+
 // Each line is read after a turn of work, so these edits arrive while the calls are unfinished.
 test "an edit restarts just the calls whose values it changes" with scenarios {
   with_server(() => {

@@ -35,7 +35,7 @@ pub fn Clause.timing(self) -> Timing {
   }
 }
 
-fn Clause.first_hour(self) -> Size { @hours.find(true) else panic("a clause has an hour") }
+pub fn Clause.first_hour(self) -> Size { @hours.find(true) else panic("a clause has an hour") }
 
 // The clause speaks of some hours, and the mention for each of those bears it out.
 pub spec fn agrees(clause: Clause, mentions: [Mention?]) -> Bool {

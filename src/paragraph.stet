@@ -9,21 +9,6 @@ import ./support { Weather }
 // What's chosen to be said of one element.
 pub data Topic { warnings: List<Warning>, clauses: List<Clause> }
 
-pub fn compose(wording: PhraseTable, hours: [ByElement<Summary>]) -> Text {
-  require not hours.is_empty()
-
-  claim any topics: ByElement<Topic> {
-    result == word(wording, topics)
-      and names_warnings(result, wording, topics)
-      and every element: Element {
-        follows_from(topics.of(element), hours.map(hour => hour.of(element)))
-      }
-  }
-
-  topics = by_element(element => topic(hours.map(hour => hour.of(element))))
-  word(wording, topics)
-}
-
 // All that's said of a call that lacks a value. Returns none if there's nothing to warn of.
 pub fn warn(wording: PhraseTable, hours: [ByElement<Survey>]) -> Text? {
   hazards = by_element(element => outline.hazards(hours.map(hour => hour.of(element))))
@@ -37,7 +22,7 @@ pub spec fn follows_from(topic: Topic, summaries: [Summary]) -> Bool {
   }
 }
 
-fn topic(summaries: [Summary]) -> Topic {
+pub fn topic(summaries: [Summary]) -> Topic {
   claim follows_from(result, summaries)
 
   Topic { warnings: outline.warnings(summaries), clauses: outline.outline(summaries) }

@@ -31,6 +31,10 @@ fn hour(
   ByElement { rain, wind, temperature }
 }
 
+fn compose(wording: PhraseTable, hours: [ByElement<Summary>]) -> Text {
+  word(wording, by_element(element => topic(hours.map(hour => hour.of(element)))))
+}
+
 test "the example in SPEC.md" {
   expect compose(english, [hour(mostly(0, :north)), hour(mostly(1))])
     == "Showers in the north, clearing later."

@@ -16,7 +16,7 @@ pub data Phrase {
   at_least: Value = elements.min_value,
   at_most: Value = elements.max_value,
   hazardous: Bool = false,
-  change: Words? = none,  // for when it takes over from another phrase, as "clearing" is for "dry"
+  change: Words? = none,  // for when it's new to a place, as "clearing" is for "dry"
 } where at_least <= at_most, "has at_least above at_most"
 
 // One element's phrases, with the most notable first.

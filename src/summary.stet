@@ -164,6 +164,22 @@ fn headline_place(coverage: Coverage, cells: Tally, area: Tally) -> Place? {
   :scattered
 }
 
+// Whether the phrase fits enough of the place to cover it, even if it isn't the one that's said.
+pub fn is_covering(coverage: Coverage, phrase: Phrase, place: Place, readings: [Reading]) -> Bool {
+  claim if place is :scattered {
+    result == covers(phrase, place, coverage.scattered, readings)
+  }
+
+  claim if place is not :scattered {
+    result == covers(phrase, place, coverage.widespread, readings)
+  }
+
+  cells = tally(readings, phrase.at_least, phrase.at_most)
+  area = tally(readings, min_value, max_value)
+  share = if place is :scattered { coverage.scattered } else { coverage.widespread }
+  reaches(cells.within(place), area.within(place), share)
+}
+
 // A half is only named if it holds all of the hazard, so that nobody elsewhere feels safe.
 fn hazard_place(coverage: Coverage, cells: Tally, area: Tally) -> Place {
   if reaches(cells.whole, area.whole, coverage.widespread) { return :widespread }

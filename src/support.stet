@@ -113,13 +113,16 @@ pub spec data Weather { coverage: Coverage, known: Phrases, hourly: List<List<Re
 
 // All that's said is supported, and nothing is left out that has to be said.
 pub spec fn Weather.bears_out(self, topic: Topic) -> Bool {
-  (every clause in topic.clauses {
-    @supports_clause(clause) and @supports_change(clause) and not @announces_old_news(clause)
-  })
+  (every clause in topic.clauses { @supports_clause(clause) and @supports_change(clause) })
     and (every warning in topic.warnings { @supports_both_parts(warning) })
     and @is_warned_of(topic.warnings)
     and @is_worded_at(0, topic.clauses)
     and @is_worded_at(@hourly.size - 1, topic.clauses)
+}
+
+// Beyond that, it announces no change that had already happened.
+pub spec fn Weather.is_told_by(self, topic: Topic) -> Bool {
+  @bears_out(topic) and every clause in topic.clauses { not @announces_old_news(clause) }
 }
 
 pub spec fn Weather.supports_clause(self, clause: Clause) -> Bool {
@@ -277,11 +280,12 @@ pub spec fn Subject.supports_warning_text(self, wording: PhraseTable, text: Text
   }
 }
 
-// The text is the wording of clauses and warnings that the cells bear out.
+// The text is the wording of clauses and warnings that the cells bear out, and announces no change
+// that had already happened.
 pub spec fn Subject.supports_text(self, wording: PhraseTable, text: Text) -> Bool {
   any topics: ByElement<Topic> {
     text == paragraph.word(wording, topics)
-      and every element: Element { @weather(wording, element).bears_out(topics.of(element)) }
+      and every element: Element { @weather(wording, element).is_told_by(topics.of(element)) }
   }
 }
 
