@@ -116,12 +116,14 @@ The proofs begin at a parsed command and a district's blocks, and end at the tex
   three workstations make generated requests and edits at once.
 - That every call does finish, even at shutdown or after its client has closed its sending side.
 - The limits in NOTES.md, and the idle timeout.
+- That a client who finds the server full is told so, and the others are still served
+  (test/full.stet).
 - That an edit with no room in memory is refused (test/memory.stet), and that an edit's time depends
   on the rows that it writes and not on the rest of the grid (test/patches.stet).
 
 That the server never panics isn't proved. Indexes and arithmetic that the compiler can't prove safe
-are checked at run time, and a failure ends that connection. Not tested are `server_full`,
-`out_of_memory` for a forecast, and the 60-second timeouts.
+are checked at run time, and a failure ends that connection. Not tested are `out_of_memory` for a
+forecast, and the 60-second timeouts.
 
 test/run.stet runs the built server on the largest grid, with 1,000 districts. Wording them all for
 200 hours takes about 3 seconds on one core, and the grids take 470 to 650 MB, depending on the

@@ -20,34 +20,39 @@ pub fn ask(edit connection: listener.Connection, line: Str, expected: Str) {
   check(next_line(edit connection), expected)
 }
 
-// Runs `scenario` against a new server, whose one district, "corner", is the first cell. `size` is
-// the grid's columns, rows and hours, and the server has 100 MB of memory.
-pub fn with_small_server<E>(size: (Int, Int, Int), scenario: fn(edit listener.Connection) fails E) {
+// Runs `scenario` against a new server, and gives it the port. `memory` is the server's limit.
+pub fn with_server<E>(setup: [u8], memory: Setting, scenario: fn(net.Port) fails E) {
   program = Env.get("PROGRAM") else panic("PROGRAM isn't set")
   port = settings.port("PORT") else panic("PORT isn't set")
-  io.save(
-    "setup.json",
-    `
-      {
-        "grid": {SIZE},
-        "districts": [{"name": "corner", "blocks": [{"columns": [0, 0], "rows": [0, 0]}]}],
-        "wording": {
-          "coverage": {"widespread": 80, "scattered": 20},
-          "phrases": {"rain": [], "wind": [], "temperature": []}
-        }
-      }
-      `.replace("SIZE", "\"columns\": {size.0}, \"rows\": {size.1}, \"hours\": {size.2}"),
-  )
-
+  io.save("setup.json", setup)
   command = exec.any_program(program, ["--listen", "127.0.0.1:{port}", "--setup", "setup.json"])
-  memory = exec.EnvVar { name: "STET_MEMORY", value: "100M" }
-  :started(server) = exec.start(command, exec.Start { output: :pipe, settings: [memory] })
+  limit = exec.EnvVar { name: "STET_MEMORY", value: memory }
+  :started(server) = exec.start(command, exec.Start { output: :pipe, settings: [limit] })
     else panic("the server didn't start")
   if Exec.stream(server, :output)?.next() is none { panic("the server didn't start") }
 
-  socket = net.connect("127.0.0.1", port)
-  var connection = listener.wrap_outgoing(socket.id(), 60s)
-  scenario(edit connection)
-  Net.shutdown(socket)
+  scenario(port)
   if exec.stop(server, :term, 10s) is not :exited(0) { panic("the server didn't stop cleanly") }
+}
+
+// Runs `scenario` against a new server, whose one district, "corner", is the first cell. `size` is
+// the grid's columns, rows and hours, and the server has 100 MB of memory.
+pub fn with_small_server<E>(size: (Int, Int, Int), scenario: fn(edit listener.Connection) fails E) {
+  setup = `
+    {
+      "grid": {SIZE},
+      "districts": [{"name": "corner", "blocks": [{"columns": [0, 0], "rows": [0, 0]}]}],
+      "wording": {
+        "coverage": {"widespread": 80, "scattered": 20},
+        "phrases": {"rain": [], "wind": [], "temperature": []}
+      }
+    }
+    `.replace("SIZE", "\"columns\": {size.0}, \"rows\": {size.1}, \"hours\": {size.2}")
+
+  with_server(setup, "100M", port => {
+    socket = net.connect("127.0.0.1", port)
+    var connection = listener.wrap_outgoing(socket.id(), 60s)
+    scenario(edit connection)
+    Net.shutdown(socket)
+  })
 }
