@@ -33,13 +33,13 @@ fn setup_json() -> Text {
   "\{\"grid\": {grid}, \"districts\": [{districts.join(", ")}], \"wording\": {wording}}"
 }
 
-// Sorts the lines that arrive until every district has its paragraph, and drops their versions.
+// Sorts the lines that arrive until every district has its answer, and drops their versions.
 fn answers(edit connection: listener.Connection) -> List<Text> {
-  var lines = List<Text>(), paragraphs = 0
-  while paragraphs < district_count {
+  var lines = List<Text>(), answered = 0
+  while answered < district_count {
     line = next_line(edit connection)
     words = line.words().list()
-    if words[0] == "paragraph" { paragraphs += 1 }
+    if words[0] is "paragraph" | "incomplete" { answered += 1 }
     lines.push((words[..3] + words[4..]).join(" "))
   }
 
@@ -69,8 +69,14 @@ fn main() {
   var reader = listener.wrap_outgoing(reader_socket.id(), 60s)
 
   each_cell = " -100".repeat(500 * 500)
-  ask(edit editor, "edit rain {everywhere} 0; wind {everywhere} 5", "edited 1")
-  ask(edit editor, "edit temperature {everywhere}{each_cell}", "edited 2")
+  ask(edit editor, "edit rain {everywhere} 0; wind {everywhere} 70", "edited 1")
+
+  // There are no temperatures yet.
+  ask(edit reader, "forecast early 0-199", "accepted early {district_count}")
+  warnings = List.filled_by(district_count, i => "incomplete early d{i} Warning: gales.")
+  if answers(edit reader) != warnings.sorted() { panic("wrong warnings") }
+
+  ask(edit editor, "edit wind {everywhere} 5; temperature {everywhere}{each_cell}", "edited 2")
   ask(edit reader, "get temperature 199 0-499 0-499", "values 2{each_cell}")
 
   // The request takes hundreds of turns, and the edit changes an hour that's read in the first few.
