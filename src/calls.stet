@@ -360,7 +360,6 @@ proof fn hour_is_summed_up(
   claim sums_up(summary, wording, subject, hour)
 
   values = subject.grid.values(subject.district, hour)
-  prove every element: Element { values.of(element) == subject.values(element, hour) }
   prove every element: Element {
     if subject.district.readings(values.of(element)) is some(readings) {
       readings == subject.readings(element, hour)

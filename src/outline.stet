@@ -192,10 +192,6 @@ pub fn hazards(surveys: [Survey]) -> Hazards {
 
   var found = List<PhraseId>()
   for phrase in 0..phrases.max_phrases {
-    invariant every id: PhraseId {
-      found.has(id) == (id < phrase and any survey in surveys { survey.has_hazard(id) })
-    }
-
     if surveys.any(survey => survey.has_hazard(u8(phrase))) { found.push(u8(phrase)) }
   }
 

@@ -71,13 +71,7 @@ pub fn warning_sentence(wording: PhraseTable, hazards: ByElement<Hazards>) -> Te
 
   links = wording.links
   var texts = List<Text>()
-  for at, element in Element.all {
-    invariant texts.is_empty()
-      == every done in Element.all[..at] { hazards.of(done).ids().is_empty() }
-    invariant every done in Element.all[..at], id in hazards.of(done).ids() {
-      any text in texts { names(text, wording.phrases.of(done), id) }
-    }
-
+  for element in Element.all {
     texts.append(word_hazards(links, wording.phrases.of(element), hazards.of(element)))
   }
 

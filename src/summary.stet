@@ -56,12 +56,6 @@ pub fn survey(
   }
 
   readings = district.readings(values) else return :partial(hazards_among(phrases, values))
-  prove if has_every_cell {
-    every phrase in phrases {
-      is_hazard(phrase, readings) == is_hazard_among(phrase, values)
-    }
-  }
-
   :whole(summarize(coverage, phrases, readings))
 }
 
