@@ -63,10 +63,10 @@ more blocks of cells, and the wording:
 - `coverage` has two percentages. A phrase is said of a district if it fits `widespread` percent of
   the cells, and "in places" if it fits `scattered` percent. It's then "in the north" if it's
   widespread in that half and less than scattered in the south, and likewise for the other halves.
-- `change` words are used when a phrase takes over from another, unless it already covered the place
-  that's named in the hour before. To cover the district or a half is to fit `widespread` percent of
-  its cells, and to cover "in places" is to fit `scattered` percent of the district's. This has two
-  limits:
+- `change` words are used when a phrase takes over from another, but not if, in the hour before, it
+  already covered the place that's named. To cover the district or a half is to fit `widespread`
+  percent of its cells, and to cover "in places" is to fit `scattered` percent of the district's.
+  There are two limits to allow for:
   - "Easing to showers" won't follow "rain" unless their ranges are kept apart. In the example,
     "showers" fits every value that "rain" does, so it would need `"at_most": 69`.
   - The table can't tell a rise from a fall. "Easing to showers" would follow "dry" too, so choose
@@ -89,7 +89,7 @@ has the terms that the first five are stated in.
   phrase didn't cover the place then. That they are used whenever they're due is only tested.
 - A call is `incomplete` if and only if one of its cells has no value in one of its hours.
 - An `incomplete` call's text is worded from just the hazards that its cells have. A place and a
-  time are chosen for one if and only if its element has all its values, and the cells support them.
+  time are chosen for one if and only if its element has all its values. The cells support both.
 - If an hour's phrase has other weather both before and after it, then it or a more notable phrase
   is chosen for some of the hours between the first change and the last. That this choice reaches
   the paragraph is only tested.
@@ -110,6 +110,8 @@ The proofs begin at a parsed command and a district's blocks, and end at the tex
   changes, their order, and dropping an "at first" or a sentence that repeats a warning. So is the
   choice among phrases and places that are all supported. src/support.tests reads the text back, and
   checks it against the cells of generated grids, with the example's table and with generated ones.
+- The wording of an `incomplete` line beyond naming each hazard, including "extent unknown".
+  src/support.tests leaves generated holes in its grids, and expects the exact sentence.
 - Reading the setup file and the commands, and writing the replies.
 - That a connection keeps its calls until each is answered, and moves to the latest grid before it
   works. The compiler does check that nothing waits between that move and the work. One test has
