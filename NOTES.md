@@ -10,24 +10,31 @@ None.
 4. An edit restarts the unfinished calls whose values it changes, and no others.
 5. Every call that's accepted gets exactly one answer, unless its connection ends first.
 6. An edit changes just the cells that it names, and one that's refused changes nothing.
-7. An `incomplete` line comes from one version of the grid, and never gives a place or time for a hazard whose element has missing values.
+7. An `incomplete` line comes from one version of the grid. Neither it nor a bulletin's period gives a place or time for a hazard whose element has missing values there.
 8. Change words are never said of a place that their phrase already covered in the hour before.
+9. All the periods of a bulletin, with their figures and times, come from one version of the grid.
+10. A warning's clock times cover exactly the period's hours in which its phrase fits one of the district's cells.
+11. Each figure is a value in the period's cells and hours, and no value there goes beyond it.
 
 ## Other rules
 - A district's halves are those of the smallest rectangle around it. A middle row or column is in neither half.
 - Each hour is described by the first phrase that's widespread, or else by the first that's scattered. If there's neither, nothing is said of that hour.
-- Change words are judged by the hour before a clause's first hour alone, even if it's "at times". A clause that begins in the call's first hour never has them.
+- Change words are judged by the hour before a clause's first hour alone, even if it's "at times". A clause that begins in the first hour of a forecast or a period never has them.
 - A sentence words the opening and closing spells, the most notable phrase between them, and any there that takes over a third of the hours. Other spells are left out, but a hazard's warning never is.
 - A widespread opening or closing spell takes in the patchy hours of its phrase that lie between it and other weather.
 - An opening spell drops "at first" if it lasts at least half the hours and the sentence ends with a "later".
 - Warnings come first, then rain, wind and temperature. A sentence is left out if each of its clauses has the same words, place and timing as a warning, and a paragraph with no phrases is "Nothing to report."
+- In a bulletin, sentences are left out just as in a forecast, by "at first", "later" and so on, and not by clock times. A period with nothing to report still gets its figures.
+- A period's name is printed as it's given, apart from its underscores, so it gets no capital.
+- A unit is held to the same rule as the other `links`, so it can't be blank. To have none, leave its key out.
 - Writing the value that a cell already has restarts nothing. Edits that land between two turns of a call's work restart it once, or not at all if they cancel out.
+- A change in any of a bulletin's periods restarts the whole call, even if that period had been read already.
 - A call restarts for as long as edits keep changing its values. A paragraph that has been sent isn't sent again.
 - A district that's named twice in a request gets one call. Request names needn't be unique.
 - A client that closes its sending side still gets its answers. At shutdown, calls get at least 2 seconds to finish, and the server exits within 4. An idle connection is closed after an hour.
 - A connection is closed, and its calls are lost, if its client stops for 60 seconds in the middle of a line, or leaves the server waiting that long to send. So a client has to keep reading while it sends.
 - Values are whole numbers: rain 0 to 100, wind 0 to 500 and temperature -200 to 400, in the phrase table's units.
 - A grid has at most 1,024 columns, 1,024 rows, 384 hours and 50 million cell-hours. A setup has at most 1,000 districts, and 50 phrases for each element. Names have up to 64 letters, digits, hyphens and underscores.
-- A line has at most 8 MiB, and an edit may write at most 100,000 more rows than all the grids have. A connection may have 2,000 unfinished calls, over at most 500 million cell-hours. So districts that overlap heavily may have to be requested in parts.
+- A line has at most 8 MiB, and an edit may write at most 100,000 more rows than all the grids have. A connection may have 2,000 unfinished calls, of both kinds together, over at most 500 million cell-hours. The gaps between periods don't count. So districts that overlap heavily may have to be requested in parts.
 - An edit is refused with `out_of_memory` if its rows, at about 5 bytes a cell, would take the server past 70% of its memory. The rows that it replaces still count, so a smaller edit may be accepted. So do the old rows that a slow client's calls still hold.
 - If memory runs out while a connection reads a long line or works on its calls, that connection is reset. The grids are kept.
