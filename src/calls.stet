@@ -232,7 +232,7 @@ fn summarize_hour(wording: PhraseTable, district: District, values: grid.Values)
 
 fn report_from(call: Call, wording: PhraseTable, grid: Grid, summaries: [HourSummary]) -> Report {
   hours = summaries.filter_map(if_whole)
-  if hours.size < summaries.size { return :incomplete(paragraph.warn(wording, summaries)) }
+  if hours.size < summaries.size { return :incomplete(paragraph.warn(wording, summaries, none)) }
   :paragraph(paragraph_from(call, wording, grid, hours))
 }
 
@@ -243,7 +243,7 @@ fn paragraph_from(
   hours: [ByElement<Summary>],
 ) -> Text {
   claim any topics: ByElement<Topic> {
-    result == paragraph.word(wording, topics)
+    result == paragraph.word(wording, topics, none)
       and paragraph.names_warnings(result, wording, topics)
       and every element: Element {
         weather = call.subject(grid).weather(wording, element)
@@ -256,7 +256,7 @@ fn paragraph_from(
   topics = by_element(
     element => topic_from(call, wording, grid, element, hours.map(hour => hour.of(element)))
   )
-  paragraph.word(wording, topics)
+  paragraph.word(wording, topics, none)
 }
 
 fn topic_from(

@@ -1,18 +1,20 @@
-// Puts a district's hourly summaries into words.
+// Puts a district's hourly summaries into words. Given a `start`, which is when the first of those
+// hours begins, warnings have clock times.
 import unicode
+import ./clock { HourOfDay }
 import ./elements { ByElement, Element, by_element }
 import ./outline { Clause, Hazards, Timing, Warning }
 import ./phrases { Links, PhraseTable, Phrases, Words }
-import ./summary { Place, Summary, Survey }
+import ./summary { Mention, Place, Summary, Survey }
 import ./support { Weather }
 
 // What's chosen to be said of one element.
 pub data Topic { warnings: List<Warning>, clauses: List<Clause> }
 
 // All that's said of a call that lacks a value. Returns none if there's nothing to warn of.
-pub fn warn(wording: PhraseTable, hours: [ByElement<Survey>]) -> Text? {
+pub fn warn(wording: PhraseTable, hours: [ByElement<Survey>], start: HourOfDay?) -> Text? {
   hazards = by_element(element => outline.hazards(hours.map(hour => hour.of(element))))
-  warning_sentence(wording, hazards)
+  warning_sentence(wording, hazards, start)
 }
 
 // The topic is true of any weather that the summaries are true of.
@@ -29,13 +31,13 @@ pub fn topic(summaries: [Summary]) -> Topic {
 }
 
 // The warnings come first, and then a sentence for each element.
-pub fn word(wording: PhraseTable, topics: ByElement<Topic>) -> Text {
+pub fn word(wording: PhraseTable, topics: ByElement<Topic>, start: HourOfDay?) -> Text {
   claim names_warnings(result, wording, topics)
 
   links = wording.links
   var sentences = List<Text>()
   hazards: ByElement<Hazards> = by_element(element => :located(topics.of(element).warnings))
-  if warning_sentence(wording, hazards) is some(text) { sentences.push(text) }
+  if warning_sentence(wording, hazards, start) is some(text) { sentences.push(text) }
   for element in Element.all {
     known = wording.phrases.of(element)
     Topic { warnings, clauses } = topics.of(element)
@@ -61,7 +63,11 @@ pub spec fn names(text: [u8], known: Phrases, id: Int) -> Bool {
 }
 
 // Returns none if there's nothing to warn of.
-pub fn warning_sentence(wording: PhraseTable, hazards: ByElement<Hazards>) -> Text? {
+pub fn warning_sentence(
+  wording: PhraseTable,
+  hazards: ByElement<Hazards>,
+  start: HourOfDay?,
+) -> Text? {
   claim (result is none) == every element: Element { hazards.of(element).ids().is_empty() }
   claim if result is some(text) {
     every element in Element.all, id in hazards.of(element).ids() {
@@ -72,7 +78,7 @@ pub fn warning_sentence(wording: PhraseTable, hazards: ByElement<Hazards>) -> Te
   links = wording.links
   var texts = List<Text>()
   for element in Element.all {
-    texts.append(word_hazards(links, wording.phrases.of(element), hazards.of(element)))
+    texts.append(word_hazards(links, wording.phrases.of(element), hazards.of(element), start))
   }
 
   if texts.is_empty() { return none }
@@ -80,12 +86,12 @@ pub fn warning_sentence(wording: PhraseTable, hazards: ByElement<Hazards>) -> Te
   "{capitalized(links.warning)} {list}."
 }
 
-fn word_hazards(links: Links, known: Phrases, hazards: Hazards) -> List<Text> {
+fn word_hazards(links: Links, known: Phrases, hazards: Hazards, start: HourOfDay?) -> List<Text> {
   claim result.size == hazards.ids().size
   claim every at, id in hazards.ids() { names(result[at], known, id) }
 
   match hazards {
-    :located(warnings) => warnings.map(warning => word_warning(links, known, warning))
+    :located(warnings) => warnings.map(warning => word_warning(links, known, warning, start))
     :unlocated(ids) => ids.map(id => "{known[id].words}, {links.extent_unknown}")
   }
 }
@@ -101,13 +107,19 @@ fn change_words(known: Phrases, clause: Clause) -> Words? {
   if clause.is_change { known[clause.mention.phrase].change } else { none }
 }
 
-fn word_warning(links: Links, known: Phrases, warning: Warning) -> Text {
+fn word_warning(links: Links, known: Phrases, warning: Warning, start: HourOfDay?) -> Text {
   claim names(result, known, warning.extent.mention.phrase)
 
   Warning { extent, peak } = warning
-  text = qualified(links, known[extent.mention.phrase].words, extent.mention.place, extent.timing())
+  Mention { phrase, place } = extent.mention
+  text = qualified(links, known[phrase].words, place, word_when(links, extent, start))
   worst = peak else return text
-  "{text}, {qualified(links, links.widespread, :widespread, worst.timing())}"
+  "{text}, {qualified(links, links.widespread, :widespread, word_when(links, worst, start))}"
+}
+
+fn word_when(links: Links, clause: Clause, start: HourOfDay?) -> Text? {
+  hour = start else return word_timing(links, clause.timing())
+  clock.word_times(links, hour, clause.hours)
 }
 
 fn word_outline(links: Links, known: Phrases, clauses: [Clause]) -> Text {
@@ -122,14 +134,14 @@ fn word_outline(links: Links, known: Phrases, clauses: [Clause]) -> Text {
       and has_sequel
       and clause.hours.count(is_meant => is_meant) * 2 >= clause.hours.size
     timing: Timing = if is_understood { :throughout } else { clause.timing() }
-    texts.push(qualified(links, words, clause.mention.place, timing))
+    texts.push(qualified(links, words, clause.mention.place, word_timing(links, timing)))
   }
 
   texts.join(", ")
 }
 
 // Adds where and when to a phrase.
-fn qualified(links: Links, words: Str, place: Place, timing: Timing) -> Text {
+fn qualified(links: Links, words: Str, place: Place, when: Text?) -> Text {
   claim appears_at(result, words, 0)
 
   place_words = match place {
@@ -141,15 +153,18 @@ fn qualified(links: Links, words: Str, place: Place, timing: Timing) -> Text {
     :scattered => " {links.scattered}"
   }
 
-  timing_words = match timing {
-    :throughout => ""
-    :at_first => " {links.at_first}"
-    :later => " {links.later}"
-    :for_a_time => " {links.for_a_time}"
-    :at_times => " {links.at_times}"
-  }
-
+  timing_words = if when is some(text) { " {text}" } else { "" }
   "{words}{place_words}{timing_words}"
+}
+
+fn word_timing(links: Links, timing: Timing) -> Text? {
+  match timing {
+    :throughout => none
+    :at_first => links.at_first
+    :later => links.later
+    :for_a_time => links.for_a_time
+    :at_times => links.at_times
+  }
 }
 
 fn sentence(text: Str) -> Text { "{capitalized(text)}." }

@@ -31,8 +31,8 @@ fn hour(
   ByElement { rain, wind, temperature }
 }
 
-fn compose(wording: PhraseTable, hours: [ByElement<Summary>]) -> Text {
-  word(wording, by_element(element => topic(hours.map(hour => hour.of(element)))))
+fn compose(wording: PhraseTable, hours: [ByElement<Summary>], start: HourOfDay? = none) -> Text {
+  word(wording, by_element(element => topic(hours.map(hour => hour.of(element)))), start)
 }
 
 test "the example in SPEC.md" {
@@ -81,6 +81,25 @@ test "warnings come first, and then each element" {
   expect compose(english, hours)
     == "Warning: gales in places at first, widespread for a time; ice in the south later. Dry. "
       + "Breezy at first, gales for a time, breezy later. Mild."
+}
+
+test "clock times are for both parts of a warning, and not for the other sentences" {
+  hours = [
+    hour(wind: mostly(1).with_hazard(:west)),
+    hour(wind: mostly(0).with_hazard(:widespread)),
+    hour(wind: mostly(1)),
+  ]
+
+  expect compose(english, hours, start: 6)
+    == "Warning: gales in places until 08:00, widespread from 07:00 to 08:00. "
+      + "Breezy at first, gales for a time, breezy later."
+}
+
+// The warning is of two hours and the sentence would be of one, but both are "at first".
+test "clock times don't change which sentences are left out" {
+  hours = [mostly(0, :north), blank].map(it => hour(wind: it.with_hazard(:north))) + [hour()]
+  expect compose(english, hours) == "Warning: gales in the north at first."
+  expect compose(english, hours, start: 6) == "Warning: gales in the north until 08:00."
 }
 
 test "a sentence doesn't just repeat a warning" {

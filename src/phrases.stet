@@ -48,6 +48,12 @@ pub data Links {
   warning: Words = "warning:",
   extent_unknown: Words = "extent unknown",  // after a hazard whose element lacks a value
   nothing: Words = "nothing to report",      // the whole paragraph, if no phrase fits
+
+  // These are only for bulletins.
+  time_from: Words = "from",
+  time_to: Words = "to",
+  time_until: Words = "until",
+  time_and: Words = "and",
 }
 
 pub data PhraseTable { coverage: Coverage, phrases: ByElement<Phrases>, links: Links = Links {} }

@@ -275,7 +275,7 @@ pub spec fn Subject.bears_out(
 // The text is just the warning sentence for hazards that the cells bear out.
 pub spec fn Subject.supports_warning_text(self, wording: PhraseTable, text: Text?) -> Bool {
   any hazards: ByElement<Hazards> {
-    text == paragraph.warning_sentence(wording, hazards)
+    text == paragraph.warning_sentence(wording, hazards, none)
       and every element: Element { @bears_out(hazards.of(element), wording, element) }
   }
 }
@@ -284,7 +284,7 @@ pub spec fn Subject.supports_warning_text(self, wording: PhraseTable, text: Text
 // that had already happened.
 pub spec fn Subject.supports_text(self, wording: PhraseTable, text: Text) -> Bool {
   any topics: ByElement<Topic> {
-    text == paragraph.word(wording, topics)
+    text == paragraph.word(wording, topics, none)
       and every element: Element { @weather(wording, element).is_told_by(topics.of(element)) }
   }
 }
@@ -353,13 +353,13 @@ pub proof fn warning_is_true(
     subject.is_surveyed_by(hours[at].of(element), wording, element, subject.hours.first + at)
   }
 
-  require warning == paragraph.warn(wording, hours)
+  require warning == paragraph.warn(wording, hours, none)
 
   claim subject.supports_warning_text(wording, warning)
   claim subject.has_hazards_named(wording, warning else "")
 
   hazards = by_element(element => outline.hazards(hours.map(hour => hour.of(element))))
-  prove warning == paragraph.warning_sentence(wording, hazards)
+  prove warning == paragraph.warning_sentence(wording, hazards, none)
   prove every element: Element { subject.bears_out(hazards.of(element), wording, element) } by {
     hazards_are_true(subject, wording, element, hours.map(hour => hour.of(element)))
   }
