@@ -167,7 +167,7 @@ fn word_timing(links: Links, timing: Timing) -> Text? {
   }
 }
 
-fn sentence(text: Str) -> Text { "{capitalized(text)}." }
+pub fn sentence(text: Str) -> Text { "{capitalized(text)}." }
 
 fn capitalized(text: Str) -> Text {
   first = text.chars.first() else panic("a phrase isn't blank")

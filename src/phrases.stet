@@ -54,6 +54,12 @@ pub data Links {
   time_to: Words = "to",
   time_until: Words = "until",
   time_and: Words = "and",
+  high: Words = "high",
+  low: Words = "low",
+  top_wind: Words = "wind up to",
+  rain_chance: Words = "chance of rain up to",
+  temperature_unit: Words? = none,  // A unit follows its figure directly, with no space added.
+  wind_unit: Words? = none,
 }
 
 pub data PhraseTable { coverage: Coverage, phrases: ByElement<Phrases>, links: Links = Links {} }
