@@ -1,7 +1,10 @@
-// One connection's unfinished calls. A call asks for one district's paragraph, and is worked on an
-// hour at a time, in turn with the others, so a short one doesn't wait for a long one.
+// One connection's unfinished calls. A call asks for one district's paragraph or bulletin, and is
+// worked on an hour at a time, in turn with the others, so a short one doesn't wait for a long one.
+import ./bulletin { Bulletin }
+import ./clock { HourOfDay }
 import ./district { District }
 import ./elements { ByElement, Element, by_element }
+import ./figures { Figures }
 import ./grid { Comparison, Grid }
 import ./outline { Clause }
 import ./paragraph { Topic }
@@ -16,27 +19,62 @@ import ./support { Subject }
 const max_calls = 2 * setup.max_districts
 const max_cell_hours = 10 * shape.max_cell_hours
 
-pub data Call { request: Name, district: Frozen<District>, hours: Span }
+pub type Product = forecast(hours: Span) | bulletin(Frozen<Bulletin>)
+
+pub data Call { request: Name, district: Frozen<District>, product: Product }
+
+// Hours that are worded together. A forecast has one part, and a bulletin has one for each period.
+// Only those have a `start`, which is when their first hour begins.
+data Part { district: Frozen<District>, hours: Span, start: HourOfDay? }
+
+fn Call.part_count(self) -> Size {
+  match @product {
+    :forecast(_) => 1
+    :bulletin(it) => it.periods.size
+  }
+}
+
+fn Call.part(self, at: Size) -> Part {
+  require at < @part_count()
+
+  match @product {
+    :forecast(hours) => Part { district: @district, hours, start: none }
+    :bulletin(it) => {
+      hours = it.periods[at].hours
+      Part { district: @district, hours, start: clock.hours_after(it.clock, hours.first) }
+    }
+  }
+}
+
+fn Call.spans(self) -> List<Span> { List.filled_by(@part_count(), at => @part(at).hours) }
 
 fn Call.is_inside(self, shape: Shape) -> Bool {
+  @spans().all(hours => shape.has_hours(hours)) and @district.is_inside(shape)
+}
+
+fn Call.cell_hours(self) -> Int { @district.cell_count * @spans().sum(hours => hours.size()) }
+
+fn Part.is_inside(self, shape: Shape) -> Bool {
   shape.has_hours(@hours) and @district.is_inside(shape)
 }
 
-fn Call.cell_hours(self) -> Int { @district.cell_count * @hours.size() }
-
-spec fn Call.subject(self, grid: Grid) -> Subject {
+spec fn Part.subject(self, grid: Grid) -> Subject {
   Subject { grid, district: @district.value, hours: @hours }
 }
 
-pub data Answer { call: Call, report: Report }
+// There's a report for each of the call's parts.
+pub data Answer { call: Call, reports: List<Report> }
 
-// A call is incomplete if one of its cells has no value at one of its hours.
-pub type Report = paragraph(Text) | incomplete(warning: Text?)
+// A part is incomplete if one of its cells has no value at one of its hours. Only a bulletin's
+// paragraphs have figures.
+pub type Report = paragraph(text: Text, figures: Figures?) | incomplete(warning: Text?)
 
-type HourSummary = ByElement<Survey>
+data HourSummary { surveys: ByElement<Survey>, figures: Figures? }
 
-// `summaries` has the hours that have been read so far.
-type Progress { call: Call, summaries: List<HourSummary> = [] }
+// `reports` has the parts that are finished, and `summaries` has the hours that have been read of
+// the next. Wording a part rereads some hours, so leaving them all to the end would make that turn
+// a long one.
+type Progress { call: Call, reports: List<Report> = [], summaries: List<HourSummary> = [] }
 
 pub type Calls {
   wording: Frozen<PhraseTable>,
@@ -46,49 +84,73 @@ pub type Calls {
   claim every progress in @unfinished { is_current(progress, @wording, @grid) }
 
 spec fn is_current(progress: Progress, wording: PhraseTable, grid: Grid) -> Bool {
-  Progress { call, summaries } = progress
+  Progress { call, reports, summaries } = progress
   call.is_inside(grid.shape)
-    and summaries.size < call.hours.size()
+    and reports.size < call.part_count()
+    and (every at, report in reports { is_report_on(report, call.part(at), wording, grid) })
+    and summaries.size < call.part(reports.size).hours.size()
+    and are_read_from(summaries, call.part(reports.size), wording, grid)
+}
+
+spec fn are_read_from(
+  summaries: [HourSummary],
+  part: Part,
+  wording: PhraseTable,
+  grid: Grid,
+) -> Bool {
+  part.is_inside(grid.shape)
+    and summaries.size <= part.hours.size()
     and every at, hour in summaries {
-      is_summary_of(hour, wording, call.district, grid.values(call.district, call.hours.first + at))
+      is_summary_of(hour, wording, part, grid.values(part.district, part.hours.first + at))
     }
 }
 
 spec fn is_summary_of(
   summary: HourSummary,
   wording: PhraseTable,
-  district: District,
+  part: Part,
   values: grid.Values,
 ) -> Bool {
-  summarize_hour(wording, district, values) returns _
-    and summary == summarize_hour(wording, district, values)
+  summarize_hour(wording, part, values) returns _
+    and summary == summarize_hour(wording, part, values)
 }
 
-// The answer is the one that reading every hour from this grid gives.
-spec fn comes_from(answer: Answer, wording: PhraseTable, grid: Grid) -> Bool {
-  Call { district, hours, .. } = answer.call
-  answer.call.is_inside(grid.shape)
-    and answer.report == report_from(
-      answer.call,
+// Each of the call's parts has its report, and they're all about this one grid.
+spec fn is_answer_for(answer: Answer, wording: PhraseTable, grid: Grid) -> Bool {
+  answer.reports.size == answer.call.part_count() and every at, report in answer.reports {
+    is_report_on(report, answer.call.part(at), wording, grid)
+  }
+}
+
+spec fn is_report_on(report: Report, part: Part, wording: PhraseTable, grid: Grid) -> Bool {
+  comes_from(report, part, wording, grid) and is_true_of(report, part, wording, grid)
+}
+
+// The report is the one that reading every hour from this grid gives.
+spec fn comes_from(report: Report, part: Part, wording: PhraseTable, grid: Grid) -> Bool {
+  Part { district, hours, .. } = part
+  part.is_inside(grid.shape)
+    and report == report_from(
+      part,
       wording,
       grid,
       range_list(0, hours.size())
-        .map(at => summarize_hour(wording, district, grid.values(district, hours.first + at))),
+        .map(at => summarize_hour(wording, part, grid.values(district, hours.first + at))),
     )
 }
 
-// What the answer has to be for these cells, without regard to how it's worked out.
-spec fn is_true_of(answer: Answer, wording: PhraseTable, grid: Grid) -> Bool {
-  subject = answer.call.subject(grid)
-  match answer.report {
-    :paragraph(text) => {
+// What the report has to be for these cells, without regard to how it's worked out.
+spec fn is_true_of(report: Report, part: Part, wording: PhraseTable, grid: Grid) -> Bool {
+  subject = part.subject(grid)
+  match report {
+    :paragraph(text, _) => {
       not subject.has_gap()
-        and subject.supports_text(wording, text)
+        and subject.supports_text(wording, text, part.start)
         and subject.has_hazards_named(wording, text)
     }
     :incomplete(warning) => {
       subject.has_gap()
-        and subject.supports_warning_text(wording, warning)
+        and subject.supports_warning_text(wording, warning, part.start)
         and subject.has_hazards_named(wording, warning else "")
     }
   }
@@ -157,9 +219,9 @@ pub fn Calls.catch_up(edit self, take latest: Grid) -> List<Call> {
     }
 
     call = @unfinished[at].call
-    if comparison.touches(call.district, call.hours) {
+    if call.spans().any(hours => comparison.touches(call.district, hours)) {
       restarted.push(call)
-      @unfinished[at].summaries.clear()
+      @unfinished[at] = Progress { call }
     } else {
       proof stays_current(@unfinished[at], @wording, @grid, latest)
     }
@@ -173,8 +235,8 @@ pub fn Calls.catch_up(edit self, take latest: Grid) -> List<Call> {
 // goes on from there. Returns the answers of the calls that finished. The few hours that are read
 // again to word their changes aren't counted.
 pub fn Calls.take_turn(edit self, cell_budget: Int) -> List<Answer> {
-  claim @grid == old @grid and every answer in result { comes_from(answer, @wording, @grid) }
-  claim @wording == old @wording and every answer in result { is_true_of(answer, @wording, @grid) }
+  claim @grid == old @grid and @wording == old @wording
+  claim every answer in result { is_answer_for(answer, @wording, @grid) }
   claim every call: Call {
     (old self).times_waiting(call) == @times_waiting(call) + result.count(it => it.call == call)
   }
@@ -192,61 +254,82 @@ pub fn Calls.take_turn(edit self, cell_budget: Int) -> List<Answer> {
 // Reads an hour for the call that's first in line, and then answers it or sends it to the back.
 fn Calls.step(edit self) -> Answer? {
   claim identical(@grid, old @grid) and identical(@wording, old @wording)
-  claim if result is some(answer) { comes_from(answer, @wording, @grid) }
-  claim if result is some(answer) { is_true_of(answer, @wording, @grid) }
+  claim if result is some(answer) { is_answer_for(answer, @wording, @grid) }
   claim every call: Call {
     (old self).times_waiting(call)
       == @times_waiting(call) + if result?.call == call { 1 } else { 0 }
   }
 
   var progress = try @unfinished.pop_front()
-  call = progress.call
-  hour = call.hours.first + progress.summaries.size
-  progress.summaries.push(
-    summarize_hour(@wording, call.district, @grid.values(call.district, hour))
-  )
-  if hour < call.hours.last {
+  progress.read_hour(@wording, @grid)
+  if progress.reports.size < progress.call.part_count() {
     @unfinished.push_back(progress)
     return none
   }
 
-  spec subject = call.subject(@grid)
-  prove every at, summary in progress.summaries {
-    sums_up(summary, @wording, subject, call.hours.first + at)
-  } by {
-    hour_is_summed_up(summary, @wording, subject, call.hours.first + at)
+  Answer { call: progress.call, reports: progress.reports }
+}
+
+// Reads the next hour, and words its part if that was the part's last.
+fn Progress.read_hour(edit self, wording: PhraseTable, grid: Grid) {
+  proved require is_current(self, wording, grid)
+
+  claim identical(@call, old @call)
+  claim if @reports.size < @call.part_count() {
+    is_current(self, wording, grid)
+  } else {
+    is_answer_for(Answer { call: @call, reports: @reports }, wording, grid)
   }
 
-  answer = Answer { call, report: report_from(call, @wording, @grid, progress.summaries) }
-  proof answer_is_true(answer, progress.summaries, @wording, @grid)
-  answer
+  part = @call.part(@reports.size)
+  hour = part.hours.first + @summaries.size
+  @summaries.push(summarize_hour(wording, part, grid.values(part.district, hour)))
+  if hour < part.hours.last { return }
+
+  spec subject = part.subject(grid)
+  prove every at, summary in @summaries {
+    sums_up(summary, wording, subject, part.hours.first + at)
+  } by {
+    hour_is_summed_up(summary, wording, part, grid, part.hours.first + at)
+  }
+
+  report = report_from(part, wording, grid, @summaries)
+  proof report_is_true(report, part, @summaries, wording, grid)
+  @reports.push(report)
+  @summaries.clear()
 }
 
-// ## Wording a call
+// ## Wording a part
 
-fn summarize_hour(wording: PhraseTable, district: District, values: grid.Values) -> HourSummary {
-  by_element(element => {
-    survey(wording.coverage, wording.phrases.of(element), district, values.of(element))
+fn summarize_hour(wording: PhraseTable, part: Part, values: grid.Values) -> HourSummary {
+  surveys = by_element(element => {
+    survey(wording.coverage, wording.phrases.of(element), part.district, values.of(element))
   })
+
+  HourSummary { surveys, figures: if part.start is none { none } else { figures.of_hour(values) } }
 }
 
-fn report_from(call: Call, wording: PhraseTable, grid: Grid, summaries: [HourSummary]) -> Report {
+fn report_from(part: Part, wording: PhraseTable, grid: Grid, summaries: [HourSummary]) -> Report {
   hours = summaries.filter_map(if_whole)
-  if hours.size < summaries.size { return :incomplete(paragraph.warn(wording, summaries, none)) }
-  :paragraph(paragraph_from(call, wording, grid, hours))
+  if hours.size < summaries.size {
+    return :incomplete(paragraph.warn(wording, summaries.map(hour => hour.surveys), part.start))
+  }
+
+  text = paragraph_from(part, wording, grid, hours)
+  :paragraph(text, figures.of_period(summaries.map(hour => hour.figures)))
 }
 
 fn paragraph_from(
-  call: Call,
+  part: Part,
   wording: PhraseTable,
   grid: Grid,
   hours: [ByElement<Summary>],
 ) -> Text {
   claim any topics: ByElement<Topic> {
-    result == paragraph.word(wording, topics, none)
+    result == paragraph.word(wording, topics, part.start)
       and paragraph.names_warnings(result, wording, topics)
       and every element: Element {
-        weather = call.subject(grid).weather(wording, element)
+        weather = part.subject(grid).weather(wording, element)
         if weather.is_summed_up_by(hours.map(hour => hour.of(element))) {
           weather.is_told_by(topics.of(element))
         }
@@ -254,24 +337,24 @@ fn paragraph_from(
   }
 
   topics = by_element(
-    element => topic_from(call, wording, grid, element, hours.map(hour => hour.of(element)))
+    element => topic_from(part, wording, grid, element, hours.map(hour => hour.of(element)))
   )
-  paragraph.word(wording, topics, none)
+  paragraph.word(wording, topics, part.start)
 }
 
 fn topic_from(
-  call: Call,
+  part: Part,
   wording: PhraseTable,
   grid: Grid,
   element: Element,
   summaries: [Summary],
 ) -> Topic {
-  spec weather = call.subject(grid).weather(wording, element)
+  spec weather = part.subject(grid).weather(wording, element)
   claim if weather.is_summed_up_by(summaries) { weather.is_told_by(result) }
 
   Topic { warnings, clauses } = paragraph.topic(summaries)
   checked = clauses.map(clause => {
-    is_change = clause.is_change and not is_old_news(call, wording, grid, element, clause)
+    is_change = clause.is_change and not is_old_news(part, wording, grid, element, clause)
     Clause { ..clause, is_change }
   })
 
@@ -281,31 +364,31 @@ fn topic_from(
 // Whether the clause's change words would be said of a place that its phrase already covered. The
 // hour before is read again, since keeping every phrase's coverage would double a call's memory.
 fn is_old_news(
-  call: Call,
+  part: Part,
   wording: PhraseTable,
   grid: Grid,
   element: Element,
   clause: Clause,
 ) -> Bool {
-  require call.is_inside(grid.shape)
+  require part.is_inside(grid.shape)
     and clause.is_change
-    and 0 < clause.first_hour() < call.hours.size()
+    and 0 < clause.first_hour() < part.hours.size()
 
-  claim result == call.subject(grid).weather(wording, element).announces_old_news(clause)
+  claim result == part.subject(grid).weather(wording, element).announces_old_news(clause)
 
   Mention { phrase: id, place } = clause.mention
   phrase = wording.phrases.of(element)[id]
   if phrase.change is none { return false }
-  values = grid.values(call.district, call.hours.first + clause.first_hour() - 1)
-  readings = call.district.readings(values.of(element)) else panic("the call has all its values")
+  values = grid.values(part.district, part.hours.first + clause.first_hour() - 1)
+  readings = part.district.readings(values.of(element)) else panic("the part has all its values")
   is_covering(wording.coverage, phrase, place, readings)
 }
 
 fn if_whole(hour: HourSummary) -> ByElement<Summary>? {
   ByElement {
-    rain: try hour.rain.summary(),
-    wind: try hour.wind.summary(),
-    temperature: try hour.temperature.summary(),
+    rain: try hour.surveys.rain.summary(),
+    wind: try hour.surveys.wind.summary(),
+    temperature: try hour.surveys.temperature.summary(),
   }
 }
 
@@ -318,7 +401,7 @@ proof fn stays_current(progress: Progress, wording: PhraseTable, before: Grid, a
 
   claim is_current(progress, wording, after)
 
-  Call { district, hours, .. } = progress.call
+  Part { district, hours, .. } = progress.call.part(progress.reports.size)
   prove every at in 0..progress.summaries.size {
     identical(before.values(district, hours.first + at), after.values(district, hours.first + at))
   } by {
@@ -329,7 +412,13 @@ proof fn stays_current(progress: Progress, wording: PhraseTable, before: Grid, a
 spec fn has_changed(call: Call, before: Grid, after: Grid) -> Bool {
   require before.shape == after.shape and call.is_inside(before.shape)
 
-  any hour in call.hours.first..=call.hours.last, element in Element.all, run in call.district.runs {
+  any at in 0..call.part_count() { call.part(at).has_changed(before, after) }
+}
+
+spec fn Part.has_changed(self, before: Grid, after: Grid) -> Bool {
+  require before.shape == after.shape and @is_inside(before.shape)
+
+  any hour in @hours.first..=@hours.last, element in Element.all, run in @district.runs {
     before.cells(element, hour, run.row, run.columns)
       != after.cells(element, hour, run.row, run.columns)
   }
@@ -339,23 +428,21 @@ spec fn has_changed(call: Call, before: Grid, after: Grid) -> Bool {
 
 spec fn sums_up(summary: HourSummary, wording: PhraseTable, subject: Subject, hour: Int) -> Bool {
   every element: Element {
-    subject.is_surveyed_by(summary.of(element), wording, element, hour)
+    subject.is_surveyed_by(summary.surveys.of(element), wording, element, hour)
   }
 }
 
 proof fn hour_is_summed_up(
   summary: HourSummary,
   wording: PhraseTable,
-  subject: Subject,
+  part: Part,
+  grid: Grid,
   hour: Size,
 ) {
+  spec subject = part.subject(grid)
+
   require hour < subject.grid.shape.hours and subject.district.is_inside(subject.grid.shape)
-  require is_summary_of(
-    summary,
-    wording,
-    subject.district,
-    subject.grid.values(subject.district, hour),
-  )
+  require is_summary_of(summary, wording, part, grid.values(part.district, hour))
 
   claim sums_up(summary, wording, subject, hour)
 
@@ -367,22 +454,23 @@ proof fn hour_is_summed_up(
   }
 }
 
-proof fn answer_is_true(
-  answer: Answer,
+proof fn report_is_true(
+  report: Report,
+  part: Part,
   summaries: [HourSummary],
   wording: PhraseTable,
   grid: Grid,
 ) {
-  spec subject = answer.call.subject(grid)
+  spec subject = part.subject(grid)
 
   require summaries.size == subject.hours.size()
   require every at, summary in summaries {
     sums_up(summary, wording, subject, subject.hours.first + at)
   }
 
-  require answer.report == report_from(answer.call, wording, grid, summaries)
+  require report == report_from(part, wording, grid, summaries)
 
-  claim is_true_of(answer, wording, grid)
+  claim is_true_of(report, part, wording, grid)
 
   support.gap_is_a_lack(subject)
   prove every at, summary in summaries {
@@ -391,11 +479,17 @@ proof fn answer_is_true(
   }
 
   prove subject.has_gap() == any summary in summaries { if_whole(summary) is none }
-  if answer.report is :incomplete(warning) {
-    support.warning_is_true(subject, wording, summaries, warning)
+  if report is :incomplete(warning) {
+    support.warning_is_true(
+      subject,
+      wording,
+      summaries.map(hour => hour.surveys),
+      warning,
+      part.start,
+    )
   }
 
-  if answer.report is :paragraph(text) {
+  if report is :paragraph(text, _) {
     hours = summaries.filter_map(if_whole)
     prove hours.size == summaries.size
       and every at, hour in hours { if_whole(summaries[at]) == hour }
@@ -403,7 +497,7 @@ proof fn answer_is_true(
       subject.weather(wording, element).is_summed_up_by(hours.map(hour => hour.of(element)))
     }
 
-    prove subject.supports_text(wording, text)
+    prove subject.supports_text(wording, text, part.start)
     prove every topics: ByElement<Topic> {
       if paragraph.names_warnings(text, wording, topics) and every element: Element {
         subject.weather(wording, element).bears_out(topics.of(element))

@@ -1,5 +1,6 @@
 // What it means for the grid to support a phrase. The claims use these terms, and the code that
 // chooses phrases doesn't, so that one slip can't change both.
+import ./clock { HourOfDay }
 import ./phrases { Coverage, Phrase, PhraseId, PhraseTable, Phrases }
 import ./outline { Clause, Hazards, Warning, warns_of }
 import ./paragraph { Topic }
@@ -273,18 +274,28 @@ pub spec fn Subject.bears_out(
 }
 
 // The text is just the warning sentence for hazards that the cells bear out.
-pub spec fn Subject.supports_warning_text(self, wording: PhraseTable, text: Text?) -> Bool {
+pub spec fn Subject.supports_warning_text(
+  self,
+  wording: PhraseTable,
+  text: Text?,
+  start: HourOfDay?,
+) -> Bool {
   any hazards: ByElement<Hazards> {
-    text == paragraph.warning_sentence(wording, hazards, none)
+    text == paragraph.warning_sentence(wording, hazards, start)
       and every element: Element { @bears_out(hazards.of(element), wording, element) }
   }
 }
 
 // The text is the wording of clauses and warnings that the cells bear out, and announces no change
 // that had already happened.
-pub spec fn Subject.supports_text(self, wording: PhraseTable, text: Text) -> Bool {
+pub spec fn Subject.supports_text(
+  self,
+  wording: PhraseTable,
+  text: Text,
+  start: HourOfDay?,
+) -> Bool {
   any topics: ByElement<Topic> {
-    text == paragraph.word(wording, topics, none)
+    text == paragraph.word(wording, topics, start)
       and every element: Element { @weather(wording, element).is_told_by(topics.of(element)) }
   }
 }
@@ -347,19 +358,20 @@ pub proof fn warning_is_true(
   wording: PhraseTable,
   hours: [ByElement<Survey>],
   warning: Text?,
+  start: HourOfDay?,
 ) {
   require hours.size == subject.hours.size()
   require every at in 0..hours.size, element: Element {
     subject.is_surveyed_by(hours[at].of(element), wording, element, subject.hours.first + at)
   }
 
-  require warning == paragraph.warn(wording, hours, none)
+  require warning == paragraph.warn(wording, hours, start)
 
-  claim subject.supports_warning_text(wording, warning)
+  claim subject.supports_warning_text(wording, warning, start)
   claim subject.has_hazards_named(wording, warning else "")
 
   hazards = by_element(element => outline.hazards(hours.map(hour => hour.of(element))))
-  prove warning == paragraph.warning_sentence(wording, hazards, none)
+  prove warning == paragraph.warning_sentence(wording, hazards, start)
   prove every element: Element { subject.bears_out(hazards.of(element), wording, element) } by {
     hazards_are_true(subject, wording, element, hours.map(hour => hour.of(element)))
   }

@@ -53,14 +53,14 @@ fn Scene.grid(self, palette: Palette) -> Grid {
 fn Scene.answer(self, wording: PhraseTable, grid: Grid) -> Answer {
   district = Frozen.of(District.new("vale", [@area, @annex else @area].map(it => it.block())))
   var calls = Calls(Frozen.of(wording), grid)
-  calls.add([Call { request: "x", district, hours: span(@hours) }])
+  calls.add([Call { request: "x", district, product: :forecast(span(@hours)) }])
   loop {
     if calls.take_turn(1) is [answer] { return answer }
   }
 }
 
 fn Scene.paragraph(self, wording: PhraseTable, palette: Palette) -> Text {
-  :paragraph(text) = @answer(wording, @grid(palette)).report else panic("incomplete")
+  :paragraph(text, none) = @answer(wording, @grid(palette)).reports[0] else panic("incomplete")
   text
 }
 
@@ -451,9 +451,9 @@ fn expect_every_warning(scene: Scene, holes: [Hole], wording: PhraseTable, palet
     }
   }
 
-  report = scene.answer(wording, with_holes(scene.grid(palette), holes)).report
+  report = scene.answer(wording, with_holes(scene.grid(palette), holes)).reports[0]
   if is_complete {
-    expect report == :paragraph(whole)
+    expect report == :paragraph(whole, none)
   } else if warnings.is_empty() {
     expect report == :incomplete(none)
   } else {

@@ -93,8 +93,8 @@ fn catch_up(edit calls: Calls) -> Text {
 
 fn answer_line(answer: Answer, version: Int) -> Text {
   about = describe(answer.call, version)
-  match answer.report {
-    :paragraph(text) => "paragraph {about} {text}\n"
+  match answer.reports[0] {
+    :paragraph(text, _) => "paragraph {about} {text}\n"
     :incomplete(some(warning)) => "incomplete {about} {warning}\n"
     :incomplete(none) => "incomplete {about}\n"
   }
@@ -137,7 +137,7 @@ fn Session.forecast(edit self, request: Name, hours: Span, names: [Name]) -> Tex
   }
 
   edit calls = @calls else panic("it was just set")
-  calls.add(districts.map(district => Call { request, district, hours }))
+  calls.add(districts.map(district => Call { request, district, product: :forecast(hours) }))
   "accepted {request} {districts.size}"
 }
 
