@@ -1,5 +1,9 @@
 // A bulletin is a district's forecast for several named periods, with figures and clock times.
+import ./calls { Report }
 import ./clock { HourOfDay }
+import ./figures
+import ./paragraph
+import ./phrases { Links }
 import ./setup { Name }
 import ./shape { Span }
 
@@ -16,3 +20,24 @@ fn are_in_order(periods: [Period]) -> Bool {
 
 // `clock` is when the grid's hour 0 begins.
 pub data Bulletin { clock: HourOfDay, periods: Periods }
+
+// There's a report for each period.
+pub fn Bulletin.word(self, links: Links, reports: [Report]) -> Text {
+  require reports.size == @periods.size
+
+  texts = List.filled_by(reports.size, at => {
+    "{@periods[at].name.replace("_", " ")}: {word_period(links, reports[at])}"
+  })
+
+  texts.join(" | ")
+}
+
+fn word_period(links: Links, report: Report) -> Text {
+  match report {
+    :paragraph(text, found) => {
+      "{text} {figures.word(links, found else panic("a period's paragraph has figures"))}"
+    }
+    :incomplete(some(warning)) => "{warning} {paragraph.sentence(links.incomplete)}"
+    :incomplete(none) => paragraph.sentence(links.incomplete)
+  }
+}

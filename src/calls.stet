@@ -77,7 +77,7 @@ data HourSummary { surveys: ByElement<Survey>, figures: Figures? }
 type Progress { call: Call, reports: List<Report> = [], summaries: List<HourSummary> = [] }
 
 pub type Calls {
-  wording: Frozen<PhraseTable>,
+  pub readonly wording: Frozen<PhraseTable>,
   pub readonly grid: Grid,  // the snapshot that every summary agrees with
   unfinished: Deque<Progress> = Deque(),
 }

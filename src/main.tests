@@ -362,6 +362,212 @@ test "an idle connection is closed after an hour" with scenarios {
   })
 }
 
+// ## Bulletins
+
+// Asks for one district's bulletin, and returns the one line that follows the acceptance.
+fn bulletin_for(arguments: Str) -> Text {
+  reply = send("a", "bulletin b {arguments}\n")
+  expect reply.starts_with("accepted b 1\n") and reply.count("\n") == 2
+  reply.lines()[1]
+}
+
+fn setup_with_links(links: Str) -> List<u8> {
+  setup_json.replace(`"coverage"`, "\"links\": {links}, \"coverage\"")
+}
+
+const fair_period = "Dry. Light winds. Mild. High 15, low 15. Wind up to 5."
+
+test "each period of a bulletin has its own paragraph and figures" with scenarios {
+  with_server(() => {
+    _ = send("a", fair_day)
+    _ = send(
+      "a",
+      "edit rain 0-3 0-3 0-1 50; temperature 0-1 0-3 0-3 11; temperature 8 2 2 19; "
+        + "wind 6-11 0-3 0-3 25\n",
+    )
+    expect bulletin_for("6 Morning=0-5,Afternoon=6-11 coast")
+      == "bulletin b coast 2 Morning: Showers in the north, clearing later. Light winds. Mild. "
+        + "High 15, low 11. Wind up to 5. Chance of rain up to 50%. | "
+        + "Afternoon: Dry. Breezy. Mild. High 19, low 15. Wind up to 25."
+  })
+}
+
+test "a bulletin tells an hour of gales from eleven, where a forecast doesn't" with scenarios {
+  with_server(() => {
+    figures = "High 15, low 15. Wind up to 70."
+    _ = send("a", fair_day + "edit wind 0 0-3 0-3 70\n")
+    expect bulletin_for("6 Today=0-11 coast")
+      == "bulletin b coast 2 Today: Warning: gales until 07:00. Dry. "
+        + "Gales at first, winds easing later. Mild. {figures}"
+    _ = send("a", "edit wind 0-10 0-3 0-3 70\n")
+    expect bulletin_for("6 Today=0-11 coast")
+      == "bulletin b coast 3 Today: Warning: gales until 17:00. Dry. "
+        + "Gales, winds easing later. Mild. {figures}"
+    expect answer_for("coast")
+      == "paragraph q coast 3 Warning: gales at first. Dry. Gales, winds easing later. Mild."
+    _ = send("a", "edit wind 11 0-3 0-3 70\n")
+    expect bulletin_for("6 Today=0-11 coast")
+      == "bulletin b coast 4 Today: Warning: gales. Dry. Mild. {figures}"
+  })
+}
+
+test "a warning gives each run of its hours, through midnight" with scenarios {
+  with_server(() => {
+    _ = send("a", fair_day + "edit wind 1-3 0 0 70; wind 2 0-3 0-3 65; wind 10-11 0 0 80\n")
+    expect bulletin_for("20 Monday_night=0-11 coast")
+      == "bulletin b coast 2 Monday night: Warning: gales in places from 21:00 to 00:00 and from "
+        + "06:00, widespread from 22:00 to 23:00. Dry. Light winds at first, gales for a time, "
+        + "winds easing later. Mild. High 15, low 15. Wind up to 80."
+  })
+}
+
+test "a period that lacks a value gets just its warnings, and spoils no other" with scenarios {
+  with_server(() => {
+    _ = send(
+      "a",
+      "edit rain 0-11 0-7 0-3 0; wind 0-10 0-7 0-3 5; temperature 0-11 0-7 0-3 15; "
+        + "wind 4-7 0 0 70; temperature 8-9 0-3 2-3 40\n",
+    )
+    expect send("a", "bulletin b 6 Morning=0-5,Afternoon=6-11 coast lake\n").lines() == [
+      "accepted b 2",
+      "partial b coast 1 Morning: Warning: gales in the north from 10:00. Dry. Light winds. Mild. "
+        + "High 15, low 15. Wind up to 70. | Afternoon: Warning: gales, extent unknown; "
+        + "extreme heat in the south from 14:00 to 16:00. Forecast incomplete.",
+      "partial b lake 1 Morning: {fair_period} | Afternoon: Forecast incomplete.",
+    ]
+  })
+}
+
+test "the setup can replace a bulletin's words, and add units" with scenarios {
+  links =
+    `{"temperature_unit": "°C", "wind_unit": " km/h", "high": "maximum", "time_until": "till"}`
+  with_setup(setup_with_links(links), () => {
+    _ = send("a", fair_day)
+    _ = send(
+      "a",
+      "edit temperature 0-11 0-3 0-1 30; temperature 0-11 0-3 2-3 -3; temperature 0 0 3 -12; "
+        + "rain 0-11 0-2 0 100\n",
+    )
+    expect bulletin_for("6 Today=0-11 coast")
+      == "bulletin b coast 2 Today: Warning: severe frost in the south till 07:00. Dry. "
+        + "Light winds. Hot in the north. Maximum 30°C, low -12°C. Wind up to 5 km/h. "
+        + "Chance of rain up to 100%."
+  })
+}
+
+test "'forecast incomplete' can be replaced, and gets a capital as a name doesn't" with scenarios {
+  with_setup(setup_with_links(`{"incomplete": "état inconnu"}`), () => {
+    expect bulletin_for("0 lundi_en_soiree=0 lake")
+      == "partial b lake 0 lundi en soiree: État inconnu."
+  })
+}
+
+test "the hours between periods play no part" with scenarios {
+  with_server(() => {
+    _ = send("a", fair_day)
+    expect send("a", "bulletin b 6 Early=0-3,Late=8-11 coast\nedit wind 5 0-3 0-3 100\n").lines()
+      == [
+        "accepted b 1",
+        "edited 2",
+        "bulletin b coast 2 Early: {fair_period} | Late: {fair_period}",
+      ]
+  })
+}
+
+// With `Early=0`, that period has been worded by the time that the edit arrives.
+test "an edit of two periods restarts the bulletin once, and shows in both" with scenarios {
+  early = each("0-3", "0")
+  with_server(() => {
+    _ = send("a", fair_day)
+    change = "edit temperature 0 0 0 12; temperature 11 0 0 18\n"
+    expect send("a", "bulletin b 6 Early={early},Late=8-11 coast\n{change}").lines() == [
+      "accepted b 1",
+      "edited 2",
+      "restarted b coast 2",
+      "bulletin b coast 2 Early: Dry. Light winds. Mild. High 15, low 12. Wind up to 5. | "
+        + "Late: Dry. Light winds. Mild. High 18, low 15. Wind up to 5.",
+    ]
+  })
+}
+
+fn hourly_periods(count: Int) -> Text { List.filled_by(count, hour => "A={hour}").join(",") }
+
+test "a refused bulletin says why, and leaves the connection open" with scenarios {
+  with_setup(setup_json.replace(`"hours": 12`, `"hours": 48`), () => {
+    malformed: List<Text> = [
+      "",
+      "6",
+      "24 A=0-5",
+      "-1 A=0-5",
+      "+6 A=0-5",
+      "06:00 A=0-5",
+      "A=0-5",
+      "6 A=0-5,B=5-11",
+      "6 A=6-11,B=0-5",
+      "6 A=0-24",
+      "6 0-11",
+      "6 A=0-5,",
+      "6 ,A=0-5",
+      "6 A=0-5, B=6",
+      "6 A=0-5 B=6",
+      "6 =0",
+      "6 A=",
+      "6 A=1=2",
+      "6 A=5-0",
+      "6 A!=0",
+      "6 {"A".repeat(65)}=0",
+      "6 {hourly_periods(33)}",
+    ]
+    for arguments in malformed {
+      expect send("a", "bulletin b {arguments}\n") == "error bad_syntax\n"
+    }
+
+    expect send("a", "bulletin b 6 A=40-48\n") == "error outside_grid\n"
+    expect send("a", "bulletin b 6 A=0,B=48\n") == "error outside_grid\n"
+    expect send("a", "bulletin b 6 A=0-23 moor\n") == "error unknown_district\n"
+    expect bulletin_for("6 A=0-23,A=47 lake")
+      == "partial b lake 0 A: Forecast incomplete. | A: Forecast incomplete."
+    expect bulletin_for("23 {hourly_periods(32)} lake lake")
+      == "partial b lake 0 {List.filled(32, "A: Forecast incomplete.").join(" | ")}"
+  })
+}
+
+test "neither kind of call waits for a longer one of the other kind" with scenarios {
+  with_server(() => {
+    _ = send("a", fair_day)
+    expect send("a", "bulletin long 6 A=0-5,B=6-11 coast\nforecast short 0-1 lake\n").lines()[2..]
+      == [
+        "paragraph short lake 1 Dry. Light winds. Mild.",
+        "bulletin long coast 1 A: {fair_period} | B: {fair_period}",
+      ]
+    expect send("a", "forecast long 0-11 coast\nbulletin short 6 A=0,B=11 lake\n").lines()[2..] == [
+      "bulletin short lake 1 A: {fair_period} | B: {fair_period}",
+      "paragraph long coast 1 Dry. Light winds. Mild.",
+    ]
+  })
+}
+
+// Each version's figures are its own number, in every period, so any mixture would show.
+test "no bulletin mixes grids while another workstation edits" with scenarios {
+  with_server(() => {
+    _ = send("a", fair_day + "edit wind 0-11 0-7 0-3 2\n")
+    edits = [3, 4, 5].map(version => "edit wind 0-11 0-7 0-3 {version}\n").join("")
+    requests = ["bulletin x 6 A=0,B=2-5,C=11\n", edits, "bulletin x 0 A=0,B=1,C=2\n"]
+    replies = simulate(only: [], () => tasks.map_index(3, i => send("client-{i}", requests[i])))
+    for reply in [replies[0], replies[2]] {
+      var answered = List<Text>()
+      for line in reply.lines() {
+        ["bulletin", "x", district, version, ..] = line.words().list() else continue
+        text = "Dry. Light winds. Mild. High 15, low 15. Wind up to {version}."
+        expect line == "bulletin x {district} {version} A: {text} | B: {text} | C: {text}"
+        answered.push(district)
+      }
+
+      expect answered.sorted() == ["coast", "hills", "lake"]
+    }
+  })
+}
+
 // ## A slow client
 // Work takes no time here, so calls only stay unfinished while their client isn't reading.
 

@@ -58,6 +58,7 @@ pub data Links {
   low: Words = "low",
   top_wind: Words = "wind up to",
   rain_chance: Words = "chance of rain up to",
+  incomplete: Words = "forecast incomplete",
   temperature_unit: Words? = none,  // A unit follows its figure directly, with no space added.
   wind_unit: Words? = none,
 }

@@ -1,4 +1,7 @@
 // Parses the lines that a client sends. README.md describes them.
+import ./bulletin { Bulletin, Period, Periods }
+import ./calls { Product }
+import ./clock { HourOfDay }
 import ./elements { Element, Value }
 import ./grid { Patch }
 import ./refusal { Refusal }
@@ -9,7 +12,7 @@ pub type Command =
   | edit_grid(List<Patch>)
   | get(element: Element, hour: Span, block: Block)
   | districts
-  | forecast(request: Name, hours: Span, districts: List<Name>)
+  | ask(request: Name, product: Product, districts: List<Name>)
 
 // Returns none if the line doesn't even begin as a command does.
 pub fn parse_command(line: [u8]) -> Command? {
@@ -20,6 +23,7 @@ pub fn parse_command(line: [u8]) -> Command? {
     "get" => parse_get(arguments)
     "districts" => if arguments.is_blank() { :districts } else { fail Refusal.bad_syntax }
     "forecast" => parse_forecast(arguments)
+    "bulletin" => parse_bulletin(arguments)
     else => none
   }
 }
@@ -51,7 +55,34 @@ fn parse_forecast(text: Str) -> Command {
   var words = text.words()
   request = name_in(words.next())
   hours = span_in(words.next())
-  :forecast(request, hours, (copy words).map(word => name_in(word)))
+  :ask(request, :forecast(hours), (copy words).map(word => name_in(word)))
+}
+
+fn parse_bulletin(text: Str) -> Command {
+  var words = text.words()
+  request = name_in(words.next())
+  clock = hour_of_day_in(words.next())
+  product: Product = :bulletin(Frozen.of(Bulletin { clock, periods: periods_in(words.next()) }))
+  :ask(request, product, (copy words).map(word => name_in(word)))
+}
+
+fn hour_of_day_in(word: Str?) -> HourOfDay {
+  number = word?.parse_digits(10) else fail Refusal.bad_syntax
+  HourOfDay.of(number) else fail Refusal.bad_syntax
+}
+
+fn periods_in(word: Str?) -> Periods {
+  var periods = List<Period>()
+  for entry in (word else "").split(',') {
+    // A line has room for two million, which could use up the connection's memory.
+    if periods.size == bulletin.max_periods { fail Refusal.bad_syntax }
+    (name, span) = entry.cut('=')
+    hours = span_in(span)
+    if hours.size() > bulletin.max_period_hours { fail Refusal.bad_syntax }
+    periods.push(Period { name: name_in(name), hours })
+  }
+
+  Periods.of(periods) else fail Refusal.bad_syntax
 }
 
 fn name_in(word: Str?) -> Name { Name.of(word else "") else fail Refusal.bad_syntax }

@@ -4,9 +4,10 @@ import shared_state { SharedState }
 import tasks
 import server/config
 import server/listener
-import ./calls { Answer, Call, Calls }
+import ./calls { Answer, Call, Calls, Product }
 import ./elements { Element }
 import ./grid { Grid, Patch }
+import ./phrases { Links }
 import ./protocol { parse_command }
 import ./refusal { Refusal }
 import ./setup { Name, Setup }
@@ -81,7 +82,8 @@ fn advance(edit calls: Calls) -> Text uses Latest, tasks {
 
   restarted = catch_up(edit calls)
   answers = calls.take_turn(cells_per_turn)
-  restarted + answers.map(answer => answer_line(answer, calls.grid.version)).join("")
+  lines = answers.map(answer => answer_line(answer, calls.wording.links, calls.grid.version))
+  restarted + lines.join("")
 }
 
 // Restarts the calls that have been touched by edits, and returns a line about each.
@@ -91,8 +93,14 @@ fn catch_up(edit calls: Calls) -> Text {
   restarted.map(call => "restarted {describe(call, calls.grid.version)}\n").join("")
 }
 
-fn answer_line(answer: Answer, version: Int) -> Text {
+fn answer_line(answer: Answer, links: Links, version: Int) -> Text {
   about = describe(answer.call, version)
+  if answer.call.product is :bulletin(bulletin) {
+    is_partial = answer.reports.any(report => report is :incomplete(_))
+    kind = if is_partial { "partial" } else { "bulletin" }
+    return "{kind} {about} {bulletin.word(links, answer.reports)}\n"
+  }
+
   match answer.reports[0] {
     :paragraph(text, _) => "paragraph {about} {text}\n"
     :incomplete(some(warning)) => "incomplete {about} {warning}\n"
@@ -113,7 +121,7 @@ fn Session.run_command(edit self, line: [u8]) -> Text? {
     match try parse_command(line) {
       :edit_grid(patches) => edit_grid(patches)
       :districts => "districts {@setup.districts.keys().join(" ")}"
-      :forecast(request, hours, names) => @forecast(request, hours, names)
+      :ask(request, product, names) => @start_calls(request, product, names)
       :get(element, hour, block) => {
         shared_state.read(Latest, grid => list_values(grid, element, hour, block))
       }
@@ -124,7 +132,7 @@ fn Session.run_command(edit self, line: [u8]) -> Text? {
 }
 
 // Starts a call for each district that's named, or for all of them if none is.
-fn Session.forecast(edit self, request: Name, hours: Span, names: [Name]) -> Text {
+fn Session.start_calls(edit self, request: Name, product: Product, names: [Name]) -> Text {
   if not config.has_memory_for_growth() { fail Refusal.out_of_memory }
   districts = if names.is_empty() {
     @setup.districts.values()
@@ -137,7 +145,7 @@ fn Session.forecast(edit self, request: Name, hours: Span, names: [Name]) -> Tex
   }
 
   edit calls = @calls else panic("it was just set")
-  calls.add(districts.map(district => Call { request, district, product: :forecast(hours) }))
+  calls.add(districts.map(district => Call { request, district, product }))
   "accepted {request} {districts.size}"
 }
 
