@@ -1,7 +1,8 @@
 // These tests read the finished text, as a member of the public would, and check it against the
 // cells of the grid with arithmetic of their own.
 import json
-import ./calls { Answer, Call, Calls }
+import ./bulletin { Bulletin, Period, Periods }
+import ./calls { Answer, Call, Calls, Product }
 import ./district { District }
 import ./elements { ByElement, Element, Value, by_element }
 import ./grid { Grid, Patch }
@@ -51,9 +52,13 @@ fn Scene.grid(self, palette: Palette) -> Grid {
 }
 
 fn Scene.answer(self, wording: PhraseTable, grid: Grid) -> Answer {
+  @answer_to(:forecast(span(@hours)), wording, grid)
+}
+
+fn Scene.answer_to(self, product: Product, wording: PhraseTable, grid: Grid) -> Answer {
   district = Frozen.of(District.new("vale", [@area, @annex else @area].map(it => it.block())))
   var calls = Calls(Frozen.of(wording), grid)
-  calls.add([Call { request: "x", district, product: :forecast(span(@hours)) }])
+  calls.add([Call { request: "x", district, product }])
   loop {
     if calls.take_turn(1) is [answer] { return answer }
   }
@@ -473,4 +478,134 @@ test "so they do from any table" (
 ) {
   wording = table_of(by_element(element => entries.of(element)), shares)
   expect_every_warning(scene, holes, wording, plain_palette)
+}
+
+// ## Bulletins
+
+// What each of the grid's hours is to a bulletin.
+type Role = gap | opens_period | goes_on
+
+fn periods_of(roles: [Role]) -> List<Ends> {
+  var periods = List<Ends>()
+  for at, role in roles {
+    hour = Five.of(at) else panic("the grid has five hours")
+    if role is :goes_on and periods.last()?.1 == at - 1 {
+      periods[periods.size - 1].1 = hour
+    } else if role is not :gap {
+      periods.push((hour, hour))
+    }
+  }
+
+  periods
+}
+
+// The ticket's words for the hours, with a space before them. They're built an hour at a time.
+fn clock_times(hours: [Bool], start: Int) -> Text {
+  var text = ""
+  for at in 1..hours.size {
+    time = "{((start + at) % 24).zero_pad(2)}:00"
+    if hours[at] and not hours[at - 1] {
+      text.add(if text == "" { " from {time}" } else { " and from {time}" })
+    } else if hours[at - 1] and not hours[at] {
+      text.add(if text == "" { " until {time}" } else { " to {time}" })
+    }
+  }
+
+  text
+}
+
+// Gives one of a forecast's warnings the times that the cells call for.
+fn Scene.retimed(self, warning: Str, start: Int, wording: PhraseTable, palette: Palette) -> Text {
+  if warning.ends_with(", extent unknown") { return warning }
+  Alert { extent, peak } = read_alert(wording, warning)
+  Statement { element, phrase, place, .. } = extent
+  phrases = wording.phrases.of(element)
+  facts = Facts { cells: @cells(element, palette), phrases, coverage: wording.coverage }
+  text = "{phrases[phrase].words} {place}".trim()
+    + clock_times(facts.each_hour(hour => facts.count(phrase, "", hour) > 0), start)
+  if peak is none { return text }
+  "{text}, widespread{clock_times(facts.each_hour(hour => facts.allows(phrase, "", hour)), start)}"
+}
+
+fn Scene.figures(self, palette: Palette) -> Text {
+  ByElement { rain, wind, temperature } = by_element(element => {
+    @cells(element, palette).flat_map(cell => cell.values).sorted().reversed()
+  })
+
+  "High {temperature[0]}, low {temperature[temperature.size - 1]}. Wind up to {wind[0]}."
+    + if rain[0] == 0 { "" } else { " Chance of rain up to {rain[0]}%." }
+}
+
+// Starts from the forecast for the scene's hours, which the tests above check.
+fn Scene.period_text(self, grid: Grid, start: Int, wording: PhraseTable, palette: Palette) -> Text {
+  text = match @answer(wording, grid).reports[0] {
+    :paragraph(words, _) => "{words} {@figures(palette)}"
+    :incomplete(some(warning)) => "{warning} Forecast incomplete."
+    :incomplete(none) => "Forecast incomplete."
+  }
+
+  warned = text.strip_prefix("Warning: ") else return text
+  (warnings, rest) = warned.cut('.')
+  timed = warnings.split_text("; ").map(warning => @retimed(warning, start, wording, palette))
+  "Warning: {timed.join("; ")}.{rest else ""}"
+}
+
+data Request { clock: HourOfDay, roles: [Role; 5] } where roles.any(role => role is not :gap)
+
+fn expect_true_bulletin(
+  scene: Scene,
+  holes: [Hole],
+  request: Request,
+  wording: PhraseTable,
+  palette: Palette,
+) {
+  grid = with_holes(scene.grid(palette), holes)
+  spans = periods_of(request.roles)
+  periods = Periods.of(spans.map(ends => Period { name: "at_{ends.0}", hours: span(ends) }))
+  asked = Bulletin { clock: request.clock, periods: periods else panic("bad periods") }
+  answer = scene.answer_to(:bulletin(Frozen.of(asked)), wording, grid)
+  expected = spans.map(hours => {
+    text = Scene { ..scene, hours }.period_text(grid, request.clock + hours.0, wording, palette)
+    "at {hours.0}: {text}"
+  })
+
+  expect asked.word(wording.links, answer.reports) == expected.join(" | ")
+}
+
+test "a period is its forecast, with the times and figures of its cells" (
+  scene: Scene,
+  request: Request,
+) {
+  expect_true_bulletin(scene, [], request, example_table(), example_palette)
+}
+
+test "so it is from any table, whichever values are missing" (
+  scene: Scene,
+  holes: List<Hole>,
+  request: Request,
+  entries: ByElement<Entries>,
+  shares: (Percent, Percent),
+) {
+  wording = table_of(by_element(element => entries.of(element)), shares)
+  expect_true_bulletin(scene, holes, request, wording, plain_palette)
+}
+
+// This tries every run of five hours in which gales are absent, in one cell or everywhere.
+test "both parts of a warning have the times of just their hours" {
+  wording = example_table()
+  holes: List<Hole> = each([], [Hole { element: :rain, hours: (4, 4), area: everywhere }])
+  request = Request { clock: 22, roles: [:goes_on; 5] }
+  for day in 0..3.pow(5) {
+    strokes = List.filled_by(5, hour => {
+      kind = day / 3.pow(hour) % 3
+      Stroke {
+        hours: (hour, hour),
+        area: if kind == 1 { Area { columns: (0, 0), rows: (0, 0) } } else { everywhere },
+        levels: ByElement { rain: none, wind: if kind == 0 { 0 } else { 2 }, temperature: none },
+      }
+    })
+
+    scene = Scene { strokes, area: everywhere, annex: none, hours: (0, 4) }
+    expect_true_bulletin(scene, holes, request, wording, example_palette)
+  }
 }
