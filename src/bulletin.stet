@@ -25,6 +25,8 @@ pub data Bulletin { clock: HourOfDay, periods: Periods }
 pub fn Bulletin.word(self, links: Links, reports: [Report]) -> Text {
   require reports.size == @periods.size
 
+  claim every report in reports { has_words_of(result, report) }
+
   texts = List.filled_by(reports.size, at => {
     "{@periods[at].name.replace("_", " ")}: {word_period(links, reports[at])}"
   })
@@ -32,7 +34,17 @@ pub fn Bulletin.word(self, links: Links, reports: [Report]) -> Text {
   texts.join(" | ")
 }
 
+// Nothing that's said of a period is lost, so nor is any of its warnings.
+spec fn has_words_of(text: [u8], report: Report) -> Bool {
+  match report {
+    :paragraph(words, _) | :incomplete(some(words)) => text.contains(words)
+    :incomplete(none) => true
+  }
+}
+
 fn word_period(links: Links, report: Report) -> Text {
+  claim has_words_of(result, report)
+
   match report {
     :paragraph(text, found) => {
       "{text} {figures.word(links, found else panic("a period's paragraph has figures"))}"

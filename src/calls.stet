@@ -123,7 +123,18 @@ spec fn is_answer_for(answer: Answer, wording: PhraseTable, grid: Grid) -> Bool 
 }
 
 spec fn is_report_on(report: Report, part: Part, wording: PhraseTable, grid: Grid) -> Bool {
-  comes_from(report, part, wording, grid) and is_true_of(report, part, wording, grid)
+  opaque
+  is_true_of(report, part, wording, grid) and any source: Grid {
+    part.reads_alike(source, grid) and comes_from(report, part, wording, source)
+  }
+}
+
+// The grids differ at most in cells or hours that aren't the part's. `other_cells_play_no_part`
+// shows that they then give the same report.
+spec fn Part.reads_alike(self, one: Grid, other: Grid) -> Bool {
+  @is_inside(one.shape) and one.shape == other.shape and every hour in @hours.first..=@hours.last {
+    identical(one.values(@district, hour), other.values(@district, hour))
+  }
 }
 
 // The report is the one that reading every hour from this grid gives.
@@ -143,8 +154,10 @@ spec fn comes_from(report: Report, part: Part, wording: PhraseTable, grid: Grid)
 spec fn is_true_of(report: Report, part: Part, wording: PhraseTable, grid: Grid) -> Bool {
   subject = part.subject(grid)
   match report {
-    :paragraph(text, _) => {
+    :paragraph(text, found) => {
       not subject.has_gap()
+        and (found is none) == (part.start is none)
+        and (if found is some(it) { subject.has_figures(it) })
         and subject.supports_text(wording, text, part.start)
         and subject.has_hazards_named(wording, text)
     }
@@ -219,7 +232,7 @@ pub fn Calls.catch_up(edit self, take latest: Grid) -> List<Call> {
     }
 
     call = @unfinished[at].call
-    if call.spans().any(hours => comparison.touches(call.district, hours)) {
+    if call.is_touched_in(comparison) {
       restarted.push(call)
       @unfinished[at] = Progress { call }
     } else {
@@ -289,12 +302,15 @@ fn Progress.read_hour(edit self, wording: PhraseTable, grid: Grid) {
   spec subject = part.subject(grid)
   prove every at, summary in @summaries {
     sums_up(summary, wording, subject, part.hours.first + at)
+      and has_figures_of(summary, part, grid, part.hours.first + at)
   } by {
     hour_is_summed_up(summary, wording, part, grid, part.hours.first + at)
   }
 
   report = report_from(part, wording, grid, @summaries)
   proof report_is_true(report, part, @summaries, wording, grid)
+  prove part.reads_alike(grid, grid) and comes_from(report, part, wording, grid)
+  prove is_report_on(report, part, wording, grid)
   @reports.push(report)
   @summaries.clear()
 }
@@ -326,7 +342,8 @@ fn paragraph_from(
   hours: [ByElement<Summary>],
 ) -> Text {
   claim any topics: ByElement<Topic> {
-    result == paragraph.word(wording, topics, part.start)
+    paragraph.word(wording, topics, part.start) returns _
+      and result == paragraph.word(wording, topics, part.start)
       and paragraph.names_warnings(result, wording, topics)
       and every element: Element {
         weather = part.subject(grid).weather(wording, element)
@@ -394,6 +411,14 @@ fn if_whole(hour: HourSummary) -> ByElement<Summary>? {
 
 // ## After an edit
 
+fn Call.is_touched_in(self, comparison: Comparison) -> Bool {
+  proved require @is_inside(comparison.before.shape)
+
+  claim result == has_changed(self, comparison.before, comparison.after)
+
+  @spans().any(hours => comparison.touches(@district, hours))
+}
+
 // What a call has read is still right for a grid in which none of its cells has changed.
 proof fn stays_current(progress: Progress, wording: PhraseTable, before: Grid, after: Grid) {
   require is_current(progress, wording, before) and before.shape == after.shape
@@ -401,11 +426,144 @@ proof fn stays_current(progress: Progress, wording: PhraseTable, before: Grid, a
 
   claim is_current(progress, wording, after)
 
-  Part { district, hours, .. } = progress.call.part(progress.reports.size)
-  prove every at in 0..progress.summaries.size {
-    identical(before.values(district, hours.first + at), after.values(district, hours.first + at))
+  Progress { call, reports, .. } = progress
+  prove every at in 0..call.part_count() { call.part(at).reads_alike(before, after) } by {
+    unchanged_reads_alike(call.part(at), before, after)
+  }
+
+  prove call.part(reports.size).reads_alike(before, after)
+  prove every at, report in reports { is_report_on(report, call.part(at), wording, after) } by {
+    report_stays(report, call.part(at), wording, before, after)
+  }
+}
+
+proof fn unchanged_reads_alike(part: Part, before: Grid, after: Grid) {
+  require before.shape == after.shape and part.is_inside(before.shape)
+  require not part.has_changed(before, after)
+
+  claim part.reads_alike(before, after)
+
+  prove every hour in part.hours.first..=part.hours.last {
+    identical(before.values(part.district, hour), after.values(part.district, hour))
   } by {
-    grid.reads_the_same(before, after, district, hours.first + at)
+    grid.reads_the_same(before, after, part.district, hour)
+  }
+}
+
+proof fn report_stays(report: Report, part: Part, wording: PhraseTable, before: Grid, after: Grid) {
+  require is_report_on(report, part, wording, before) and part.reads_alike(before, after)
+
+  claim is_report_on(report, part, wording, after)
+
+  subjects_are_alike(part, before, after)
+  prove is_true_of(report, part, wording, before)
+  truth_stays(report, part, wording, before, after)
+  prove every source: Grid {
+    if part.reads_alike(source, before) { part.reads_alike(source, after) }
+  }
+}
+
+proof fn truth_stays(report: Report, part: Part, wording: PhraseTable, before: Grid, after: Grid) {
+  spec one = part.subject(before)
+  spec other = part.subject(after)
+
+  require is_true_of(report, part, wording, before) and one.is_like(other)
+
+  claim is_true_of(report, part, wording, after)
+
+  support.weather_carries_over(one, other, wording)
+  match report {
+    :paragraph(text, found) => {
+      support.text_carries_over(one, other, wording, text, part.start)
+      support.naming_carries_over(one, other, wording, text)
+      if found is some(it) { support.figures_carry_over(one, other, it) }
+    }
+    :incomplete(warning) => {
+      support.warning_carries_over(one, other, wording, warning, part.start)
+      support.naming_carries_over(one, other, wording, warning else "")
+    }
+  }
+}
+
+proof fn subjects_are_alike(part: Part, one: Grid, other: Grid) {
+  require part.reads_alike(one, other)
+
+  claim part.subject(one).is_like(part.subject(other))
+
+  prove every element in Element.all, hour in part.hours.first..=part.hours.last {
+    part.subject(one).values(element, hour) == one.values(part.district, hour).of(element)
+      and part.subject(other).values(element, hour) == other.values(part.district, hour).of(element)
+  }
+}
+
+// So a report that was worded before an edit elsewhere is the one that would be worded after it.
+pub proof fn other_cells_play_no_part(
+  part: Part,
+  wording: PhraseTable,
+  one: Grid,
+  other: Grid,
+  summaries: [HourSummary],
+) {
+  require part.reads_alike(one, other)
+
+  claim if report_from(part, wording, one, summaries) returns earlier
+      and report_from(part, wording, other, summaries) returns later {
+    earlier == later
+  }
+
+  subjects_are_alike(part, one, other)
+  support.weather_carries_over(part.subject(one), part.subject(other), wording)
+  hours = summaries.filter_map(if_whole)
+  if hours.size == summaries.size { paragraphs_are_alike(part, wording, one, other, hours) }
+}
+
+proof fn paragraphs_are_alike(
+  part: Part,
+  wording: PhraseTable,
+  one: Grid,
+  other: Grid,
+  hours: [ByElement<Summary>],
+) {
+  require every element: Element {
+    identical(
+      part.subject(one).weather(wording, element),
+      part.subject(other).weather(wording, element),
+    )
+  }
+
+  claim if paragraph_from(part, wording, one, hours) returns earlier
+      and paragraph_from(part, wording, other, hours) returns later {
+    earlier == later
+  }
+
+  topics_are_alike(part, wording, one, other, :rain, hours.map(hour => hour.of(:rain)))
+  topics_are_alike(part, wording, one, other, :wind, hours.map(hour => hour.of(:wind)))
+  topics_are_alike(
+    part,
+    wording,
+    one,
+    other,
+    :temperature,
+    hours.map(hour => hour.of(:temperature)),
+  )
+}
+
+proof fn topics_are_alike(
+  part: Part,
+  wording: PhraseTable,
+  one: Grid,
+  other: Grid,
+  element: Element,
+  summaries: [Summary],
+) {
+  require identical(
+    part.subject(one).weather(wording, element),
+    part.subject(other).weather(wording, element),
+  )
+
+  claim if topic_from(part, wording, one, element, summaries) returns earlier
+      and topic_from(part, wording, other, element, summaries) returns later {
+    earlier == later
   }
 }
 
@@ -432,6 +590,17 @@ spec fn sums_up(summary: HourSummary, wording: PhraseTable, subject: Subject, ho
   }
 }
 
+spec fn has_figures_of(summary: HourSummary, part: Part, grid: Grid, hour: Int) -> Bool {
+  subject = part.subject(grid)
+  (summary.figures is none)
+      == (part.start is none or any element: Element { subject.values(element, hour).has(none) })
+    and if summary.figures is some(found) {
+      every element: Element {
+        support.are_extremes(found.of(element), subject.values(element, hour))
+      }
+    }
+}
+
 proof fn hour_is_summed_up(
   summary: HourSummary,
   wording: PhraseTable,
@@ -445,8 +614,11 @@ proof fn hour_is_summed_up(
   require is_summary_of(summary, wording, part, grid.values(part.district, hour))
 
   claim sums_up(summary, wording, subject, hour)
+  claim has_figures_of(summary, part, grid, hour)
 
   values = subject.grid.values(subject.district, hour)
+  district.has_a_cell(subject.district)
+  prove every element: Element { values.of(element) == subject.values(element, hour) }
   prove every element: Element {
     if subject.district.readings(values.of(element)) is some(readings) {
       readings == subject.readings(element, hour)
@@ -466,8 +638,10 @@ proof fn report_is_true(
   require summaries.size == subject.hours.size()
   require every at, summary in summaries {
     sums_up(summary, wording, subject, subject.hours.first + at)
+      and has_figures_of(summary, part, grid, subject.hours.first + at)
   }
 
+  require report_from(part, wording, grid, summaries) returns _
   require report == report_from(part, wording, grid, summaries)
 
   claim is_true_of(report, part, wording, grid)
@@ -489,7 +663,8 @@ proof fn report_is_true(
     )
   }
 
-  if report is :paragraph(text, _) {
+  if report is :paragraph(text, found) {
+    figures_are_true(found, part, summaries, grid)
     hours = summaries.filter_map(if_whole)
     prove hours.size == summaries.size
       and every at, hour in hours { if_whole(summaries[at]) == hour }
@@ -507,5 +682,28 @@ proof fn report_is_true(
     } by {
       support.hazards_are_named(subject, wording, topics, text)
     }
+  }
+}
+
+proof fn figures_are_true(found: Figures?, part: Part, summaries: [HourSummary], grid: Grid) {
+  spec subject = part.subject(grid)
+
+  require summaries.size == part.hours.size() and not subject.has_gap()
+  require every at, summary in summaries {
+    has_figures_of(summary, part, grid, part.hours.first + at)
+  }
+
+  require found == figures.of_period(summaries.map(hour => hour.figures))
+
+  claim (found is none) == (part.start is none)
+  claim if found is some(it) { subject.has_figures(it) }
+
+  support.gap_is_a_lack(subject)
+  hourly = summaries.map(hour => hour.figures)
+  prove every at in 0..summaries.size { (hourly[at] is none) == (part.start is none) }
+  prove (hourly[0] is none) == (part.start is none)
+  prove every hour in part.hours.first..=part.hours.last {
+    has_figures_of(summaries[hour - part.hours.first], part, grid, hour)
+      and hourly[hour - part.hours.first] == summaries[hour - part.hours.first].figures
   }
 }

@@ -29,8 +29,22 @@ pub fn word_times(links: Links, start: HourOfDay, hours: [Bool]) -> Text? {
 fn word_time(start: HourOfDay, hours: Size) -> Text { "{hours_after(start, hours).zero_pad(2)}:00" }
 
 fn spells(hours: [Bool]) -> List<Spell> {
+  claim every at, is_meant in hours {
+    is_meant == any spell in result { spell.from <= at < spell.to }
+  }
+
+  claim every spell in result { spell.from < spell.to <= hours.size }
+
+  // They're in order, and each is as long as it can be.
+  claim every at in 1..result.size { result[at - 1].to < result[at].from }
+
   var found = List<Spell>()
   for at, is_meant in hours {
+    invariant every spell in found { spell.from < spell.to <= at }
+    invariant every done in 0..at {
+      hours[done] == any spell in found { spell.from <= done < spell.to }
+    }
+
     if not is_meant { continue }
     if found.last()?.to == at {
       found[found.size - 1].to = at + 1

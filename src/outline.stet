@@ -96,6 +96,11 @@ pub spec fn warns_of(warning: Warning, phrase: Int, at: Int) -> Bool {
 
 pub spec fn is_founded(warning: Warning, summaries: [Summary]) -> Bool {
   agrees_with_hazards(warning.extent, summaries)
+    and (every at, summary in summaries {
+      every it in summary.hazards {
+        if it.phrase == warning.extent.mention.phrase { warning.extent.hours[at] }
+      }
+    })
     and if warning.peak is some(peak) {
       agrees_with_hazards(peak, summaries)
         and peak.mention.phrase == warning.extent.mention.phrase

@@ -7,6 +7,7 @@ import ./paragraph { Topic }
 import ./summary { Place, Summary, Survey }
 import ./district { Cell, District, Reading, cells_in }
 import ./elements { ByElement, Element, Value, by_element }
+import ./figures { Extremes, Figures }
 import ./grid { Grid }
 import ./shape { Span }
 
@@ -159,6 +160,7 @@ pub spec fn Weather.announces_old_news(self, clause: Clause) -> Bool {
 
 pub spec fn Weather.supports_both_parts(self, warning: Warning) -> Bool {
   @supports_alert(warning.extent)
+    and @has_exact_hours(warning.extent)
     and if warning.peak is some(peak) {
       @supports_alert(peak)
         and peak.mention.phrase == warning.extent.mention.phrase
@@ -174,6 +176,13 @@ pub spec fn Weather.supports_alert(self, clause: Clause) -> Bool {
         supports_warning(@coverage, phrase, clause.mention.place, readings)
       }
     }
+}
+
+// The clause speaks of an hour if and only if its phrase fits a cell then.
+pub spec fn Weather.has_exact_hours(self, clause: Clause) -> Bool {
+  @known.get(clause.mention.phrase) is some(phrase) and every at, readings in @hourly {
+    clause.hours.get(at) == any reading in readings { fits(phrase, reading) }
+  }
 }
 
 pub spec fn Weather.is_warned_of(self, warnings: [Warning]) -> Bool {
@@ -236,6 +245,28 @@ pub spec fn Subject.weather(self, wording: PhraseTable, element: Element) -> Wea
   }
 }
 
+// Both are among the values, and none goes beyond them.
+pub spec fn are_extremes(extremes: Extremes, values: [Value?]) -> Bool {
+  values.has(extremes.lowest) and values.has(extremes.highest) and lie_within(extremes, values)
+}
+
+pub spec fn lie_within(extremes: Extremes, values: [Value?]) -> Bool {
+  every it in values {
+    if it is some(value) { extremes.lowest <= value <= extremes.highest }
+  }
+}
+
+pub spec fn Subject.has_figures(self, figures: Figures) -> Bool {
+  every element: Element { @has_extremes(figures.of(element), element) }
+}
+
+// Each is a value in the cells and hours, and no value there goes beyond it.
+pub spec fn Subject.has_extremes(self, extremes: Extremes, element: Element) -> Bool {
+  (any hour in @hours.first..=@hours.last { @values(element, hour).has(extremes.lowest) })
+    and (any hour in @hours.first..=@hours.last { @values(element, hour).has(extremes.highest) })
+    and every hour in @hours.first..=@hours.last { lie_within(extremes, @values(element, hour)) }
+}
+
 // The survey is partial just if a cell has no value. Either way, it has just the cells' hazards.
 pub spec fn Subject.is_surveyed_by(
   self,
@@ -281,7 +312,8 @@ pub spec fn Subject.supports_warning_text(
   start: HourOfDay?,
 ) -> Bool {
   any hazards: ByElement<Hazards> {
-    text == paragraph.warning_sentence(wording, hazards, start)
+    paragraph.warning_sentence(wording, hazards, start) returns _
+      and text == paragraph.warning_sentence(wording, hazards, start)
       and every element: Element { @bears_out(hazards.of(element), wording, element) }
   }
 }
@@ -295,7 +327,8 @@ pub spec fn Subject.supports_text(
   start: HourOfDay?,
 ) -> Bool {
   any topics: ByElement<Topic> {
-    text == paragraph.word(wording, topics, start)
+    paragraph.word(wording, topics, start) returns _
+      and text == paragraph.word(wording, topics, start)
       and every element: Element { @weather(wording, element).is_told_by(topics.of(element)) }
   }
 }
@@ -365,6 +398,7 @@ pub proof fn warning_is_true(
     subject.is_surveyed_by(hours[at].of(element), wording, element, subject.hours.first + at)
   }
 
+  require paragraph.warn(wording, hours, start) returns _
   require warning == paragraph.warn(wording, hours, start)
 
   claim subject.supports_warning_text(wording, warning, start)
@@ -436,4 +470,124 @@ proof fn hazards_are_true(
 
 pub proof fn gap_is_a_lack(subject: Subject) {
   claim subject.has_gap() == any element: Element { subject.lacks(element) }
+}
+
+// ## In two versions of the grid
+
+// They're the same cells and hours, with the same values.
+pub spec fn Subject.is_like(self, other: Subject) -> Bool {
+  identical(@district, other.district)
+    and @hours == other.hours
+    and every element in Element.all, hour in @hours.first..=@hours.last {
+      @values(element, hour) == other.values(element, hour)
+    }
+}
+
+pub proof fn weather_carries_over(one: Subject, other: Subject, wording: PhraseTable) {
+  require one.is_like(other)
+
+  claim one.has_gap() == other.has_gap()
+  claim every element: Element {
+    identical(one.weather(wording, element), other.weather(wording, element))
+  }
+
+  cells_carry_over(one, other)
+  prove every element in Element.all, hour in one.hours.first..=one.hours.last {
+    one.readings(element, hour) == other.readings(element, hour)
+  }
+}
+
+proof fn cells_carry_over(one: Subject, other: Subject) {
+  require one.is_like(other)
+
+  claim every element in Element.all, hour in one.hours.first..=one.hours.last, cell in cells_in(
+    one.district.runs
+  ) {
+    one.grid.value(element, hour, cell) == other.grid.value(element, hour, cell)
+  } by {
+    prove one.values(element, hour) == other.values(element, hour)
+  }
+}
+
+pub proof fn figures_carry_over(one: Subject, other: Subject, figures: Figures) {
+  require one.is_like(other) and one.has_figures(figures)
+
+  claim other.has_figures(figures)
+
+  prove every element: Element { other.has_extremes(figures.of(element), element) } by {
+    prove one.has_extremes(figures.of(element), element)
+    prove every hour in one.hours.first..=one.hours.last {
+      identical(one.values(element, hour), other.values(element, hour))
+    }
+  }
+}
+
+pub proof fn naming_carries_over(one: Subject, other: Subject, wording: PhraseTable, text: Text) {
+  require one.is_like(other) and one.has_hazards_named(wording, text)
+
+  claim other.has_hazards_named(wording, text)
+
+  cells_carry_over(one, other)
+  prove every element in Element.all, hour in one.hours.first..=one.hours.last, cell: Cell {
+    if one.district.has(cell.row, cell.column) {
+      one.grid.value(element, hour, cell) == other.grid.value(element, hour, cell)
+    }
+  } by {
+    prove cells_in(one.district.runs).has(cell)
+  }
+}
+
+pub proof fn hazards_carry_over(
+  one: Subject,
+  other: Subject,
+  wording: PhraseTable,
+  hazards: Hazards,
+  element: Element,
+) {
+  require one.is_like(other) and one.bears_out(hazards, wording, element)
+
+  claim other.bears_out(hazards, wording, element)
+
+  weather_carries_over(one, other, wording)
+  prove every hour in one.hours.first..=one.hours.last {
+    identical(one.values(element, hour), other.values(element, hour))
+  }
+
+  prove one.lacks(element) == other.lacks(element)
+  known = wording.phrases.of(element)
+  prove every hour in one.hours.first..=one.hours.last, id: PhraseId {
+    one.has_hazard(known, id, element, hour) == other.has_hazard(known, id, element, hour)
+  }
+}
+
+pub proof fn text_carries_over(
+  one: Subject,
+  other: Subject,
+  wording: PhraseTable,
+  text: Text,
+  start: HourOfDay?,
+) {
+  require one.is_like(other) and one.supports_text(wording, text, start)
+
+  claim other.supports_text(wording, text, start)
+
+  weather_carries_over(one, other, wording)
+}
+
+pub proof fn warning_carries_over(
+  one: Subject,
+  other: Subject,
+  wording: PhraseTable,
+  text: Text?,
+  start: HourOfDay?,
+) {
+  require one.is_like(other) and one.supports_warning_text(wording, text, start)
+
+  claim other.supports_warning_text(wording, text, start)
+
+  prove every hazards: Hazards, element: Element {
+    if one.bears_out(hazards, wording, element) { other.bears_out(hazards, wording, element) }
+  } by {
+    hazards_carry_over(one, other, wording, hazards, element)
+  }
 }
