@@ -213,7 +213,6 @@ pub fn Calls.catch_up(edit self, take latest: Grid) -> List<Call> {
   comparison = Comparison(@grid, latest)
   var restarted = List<Call>()
   for at in 0..@unfinished.size {
-    invariant @unfinished.size == (old @unfinished).size
     invariant every done in 0..at { is_current(@unfinished[done], @wording, latest) }
     invariant every done in 0..at {
       was = (old @unfinished)[done]
@@ -431,7 +430,6 @@ proof fn stays_current(progress: Progress, wording: PhraseTable, before: Grid, a
     unchanged_reads_alike(call.part(at), before, after)
   }
 
-  prove call.part(reports.size).reads_alike(before, after)
   prove every at, report in reports { is_report_on(report, call.part(at), wording, after) } by {
     report_stays(report, call.part(at), wording, before, after)
   }
@@ -471,6 +469,7 @@ proof fn truth_stays(report: Report, part: Part, wording: PhraseTable, before: G
 
   claim is_true_of(report, part, wording, after)
 
+  // The prover can do without two of these, but together they show each part of `is_true_of`.
   support.weather_carries_over(one, other, wording)
   match report {
     :paragraph(text, found) => {

@@ -41,9 +41,6 @@ fn spells(hours: [Bool]) -> List<Spell> {
   var found = List<Spell>()
   for at, is_meant in hours {
     invariant every spell in found { spell.from < spell.to <= at }
-    invariant every done in 0..at {
-      hours[done] == any spell in found { spell.from <= done < spell.to }
-    }
 
     if not is_meant { continue }
     if found.last()?.to == at {

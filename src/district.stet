@@ -63,12 +63,7 @@ spec fn Run.cells(self) -> [Cell] {
   range_list(@columns.first, @columns.last + 1).map(column => Cell { row: @row, column })
 }
 
-pub proof fn has_a_cell(district: District) {
-  claim cells_in(district.runs).size > 0
-
-  run = district.runs[0]
-  prove cells_in(district.runs).has(Cell { row: run.row, column: run.columns.first })
-}
+pub proof fn has_a_cell(district: District) { claim cells_in(district.runs).size > 0 }
 
 // No cell counts twice toward a threshold.
 pub proof fn cells_differ(district: District) {

@@ -49,9 +49,7 @@ pub fn of_period(hours: [Figures?]) -> Figures? {
   }
 
   var whole = try (try hours.first())
-  for at, hour in hours {
-    invariant every element: Element { is_join_of(whole.of(element), hours[..max(at, 1)], element) }
-
+  for hour in hours {
     figures = try hour
     whole = by_element(element => whole.of(element).joined(figures.of(element)))
   }

@@ -513,13 +513,6 @@ pub proof fn figures_carry_over(one: Subject, other: Subject, figures: Figures) 
   require one.is_like(other) and one.has_figures(figures)
 
   claim other.has_figures(figures)
-
-  prove every element: Element { other.has_extremes(figures.of(element), element) } by {
-    prove one.has_extremes(figures.of(element), element)
-    prove every hour in one.hours.first..=one.hours.last {
-      identical(one.values(element, hour), other.values(element, hour))
-    }
-  }
 }
 
 pub proof fn naming_carries_over(one: Subject, other: Subject, wording: PhraseTable, text: Text) {
@@ -528,13 +521,6 @@ pub proof fn naming_carries_over(one: Subject, other: Subject, wording: PhraseTa
   claim other.has_hazards_named(wording, text)
 
   cells_carry_over(one, other)
-  prove every element in Element.all, hour in one.hours.first..=one.hours.last, cell: Cell {
-    if one.district.has(cell.row, cell.column) {
-      one.grid.value(element, hour, cell) == other.grid.value(element, hour, cell)
-    }
-  } by {
-    prove cells_in(one.district.runs).has(cell)
-  }
 }
 
 pub proof fn hazards_carry_over(
@@ -553,7 +539,6 @@ pub proof fn hazards_carry_over(
     identical(one.values(element, hour), other.values(element, hour))
   }
 
-  prove one.lacks(element) == other.lacks(element)
   known = wording.phrases.of(element)
   prove every hour in one.hours.first..=one.hours.last, id: PhraseId {
     one.has_hazard(known, id, element, hour) == other.has_hazard(known, id, element, hour)
