@@ -568,6 +568,19 @@ test "no bulletin mixes grids while another workstation edits" with scenarios {
   })
 }
 
+test "a client that closes its sending side gets its bulletin" with scenarios {
+  with_server(() => {
+    _ = send("a", fair_day)
+    socket = net.connect("127.0.0.1", scenarios.port)
+    var client = listener.wrap_outgoing(socket.id(), 10s)
+    client.send("bulletin b 6 A=0-5,B=6-11 lake\n")
+    client.flush()
+    Net.shutdown(socket)
+    expect client.read_line(1000) == "accepted b 1"
+    expect client.read_line(1000) == "bulletin b lake 1 A: {fair_period} | B: {fair_period}"
+  })
+}
+
 // ## A slow client
 // Work takes no time here, so calls only stay unfinished while their client isn't reading.
 

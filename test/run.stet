@@ -39,7 +39,7 @@ fn answers(edit connection: listener.Connection) -> List<Text> {
   while answered < district_count {
     line = next_line(edit connection)
     words = line.words().list()
-    if words[0] is "paragraph" | "incomplete" { answered += 1 }
+    if words[0] is "paragraph" | "incomplete" | "bulletin" { answered += 1 }
     lines.push((words[..3] + words[4..]).join(" "))
   }
 
@@ -52,6 +52,28 @@ fn expected_answers(request: Str, first: Str, extra: [Text]) -> List<Text> {
   })
 
   (paragraphs + extra).sorted()
+}
+
+// As many periods as there may be, which between them have all 200 hours.
+fn all_periods() -> Text {
+  List.filled_by(32, at => "P={at * 200 / 32}-{(at + 1) * 200 / 32 - 1}").join(",")
+}
+
+// Only d0 has gales, in the first hour and the last.
+fn expected_bulletins() -> List<Text> {
+  calm = "Dry. Mild. High -100, low -100. Wind up to 5."
+  windy = "Dry. Mild. High -100, low -100. Wind up to 70."
+  lines = List.filled_by(district_count, i => {
+    var periods = List.filled(32, "P: {calm}")
+    if i == 0 {
+      periods[0] = "P: Warning: gales in the north until 07:00. {windy}"
+      periods[31] = "P: Warning: gales in the north from 13:00. {windy}"
+    }
+
+    "bulletin news d{i} {periods.join(" | ")}"
+  })
+
+  (lines + ["restarted news d0"]).sorted()
 }
 
 fn main() {
@@ -87,13 +109,20 @@ fn main() {
     panic("the edit should have restarted and changed only d0")
   }
 
+  ask(edit reader, "bulletin news 6 {all_periods()}", "accepted news {district_count}")
+  ask(edit reader, "forecast soon 1 d1", "accepted soon 1")
+  check(next_line(edit reader), "paragraph soon d1 3 Dry. Mild.")
+  ask(edit editor, "edit wind 199 0 0 70", "edited 4")
+  if answers(edit reader) != expected_bulletins() { panic("wrong bulletins") }
+  ask(edit reader, "bulletin news 6 {"A=0,".repeat(2_000_000)}A=0", "error bad_syntax")
+
   // A client that closes its sending side still gets its paragraphs.
   reader.send("forecast day 1-24\n")
   Net.shutdown(reader_socket)
   check(next_line(edit reader), "accepted day {district_count}")
   if answers(edit reader) != expected_answers("day", "Dry. Mild.", []) { panic("wrong paragraphs") }
 
-  ask(edit editor, "get wind 0 0 0".pad_end(8 << 20), "values 3 70")
+  ask(edit editor, "get wind 0 0 0".pad_end(8 << 20), "values 4 70")
   ask(edit editor, "x".repeat((8 << 20) + 1), "error line_too_long")
 
   // So does one whose calls are unfinished at shutdown. They take a few tenths of a second.
