@@ -646,6 +646,27 @@ test "at shutdown, unfinished calls get 2 seconds" with scenarios {
   })
 }
 
+test "so does an unfinished bulletin" with scenarios {
+  with_setup(wordy_setup(), () => {
+    socket = net.connect("127.0.0.1", scenarios.port)
+    var client = listener.wrap_outgoing(socket.id(), 10s)
+    client.send(fair_day + "forecast short 0-3\nbulletin long 6 A=0-1,B=2-11 d0\n")
+    client.flush()
+    wait(1s)
+
+    since = checkpoint()
+    _ = tasks.all(() => {
+      wait(2s)
+      expect since.exit_codes() == []
+      for _ in 0..3 + wordy_count { _ = client.read_line(1000) }
+      text = "{long_words}. {long_words}. {long_words}. High 15, low 15. Wind up to 5."
+      expect client.read_line(2000) == "bulletin long d0 1 A: {text} | B: {text}"
+    }, send_sigterm)
+
+    expect since.exit_codes() == [0]
+  })
+}
+
 test "a client that never reads can't hold up a shutdown for more than 4 seconds" with scenarios {
   with_setup(wordy_setup(), () => {
     socket = net.connect("127.0.0.1", scenarios.port)
