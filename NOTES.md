@@ -37,4 +37,4 @@ None.
 - A grid has at most 1,024 columns, 1,024 rows, 384 hours and 50 million cell-hours. A setup has at most 1,000 districts, and 50 phrases for each element. Names have up to 64 letters, digits, hyphens and underscores.
 - A line has at most 8 MiB, and an edit may write at most 100,000 more rows than all the grids have. A connection may have 2,000 unfinished calls, of both kinds together, over at most 500 million cell-hours. The gaps between periods don't count. So districts that overlap heavily may have to be requested in parts.
 - An edit is refused with `out_of_memory` if its rows, at about 5 bytes a cell, would take the server past 70% of its memory. The rows that it replaces still count, so a smaller edit may be accepted. So do the old rows that a slow client's calls still hold.
-- If memory runs out while a connection reads a long line or works on its calls, that connection is reset. The grids are kept.
+- If memory runs out while a connection reads a long line or works on its calls, that connection is reset. The grids are kept. Bulletins that finish together may have about 200 MB of text between them, which is over 6 KB a period for 1,000 districts and 32 periods. More than that has to be requested in parts.

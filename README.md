@@ -1,8 +1,9 @@
 # Forecast wording server
 
 Turns forecasters' hourly grids of rain chance, wind and temperature into a short paragraph for
-each district. Paragraphs return over TCP as they finish, and an edit restarts only the unfinished
-calls whose values it changes. The grids are kept in memory, and there's no sign-in.
+each district, or a bulletin of several named periods. They return over TCP as they finish, and an
+edit restarts only the unfinished calls whose values it changes. The grids are kept in memory, and
+there's no sign-in.
 
     stet build
     tmp/main --listen 127.0.0.1:7300 --setup example/setup.json
@@ -35,14 +36,17 @@ or `0-11`, counted from 0, with column 0 in the west and row 0 in the north. An 
 | `get ELEMENT HOUR COLUMNS ROWS` | `values VERSION VALUE…` | A `.` is a cell with no value yet. |
 | `districts` | `districts NAME…` | |
 | `forecast REQUEST HOURS [DISTRICT…]` | `accepted REQUEST COUNT` | Starts a *call* for each district named, or for all of them. REQUEST is a name that you choose. |
+| `bulletin REQUEST CLOCK PERIODS [DISTRICT…]` | `accepted REQUEST COUNT` | The same, but each call words all of PERIODS. See [Bulletins](#bulletins). |
 
 You can go on sending commands while calls run. These lines arrive between the replies, and each
-call ends with one of the first two.
+call ends with one of the first four.
 
 | Line | |
 |-|-|
 | `paragraph REQUEST DISTRICT VERSION TEXT` | The paragraph for that version of the grid, which was the latest when the call finished. |
 | `incomplete REQUEST DISTRICT VERSION [WARNING]` | One of the district's cells has no value for one of the hours. WARNING is the warning sentence, if a value that it does have is hazardous. |
+| `bulletin REQUEST DISTRICT VERSION TEXT` | All of a bulletin's periods, for that version of the grid. |
+| `partial REQUEST DISTRICT VERSION TEXT` | The same, but at least one period lacks a value. |
 | `restarted REQUEST DISTRICT VERSION` | An edit changed the call's values, so it has begun again. |
 
 In an `incomplete` line, an element that has all its values gets the warnings that a paragraph would
@@ -52,6 +56,24 @@ give. If it lacks any, its hazards have no place or time, and a missing value is
 
 A refused command changes nothing, and gets `error` and a reason from src/refusal.stet. The server
 closes the connection after `error unknown_command`, `error line_too_long` and `error server_full`.
+
+## Bulletins
+CLOCK, from 0 to 23, is the hour of the day at which the grid's hour 0 begins. PERIODS is 1 to 32 of
+`NAME=HOURS`, joined by commas with no spaces. A NAME is formed like a request's, and may repeat. A
+period has at most 24 hours, and begins after the one before it ends. Hours between periods play no
+part. After the edits above, `bulletin b 6 This_morning=0-5,Afternoon=6-11 hills` is answered with:
+
+    bulletin b hills 2 This morning: Warning: gales in the north from 10:00 to 11:00. Dry. Light winds. Mild. High 15, low 15. Wind up to 70. | Afternoon: Dry. Light winds. Mild. High 15, low 15. Wind up to 5.
+
+- A period has its name, with underscores as spaces, then the paragraph that `forecast` would give
+  for its hours, and then its figures.
+- Its warnings have clock times in place of "at first", "later", "for a time" and "at times". Each
+  unbroken run of hours is given, as in "until 07:00 and from 10:00 to 12:00 and from 16:00", and a
+  run that fills the period has no time.
+- The figures are the extremes over all the district's cells in the period's hours. The last is
+  "Chance of rain up to 50%.", which is left out if it's 0.
+- A period that lacks a value has only the warning sentence of an `incomplete` line, with clock
+  times, and then "Forecast incomplete."
 
 ## The setup file
 example/setup.json shows the format. It has the grid's size, the districts, each made of one or
@@ -74,11 +96,15 @@ more blocks of cells, and the wording:
 - A hazardous phrase gets a warning if it fits one cell for one hour. A warning names a half only
   if all of the hazard is there.
 - `links` is optional, and replaces words such as "in the north", "later" and "extent unknown", by
-  keys such as `north`, `later` and `extent_unknown` (src/phrases.stet).
+  keys such as `north`, `later` and `extent_unknown` (src/phrases.stet). A bulletin's own keys are
+  `time_from`, `time_to`, `time_until`, `time_and`, `high`, `low`, `top_wind`, `rain_chance` and
+  `incomplete`. `temperature_unit` and `wind_unit` follow their figures with no space added, as in
+  `"°C"` or `" km/h"`.
 
 ## What's proved
 These hold for every grid, district and phrase table, whenever the code returns. src/support.stet
-has the terms that the first five are stated in.
+has the terms that the first seven are stated in. What's said there of a call, its paragraph or its
+being `incomplete` holds for each period of a bulletin.
 - If a hazardous phrase fits one of the district's cells in one of the call's hours, the answer has
   that phrase's words, whichever other values are missing. If its element has all its values, a
   warning that covers that hour is chosen.
@@ -90,12 +116,19 @@ has the terms that the first five are stated in.
 - A call is `incomplete` if and only if one of its cells has no value in one of its hours.
 - An `incomplete` call's text is worded from just the hazards that its cells have. A place and a
   time are chosen for one if and only if its element has all its values. The cells support both.
+- The hours that are chosen for a warning are exactly those in which its phrase fits one of the
+  district's cells, and the runs that they're split into cover just those hours. Writing the runs as
+  clock times is only tested.
+- A period that has all its values has figures. Each is a value in its cells and hours, and no value
+  there goes beyond it. Writing them out is only tested.
 - If an hour's phrase has other weather both before and after it, then it or a more notable phrase
   is chosen for some of the hours between the first change and the last. That this choice reaches
   the paragraph is only tested.
 - A district has each cell of its blocks once, and no other. Its halves are those of the smallest
   rectangle around it.
-- A call's answer is exactly what reading all its hours from one version of the grid gives.
+- A call's answer is exactly what reading all its hours from one version of the grid gives. For a
+  bulletin, that's the same version for all its periods, and hours between them play no part.
+- A bulletin's text has the paragraph or the warning sentence of each of its periods.
 - On moving to a newer grid, a call restarts if and only if one of its cells has changed in one of
   its hours. The others keep all their progress.
 - An accepted call stays in its connection's line until it's answered, and leaves it then.
@@ -103,7 +136,9 @@ has the terms that the first five are stated in.
   last value that the edit gives it, and the rest keep theirs. An edit that it refuses changes
   nothing. The server may refuse an edit before that, for a value out of range or for lack of memory.
 
-The proofs begin at a parsed command and a district's blocks, and end at the text of an answer.
+The proofs begin at a parsed command and a district's blocks, and end at the text of an answer. For
+a bulletin, they take each period's hours and starting time as `Call.part` works them out, which is
+only tested.
 
 ## What's only tested
 - Putting the chosen phrases into words, beyond naming each hazard: the words for places, times and
@@ -112,10 +147,15 @@ The proofs begin at a parsed command and a district's blocks, and end at the tex
   checks it against the cells of generated grids, with the example's table and with generated ones.
 - The wording of an `incomplete` line beyond naming each hazard, including "extent unknown".
   src/support.tests leaves generated holes in its grids, and expects the exact sentence.
+- A bulletin's wording: its clock times, that those of a "widespread" part leave out no hour, the
+  figures' sentences, the periods' names and order, and the choice of `bulletin` or `partial`.
+  src/support.tests expects the exact text for generated grids, periods and holes, from each
+  period's forecast and its cells.
 - Reading the setup file and the commands, and writing the replies.
 - That a connection keeps its calls until each is answered, and moves to the latest grid before it
   works. The compiler does check that nothing waits between that move and the work. One test has
-  three workstations make generated requests and edits at once.
+  three workstations make generated forecast requests and edits at once, and another has two ask
+  for bulletins while a third edits.
 - That every call does finish, even at shutdown or after its client has closed its sending side.
 - The limits in NOTES.md, and the idle timeout.
 - That a client who finds the server full is told so, and the others are still served
@@ -125,9 +165,10 @@ The proofs begin at a parsed command and a district's blocks, and end at the tex
 
 That the server never panics isn't proved. Indexes and arithmetic that the compiler can't prove safe
 are checked at run time, and a failure ends that connection. Not tested are `out_of_memory` for a
-forecast, and the 60-second timeouts.
+forecast or a bulletin, and the 60-second timeouts.
 
 test/run.stet runs the built server on the largest grid, with 1,000 districts. Wording them all for
-200 hours takes about 3 seconds on one core, and the grids take 470 to 650 MB, depending on the
-build. Replacing them all in one edit briefly doubles that, so allow 2.5 GB. The server takes its
-limit from STET_MEMORY, as in `STET_MEMORY=2500M`, or else from its container or machine.
+200 hours takes about 3 seconds on one core, and a little longer as bulletins of 32 periods. The
+grids take 470 to 650 MB, depending on the build. Replacing them all in one edit briefly doubles
+that, so allow 2.5 GB. The server takes its limit from STET_MEMORY, as in `STET_MEMORY=2500M`, or
+else from its container or machine.
