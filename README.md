@@ -103,8 +103,8 @@ more blocks of cells, and the wording:
 
 ## What's proved
 These hold for every grid, district and phrase table, whenever the code returns. src/support.stet
-has the terms that the first seven are stated in. What's said there of a call, its paragraph or its
-being `incomplete` holds for each period of a bulletin.
+has the terms that the first seven are stated in. What the first eight say of a call, its paragraph or
+its being `incomplete` holds for each period of a bulletin.
 - If a hazardous phrase fits one of the district's cells in one of the call's hours, the answer has
   that phrase's words, whichever other values are missing. If its element has all its values, a
   warning that covers that hour is chosen.
@@ -136,9 +136,7 @@ being `incomplete` holds for each period of a bulletin.
   last value that the edit gives it, and the rest keep theirs. An edit that it refuses changes
   nothing. The server may refuse an edit before that, for a value out of range or for lack of memory.
 
-The proofs begin at a parsed command and a district's blocks, and end at the text of an answer. For
-a bulletin, they take each period's hours and starting time as `Call.part` works them out, which is
-only tested.
+The proofs begin at a parsed command and a district's blocks, and end at the text of an answer.
 
 ## What's only tested
 - Putting the chosen phrases into words, beyond naming each hazard: the words for places, times and

@@ -37,6 +37,18 @@ fn Call.part_count(self) -> Size {
 fn Call.part(self, at: Size) -> Part {
   require at < @part_count()
 
+  // The claims on answers are stated of these parts, so they have to be the ones asked for.
+  claim identical(result.district, @district)
+  claim match @product {
+    :forecast(hours) => @part_count() == 1 and result.hours == hours and result.start is none
+    :bulletin(it) => {
+      @part_count() == it.periods.size
+        and result.hours == it.periods[at].hours
+        and result.start is some(start)
+        and start == (it.clock + result.hours.first) % 24
+    }
+  }
+
   match @product {
     :forecast(hours) => Part { district: @district, hours, start: none }
     :bulletin(it) => {
