@@ -103,8 +103,8 @@ more blocks of cells, and the wording:
 
 ## What's proved
 These hold for every grid, district and phrase table, whenever the code returns. src/support.stet
-has the terms that the first seven are stated in. What the first eight say of a call, its paragraph or
-its being `incomplete` holds for each period of a bulletin.
+has the terms that the first seven are stated in. What the first eight say of a call, its paragraph
+or its being `incomplete` holds for each period of a bulletin.
 - If a hazardous phrase fits one of the district's cells in one of the call's hours, the answer has
   that phrase's words, whichever other values are missing. If its element has all its values, a
   warning that covers that hour is chosen.
