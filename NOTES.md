@@ -1,11 +1,12 @@
 # Notes
 
 ## Open questions
-None.
+- May `max=N` cut a warning? The ticket cuts a text from its end, which would drop a later period's warning, but SPEC.md and rule 2 say that every hazard is mentioned. So for now warnings stay, and the other sentences go, last first. A text is over its limit if its first sentence and its warnings alone are, so whatever sends the messages has to allow for that.
+- May it at least cut a warning whose hazards an earlier period has named? For now that stays too, since "Today: Warning: gales until 07:00." tells nobody of tonight's gales.
 
 ## Rules that must always hold
 1. Every phrase is supported by the grid under the supplied thresholds.
-2. A hazardous value in a call's cells and hours is named in its answer, even if it covers only one cell for one hour, and even if other values are missing.
+2. A hazardous value in a call's cells and hours is named in its answer, even if it covers only one cell for one hour, even if other values are missing, and whatever the length limit.
 3. No paragraph mixes values from before and after an edit.
 4. An edit restarts the unfinished calls whose values it changes, and no others.
 5. Every call that's accepted gets exactly one answer, unless its connection ends first.
@@ -15,6 +16,8 @@ None.
 9. All the periods of a bulletin, with their figures and times, come from one version of the grid.
 10. A warning's clock times cover exactly the period's hours in which its phrase fits one of the district's cells.
 11. Each figure is a value in the period's cells and hours, and no value there goes beyond it.
+12. A text that already fits its length limit is sent unchanged.
+13. A shortened text has only whole sentences of the full text, in their order, each under its own period's name.
 
 ## Other rules
 - A district's halves are those of the smallest rectangle around it. A middle row or column is in neither half.
@@ -26,6 +29,7 @@ None.
 - Warnings come first, then rain, wind and temperature. A sentence is left out if each of its clauses has the same words, place and timing as a warning, and a paragraph with no phrases is "Nothing to report."
 - In a bulletin, sentences are left out just as in a forecast, by "at first", "later" and so on, and not by clock times. A period with nothing to report still gets its figures.
 - A period's name is printed as it's given, apart from its underscores, so it gets no capital.
+- The word after a bulletin's CLOCK is always its PERIODS, so `max=5` there is a period named "max", and not a length limit.
 - A unit is held to the same rule as the other `links`, so it can't be blank. To have none, leave its key out.
 - Writing the value that a cell already has restarts nothing. Edits that land between two turns of a call's work restart it once, or not at all if they cancel out.
 - A change in any of a bulletin's periods restarts the whole call, even if that period had been read already.
