@@ -2,7 +2,7 @@
 import ./calls { Report }
 import ./clock { HourOfDay }
 import ./figures
-import ./paragraph
+import ./paragraph { Paragraph }
 import ./phrases { Links }
 import ./setup { Name }
 import ./shape { Span }
@@ -28,7 +28,7 @@ pub fn Bulletin.word(self, links: Links, reports: [Report]) -> Text {
   claim every report in reports { has_words_of(result, report) }
 
   texts = List.filled_by(reports.size, at => {
-    "{@periods[at].name.replace("_", " ")}: {word_period(links, reports[at])}"
+    "{@periods[at].name.replace("_", " ")}: {word_period(links, reports[at]).text()}"
   })
 
   texts.join(" | ")
@@ -37,19 +37,20 @@ pub fn Bulletin.word(self, links: Links, reports: [Report]) -> Text {
 // Nothing that's said of a period is lost, so nor is any of its warnings.
 spec fn has_words_of(text: [u8], report: Report) -> Bool {
   match report {
-    :paragraph(words, _) | :incomplete(some(words)) => text.contains(words)
+    :paragraph(said, _) => text.contains(said.text())
+    :incomplete(some(words)) => text.contains(words)
     :incomplete(none) => true
   }
 }
 
-fn word_period(links: Links, report: Report) -> Text {
-  claim has_words_of(result, report)
+fn word_period(links: Links, report: Report) -> Paragraph {
+  claim has_words_of(result.text(), report)
 
   match report {
-    :paragraph(text, found) => {
-      "{text} {figures.word(links, found else panic("a period's paragraph has figures"))}"
+    :paragraph(said, found) => {
+      ending = figures.sentences(links, found else panic("a period's paragraph has figures"))
+      Paragraph { ..said, others: said.others + ending }
     }
-    :incomplete(some(warning)) => "{warning} {paragraph.sentence(links.incomplete)}"
-    :incomplete(none) => paragraph.sentence(links.incomplete)
+    :incomplete(warning) => Paragraph { warning, others: [paragraph.sentence(links.incomplete)] }
   }
 }

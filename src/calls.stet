@@ -7,7 +7,7 @@ import ./elements { ByElement, Element, by_element }
 import ./figures { Figures }
 import ./grid { Comparison, Grid }
 import ./outline { Clause }
-import ./paragraph { Topic }
+import ./paragraph { Paragraph, Topic }
 import ./phrases { PhraseTable }
 import ./refusal { Refusal }
 import ./setup { Name }
@@ -79,7 +79,7 @@ pub data Answer { call: Call, reports: List<Report> }
 
 // A part is incomplete if one of its cells has no value at one of its hours. Only a bulletin's
 // paragraphs have figures.
-pub type Report = paragraph(text: Text, figures: Figures?) | incomplete(warning: Text?)
+pub type Report = paragraph(said: Paragraph, figures: Figures?) | incomplete(warning: Text?)
 
 data HourSummary { surveys: ByElement<Survey>, figures: Figures? }
 
@@ -166,12 +166,12 @@ spec fn comes_from(report: Report, part: Part, wording: PhraseTable, grid: Grid)
 spec fn is_true_of(report: Report, part: Part, wording: PhraseTable, grid: Grid) -> Bool {
   subject = part.subject(grid)
   match report {
-    :paragraph(text, found) => {
+    :paragraph(said, found) => {
       not subject.has_gap()
         and (found is none) == (part.start is none)
         and (if found is some(it) { subject.has_figures(it) })
-        and subject.supports_text(wording, text, part.start)
-        and subject.has_hazards_named(wording, text)
+        and subject.supports_text(wording, said, part.start)
+        and subject.has_hazards_named(wording, said.warning else "")
     }
     :incomplete(warning) => {
       subject.has_gap()
@@ -342,8 +342,8 @@ fn report_from(part: Part, wording: PhraseTable, grid: Grid, summaries: [HourSum
     return :incomplete(paragraph.warn(wording, summaries.map(hour => hour.surveys), part.start))
   }
 
-  text = paragraph_from(part, wording, grid, hours)
-  :paragraph(text, figures.of_period(summaries.map(hour => hour.figures)))
+  said = paragraph_from(part, wording, grid, hours)
+  :paragraph(said, figures.of_period(summaries.map(hour => hour.figures)))
 }
 
 fn paragraph_from(
@@ -351,11 +351,11 @@ fn paragraph_from(
   wording: PhraseTable,
   grid: Grid,
   hours: [ByElement<Summary>],
-) -> Text {
+) -> Paragraph {
   claim any topics: ByElement<Topic> {
     paragraph.word(wording, topics, part.start) returns _
       and result == paragraph.word(wording, topics, part.start)
-      and paragraph.names_warnings(result, wording, topics)
+      and paragraph.names_warnings(result.warning else "", wording, topics)
       and every element: Element {
         weather = part.subject(grid).weather(wording, element)
         if weather.is_summed_up_by(hours.map(hour => hour.of(element))) {
@@ -484,9 +484,9 @@ proof fn truth_stays(report: Report, part: Part, wording: PhraseTable, before: G
   // The prover can do without two of these, but together they show each part of `is_true_of`.
   support.weather_carries_over(one, other, wording)
   match report {
-    :paragraph(text, found) => {
-      support.text_carries_over(one, other, wording, text, part.start)
-      support.naming_carries_over(one, other, wording, text)
+    :paragraph(said, found) => {
+      support.text_carries_over(one, other, wording, said, part.start)
+      support.naming_carries_over(one, other, wording, said.warning else "")
       if found is some(it) { support.figures_carry_over(one, other, it) }
     }
     :incomplete(warning) => {
@@ -674,7 +674,7 @@ proof fn report_is_true(
     )
   }
 
-  if report is :paragraph(text, found) {
+  if report is :paragraph(said, found) {
     figures_are_true(found, part, summaries, grid)
     hours = summaries.filter_map(if_whole)
     prove hours.size == summaries.size
@@ -683,15 +683,16 @@ proof fn report_is_true(
       subject.weather(wording, element).is_summed_up_by(hours.map(hour => hour.of(element)))
     }
 
-    prove subject.supports_text(wording, text, part.start)
+    prove subject.supports_text(wording, said, part.start)
     prove every topics: ByElement<Topic> {
-      if paragraph.names_warnings(text, wording, topics) and every element: Element {
-        subject.weather(wording, element).bears_out(topics.of(element))
-      } {
-        subject.has_hazards_named(wording, text)
+      if paragraph.names_warnings(said.warning else "", wording, topics)
+          and every element: Element {
+            subject.weather(wording, element).bears_out(topics.of(element))
+          } {
+        subject.has_hazards_named(wording, said.warning else "")
       }
     } by {
-      support.hazards_are_named(subject, wording, topics, text)
+      support.hazards_are_named(subject, wording, topics, said.warning else "")
     }
   }
 }

@@ -71,13 +71,13 @@ fn Extremes.joined(self, other: Extremes) -> Extremes {
   Extremes { lowest: min(@lowest, other.lowest), highest: max(@highest, other.highest) }
 }
 
-pub fn word(links: Links, figures: Figures) -> Text {
+pub fn sentences(links: Links, figures: Figures) -> List<Text> {
   ByElement { rain, wind, temperature } = figures
   degrees = links.temperature_unit else ""
   high = "{links.high} {temperature.highest}{degrees}"
   low = "{links.low} {temperature.lowest}{degrees}"
   top_wind = "{links.top_wind} {wind.highest}{links.wind_unit else ""}"
-  text = "{sentence("{high}, {low}")} {sentence(top_wind)}"
-  if rain.highest == 0 { return text }
-  "{text} {sentence("{links.rain_chance} {rain.highest}%")}"
+  var texts: List<Text> = [sentence("{high}, {low}"), sentence(top_wind)]
+  if rain.highest != 0 { texts.push(sentence("{links.rain_chance} {rain.highest}%")) }
+  texts
 }

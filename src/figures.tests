@@ -1,5 +1,5 @@
 fn text_of(hours: [Values], links: Links = Links {}) -> Text? {
-  word(links, try of_period(hours.map(of_hour)))
+  sentences(links, try of_period(hours.map(of_hour))).join(" ")
 }
 
 const morning: Values = ByElement { rain: [0, 50], wind: [25, 5], temperature: [12, 11] }

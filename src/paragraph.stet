@@ -11,6 +11,16 @@ import ./support { Weather }
 // What's chosen to be said of one element.
 pub data Topic { warnings: List<Warning>, clauses: List<Clause> }
 
+// The sentences are kept apart, since the table's own words may have full stops in them.
+pub data Paragraph { warning: Text?, others: List<Text> }
+
+pub fn Paragraph.sentence_count(self) -> Int { Int(@warning is not none) + @others.size }
+
+pub fn Paragraph.text(self) -> Text {
+  warning = @warning else return @others.join(" ")
+  ([warning] + @others).join(" ")
+}
+
 // All that's said of a call that lacks a value. Returns none if there's nothing to warn of.
 pub fn warn(wording: PhraseTable, hours: [ByElement<Survey>], start: HourOfDay?) -> Text? {
   hazards = by_element(element => outline.hazards(hours.map(hour => hour.of(element))))
@@ -31,24 +41,24 @@ pub fn topic(summaries: [Summary]) -> Topic {
 }
 
 // The warnings come first, and then a sentence for each element.
-pub fn word(wording: PhraseTable, topics: ByElement<Topic>, start: HourOfDay?) -> Text {
-  claim names_warnings(result, wording, topics)
+pub fn word(wording: PhraseTable, topics: ByElement<Topic>, start: HourOfDay?) -> Paragraph {
+  claim names_warnings(result.warning else "", wording, topics)
 
   links = wording.links
-  var sentences = List<Text>()
   hazards: ByElement<Hazards> = by_element(element => :located(topics.of(element).warnings))
-  if warning_sentence(wording, hazards, start) is some(text) { sentences.push(text) }
+  var said = Paragraph { warning: warning_sentence(wording, hazards, start), others: [] }
   for element in Element.all {
     known = wording.phrases.of(element)
     Topic { warnings, clauses } = topics.of(element)
 
     // A sentence is left out if it would only repeat a warning.
     if not clauses.all(clause => warnings.any(warning => repeats(known, clause, warning))) {
-      sentences.push(sentence(word_outline(links, known, clauses)))
+      said.others.push(sentence(word_outline(links, known, clauses)))
     }
   }
 
-  if sentences.is_empty() { sentence(links.nothing) } else { sentences.join(" ") }
+  if said.sentence_count() == 0 { said.others.push(sentence(links.nothing)) }
+  said
 }
 
 // The text has the words of every hazard that's warned of.

@@ -32,7 +32,7 @@ fn hour(
 }
 
 fn compose(wording: PhraseTable, hours: [ByElement<Summary>], start: HourOfDay? = none) -> Text {
-  word(wording, by_element(element => topic(hours.map(hour => hour.of(element)))), start)
+  word(wording, by_element(element => topic(hours.map(hour => hour.of(element)))), start).text()
 }
 
 test "the example in SPEC.md" {

@@ -3,7 +3,7 @@
 import ./clock { HourOfDay }
 import ./phrases { Coverage, Phrase, PhraseId, PhraseTable, Phrases }
 import ./outline { Clause, Hazards, Warning, warns_of }
-import ./paragraph { Topic }
+import ./paragraph { Paragraph, Topic }
 import ./summary { Place, Summary, Survey }
 import ./district { Cell, District, Reading, cells_in }
 import ./elements { ByElement, Element, Value, by_element }
@@ -323,7 +323,7 @@ pub spec fn Subject.supports_warning_text(
 pub spec fn Subject.supports_text(
   self,
   wording: PhraseTable,
-  text: Text,
+  text: Paragraph,
   start: HourOfDay?,
 ) -> Bool {
   any topics: ByElement<Topic> {
@@ -549,7 +549,7 @@ pub proof fn text_carries_over(
   one: Subject,
   other: Subject,
   wording: PhraseTable,
-  text: Text,
+  text: Paragraph,
   start: HourOfDay?,
 ) {
   require one.is_like(other) and one.supports_text(wording, text, start)

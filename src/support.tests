@@ -64,9 +64,9 @@ fn Scene.answer_to(self, product: Product, wording: PhraseTable, grid: Grid) -> 
   }
 }
 
-fn Scene.paragraph(self, wording: PhraseTable, palette: Palette) -> Text {
-  :paragraph(text, none) = @answer(wording, @grid(palette)).reports[0] else panic("incomplete")
-  text
+fn Scene.paragraph(self, wording: PhraseTable, palette: Palette) -> Paragraph {
+  :paragraph(said, none) = @answer(wording, @grid(palette)).reports[0] else panic("incomplete")
+  said
 }
 
 // `values` has one for each of the call's hours.
@@ -287,7 +287,7 @@ fn expect_sentence(facts: Facts, clauses: [Statement], alerts: [Alert]) {
 }
 
 fn expect_true_text(scene: Scene, wording: PhraseTable, palette: Palette) {
-  text = scene.paragraph(wording, palette).lower_ascii()
+  text = scene.paragraph(wording, palette).text().lower_ascii()
   var parts = text.trim_suffix(".").split_text(". ").list(), alerts = List<Alert>()
   if text == "nothing to report." {
     parts.clear()
@@ -439,7 +439,8 @@ fn Scene.values(self, element: Element, palette: Palette, holes: [Hole]) -> List
 // check.
 fn expect_every_warning(scene: Scene, holes: [Hole], wording: PhraseTable, palette: Palette) {
   whole = scene.paragraph(wording, palette)
-  usual = whole.strip_prefix("Warning: ").map(rest => rest.cut('.').0.split_text("; ").list())
+  full_text = whole.text()
+  usual = full_text.strip_prefix("Warning: ").map(rest => rest.cut('.').0.split_text("; ").list())
   var warnings = List<Text>(), is_complete = true
   for element in Element.all {
     values = scene.values(element, palette, holes)
@@ -539,7 +540,7 @@ fn Scene.figures(self, palette: Palette) -> Text {
 // Starts from the forecast for the scene's hours, which the tests above check.
 fn Scene.period_text(self, grid: Grid, start: Int, wording: PhraseTable, palette: Palette) -> Text {
   text = match @answer(wording, grid).reports[0] {
-    :paragraph(words, _) => "{words} {@figures(palette)}"
+    :paragraph(said, _) => "{said.text()} {@figures(palette)}"
     :incomplete(some(warning)) => "{warning} Forecast incomplete."
     :incomplete(none) => "Forecast incomplete."
   }

@@ -102,7 +102,7 @@ fn answer_line(answer: Answer, links: Links, version: Int) -> Text {
   }
 
   match answer.reports[0] {
-    :paragraph(text, _) => "paragraph {about} {text}\n"
+    :paragraph(said, _) => "paragraph {about} {said.text()}\n"
     :incomplete(some(warning)) => "incomplete {about} {warning}\n"
     :incomplete(none) => "incomplete {about}\n"
   }
