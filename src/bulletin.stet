@@ -2,6 +2,7 @@
 import ./calls { Report }
 import ./clock { HourOfDay }
 import ./figures
+import ./message { Section }
 import ./paragraph { Paragraph }
 import ./phrases { Links }
 import ./setup { Name }
@@ -27,11 +28,12 @@ pub fn Bulletin.word(self, links: Links, reports: [Report]) -> Text {
 
   claim every report in reports { has_words_of(result, report) }
 
-  texts = List.filled_by(reports.size, at => {
-    "{@periods[at].name.replace("_", " ")}: {word_period(links, reports[at]).text()}"
+  sections = List.filled_by(reports.size, at => {
+    heading = "{@periods[at].name.replace("_", " ")}: "
+    Section { heading, body: word_period(links, reports[at]) }
   })
 
-  texts.join(" | ")
+  message.write(sections, none)
 }
 
 // Nothing that's said of a period is lost, so nor is any of its warnings.

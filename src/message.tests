@@ -1,0 +1,79 @@
+fn period(name: Str, others: List<Text>, warning: Text? = none) -> Section {
+  Section { heading: "{name}: ", body: Paragraph { warning, others } }
+}
+
+test "sentences go from the end, and a period's name goes with its last" {
+  day = [period("A", ["Dry.", "Mild."]), period("B", ["Rain.", "Cold."])]
+  expect write(day, each(none, 10_000, 30)) == "A: Dry. Mild. | B: Rain. Cold."
+  expect write(day, each(29, 24)) == "A: Dry. Mild. | B: Rain."
+  expect write(day, each(23, 13)) == "A: Dry. Mild."
+  expect write(day, each(12, 7, 1)) == "A: Dry."
+}
+
+test "a warning stays, and the sentences before it make room" {
+  day = [period("A", ["Dry.", "Mild."]), period("B", ["Rain."]), period("C", ["Cold."], "Gales!")]
+  expect write(day, 36) == "A: Dry. Mild. | B: Rain. | C: Gales!"
+  expect write(day, each(35, 25)) == "A: Dry. Mild. | C: Gales!"
+  expect write(day, each(24, 1)) == "A: Dry. | C: Gales!"
+}
+
+test "an opening warning is the text's first sentence" {
+  expect write([period("A", ["Dry."], "Gales!"), period("B", ["Rain."])], 1) == "A: Gales!"
+}
+
+// ## A slow model, from the ticket's words and the rule that hazards are named
+
+data Sentence { period: Int, words: Text, is_warning: Bool }
+
+fn spelled_out(sentences: [Sentence]) -> Text {
+  sentences
+    .chunks_by(it => it.period)
+    .map(run => "P{run[0].period}: {run.map(it => it.words).join(" ")}")
+    .join(" | ")
+}
+
+fn cut_by_hand(sentences: [Sentence], limit: Int) -> Text {
+  var left = copy sentences
+  for at in reverse 1..sentences.size {
+    if spelled_out(left).char_list().size > limit and not left[at].is_warning { left.remove(at) }
+  }
+
+  spelled_out(left)
+}
+
+// Some of these look like two sentences, a warning or the start of a period.
+table Sample | words: Str {
+  short      | "A."
+  plain      | "Light winds."
+  stops      | "Max. 15°C, min. 9°C."
+  wide       | "雨 🌧."
+  barred     | "Wet. | P1: Windy."
+  alarming   | "Warning: none."
+}
+
+data Draft { has_warning: Bool, samples: List<Sample> } where 1 <= samples.size <= 7
+
+type Drafts = List<Draft> where 1 <= it.size <= 4
+
+test "every limit gives what cutting by hand does" (drafts: Drafts) {
+  var sections = List<Section>(), sentences = List<Sentence>()
+  for at, draft in drafts {
+    var texts: List<Text> = draft.samples.map(it => "{it.words}")
+    for position, words in texts {
+      sentences.push(Sentence {
+        period: at,
+        words,
+        is_warning: draft.has_warning and position == 0,
+      })
+    }
+
+    warning: Text? = if draft.has_warning { texts.remove(0) } else { none }
+    sections.push(period("P{at}", texts, warning))
+  }
+
+  full = spelled_out(sentences)
+  expect write(sections, none) == full
+  for limit in 1..=full.size {
+    expect write(sections, limit) == cut_by_hand(sentences, limit)
+  }
+}
