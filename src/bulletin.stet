@@ -2,7 +2,7 @@
 import ./calls { Report }
 import ./clock { HourOfDay }
 import ./figures
-import ./message { Section }
+import ./message { MaxLength, Section }
 import ./paragraph { Paragraph }
 import ./phrases { Links }
 import ./setup { Name }
@@ -23,17 +23,19 @@ fn are_in_order(periods: [Period]) -> Bool {
 pub data Bulletin { clock: HourOfDay, periods: Periods }
 
 // There's a report for each period.
-pub fn Bulletin.word(self, links: Links, reports: [Report]) -> Text {
+pub fn Bulletin.word(self, links: Links, reports: [Report], max_length: MaxLength?) -> Text {
   require reports.size == @periods.size
 
-  claim every report in reports { has_words_of(result, report) }
+  claim if max_length is none {
+    every report in reports { has_words_of(result, report) }
+  }
 
   sections = List.filled_by(reports.size, at => {
     heading = "{@periods[at].name.replace("_", " ")}: "
     Section { heading, body: word_period(links, reports[at]) }
   })
 
-  message.write(sections, none)
+  message.write(sections, max_length)
 }
 
 // Nothing that's said of a period is lost, so nor is any of its warnings.

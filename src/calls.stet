@@ -6,6 +6,7 @@ import ./district { District }
 import ./elements { ByElement, Element, by_element }
 import ./figures { Figures }
 import ./grid { Comparison, Grid }
+import ./message { MaxLength }
 import ./outline { Clause }
 import ./paragraph { Paragraph, Topic }
 import ./phrases { PhraseTable }
@@ -21,7 +22,12 @@ const max_cell_hours = 10 * shape.max_cell_hours
 
 pub type Product = forecast(hours: Span) | bulletin(Frozen<Bulletin>)
 
-pub data Call { request: Name, district: Frozen<District>, product: Product }
+pub data Call {
+  request: Name,
+  district: Frozen<District>,
+  product: Product,
+  max_length: MaxLength? = none,
+}
 
 // Hours that are worded together. A forecast has one part, and a bulletin has one for each period.
 // Only those have a `start`, which is when their first hour begins.

@@ -581,6 +581,153 @@ test "a client that closes its sending side gets its bulletin" with scenarios {
   })
 }
 
+// ## Length limits
+
+const showers_and_a_gale = "edit rain 0-6 0-3 0-1 50; wind 4 7 0 70\n"
+
+test "a forecast loses sentences from its end until it fits, but keeps its first" with scenarios {
+  with_server(() => {
+    _ = send("a", fair_day + showers_and_a_gale)
+    opening = "paragraph q coast 2 Showers in the north, clearing later."
+    expect answer_for("max=56 coast") == "{opening} Light winds. Mild."
+    expect answer_for("max=55 coast") == "{opening} Light winds."
+    expect answer_for("max=49 coast") == opening
+    expect answer_for("max=10 coast") == opening
+  })
+}
+
+test "a limit is for each district of its own request, and no other" with scenarios {
+  with_server(() => {
+    _ = send("a", fair_day + showers_and_a_gale)
+    expect send("a", "forecast q 0-11 max=50\n").lines() == [
+      "accepted q 3",
+      "paragraph q coast 2 Showers in the north, clearing later. Light winds.",
+      "paragraph q hills 2 Warning: gales in the north for a time. Dry.",
+      "paragraph q lake 2 Dry. Light winds. Mild.",
+    ]
+    expect answer_for("hills")
+      == "paragraph q hills 2 Warning: gales in the north for a time. Dry. Light winds. Mild."
+  })
+}
+
+test "requests of one name that run together keep their own limits" with scenarios {
+  with_server(() => {
+    _ = send("a", fair_day)
+    requests = ["max=4", "", "max=17"].map(limit => "forecast q 0-11 {limit} lake\n")
+    expect send("a", requests.join("")).lines()[3..] == [
+      "paragraph q lake 1 Dry.",
+      "paragraph q lake 1 Dry. Light winds. Mild.",
+      "paragraph q lake 1 Dry. Light winds.",
+    ]
+  })
+}
+
+test "a period that has no sentence left loses its name" with scenarios {
+  with_server(() => {
+    _ = send("a", fair_day)
+    _ = send(
+      "a",
+      "edit rain 0-3 0-3 0-1 50; temperature 0-1 0-3 0-3 11; temperature 8 2 2 19; "
+        + "wind 6-11 0-3 0-3 25\n",
+    )
+    periods = "6 Morning=0-5,Afternoon=6-11"
+    morning = "bulletin b coast 2 Morning: Showers in the north, clearing later. Light winds. "
+      + "Mild. High 15, low 11. Wind up to 5. Chance of rain up to 50%."
+    expect bulletin_for("{periods} max=160 coast") == "{morning} | Afternoon: Dry. Breezy. Mild."
+    expect bulletin_for("{periods} max=140 coast") == "{morning} | Afternoon: Dry."
+    expect bulletin_for("{periods} max=139 coast") == morning
+  })
+}
+
+test "a limit counts characters, and the setup's full stops end no sentence" with scenarios {
+  with_setup(setup_with_links(`{"temperature_unit": "°C", "high": "max.", "low": "min."}`), () => {
+    _ = send("a", fair_day)
+    expect bulletin_for("6 Today=0-11 max=52 lake")
+      == "bulletin b lake 1 Today: Dry. Light winds. Mild. Max. 15°C, min. 15°C."
+    expect bulletin_for("6 Today=0-11 max=51 lake")
+      == "bulletin b lake 1 Today: Dry. Light winds. Mild."
+  })
+}
+
+test "a limit doesn't change the line's first word" with scenarios {
+  with_server(() => {
+    expect answer_for("max=1 lake") == "incomplete q lake 0"
+    _ = send("a", "edit rain 0-11 0-7 0-3 0; wind 0-10 0-7 0-3 5; temperature 0-11 0-7 0-3 15\n")
+    expect bulletin_for("6 Morning=0-5,Afternoon=6-11 max=10000 lake")
+      == "partial b lake 1 Morning: {fair_period} | Afternoon: Forecast incomplete."
+    expect bulletin_for("6 Morning=0-5,Afternoon=6-11 max=70 lake")
+      == "partial b lake 1 Morning: {fair_period}"
+  })
+}
+
+test "a limit still applies after a restart" with scenarios {
+  with_server(() => {
+    _ = send("a", fair_day)
+    expect send("a", "forecast q 0-11 max=20 coast\nedit rain 0-11 0-3 0-3 90\n").lines() == [
+      "accepted q 1",
+      "edited 2",
+      "restarted q coast 2",
+      "paragraph q coast 2 Rain. Light winds.",
+    ]
+  })
+}
+
+test "a limit never hides a storm" with scenarios {
+  with_server(() => {
+    periods = "6 Today=0-5,Tonight=6-11"
+    storm = "edit wind 8-9 0-3 0-3 120\n"
+    _ = send("a", storm)
+    vague = "Warning: storm-force winds, extent unknown."
+    expect answer_for("max=1 coast") == "incomplete q coast 1 {vague}"
+    expect bulletin_for("{periods} max=1 coast")
+      == "partial b coast 1 Today: Forecast incomplete. | Tonight: {vague}"
+
+    _ = send("a", fair_day + storm)
+    tonight = "Tonight: Warning: storm-force winds from 14:00 to 16:00."
+    expect answer_for("max=1 coast") == "paragraph q coast 3 Warning: storm-force winds for a time."
+    expect bulletin_for("{periods} max=85 coast")
+      == "bulletin b coast 3 Today: Dry. Light winds. | {tonight}"
+    expect bulletin_for("{periods} max=1 coast") == "bulletin b coast 3 Today: Dry. | {tonight}"
+
+    _ = send("a", "edit wind 0 0-3 0-3 120\n")
+    expect bulletin_for("{periods} max=60 coast")
+      == "bulletin b coast 4 Today: Warning: storm-force winds until 07:00. | {tonight}"
+  })
+}
+
+test "a bad or misplaced limit is refused, and leaves the connection open" with scenarios {
+  with_server(() => {
+    numbers: List<Text> = ["0", "10001", "", "ten", "-5", "+5", "1.5", "5-6", "9".repeat(30)]
+    for command in ["forecast q 0-11", "bulletin b 6 A=0-11"] {
+      for ending in numbers.map(it => "max={it}") + ["max=50 max=60", "coast max=50", "MAX=50"] {
+        expect send("a", "{command} {ending}\n") == "error bad_syntax\n"
+      }
+
+      expect send("a", "{command} max\n") == "error unknown_district\n"
+    }
+
+    for line in [
+      "forecast max=50 q 0-11",
+      "forecast q max=50 0-11",
+      "bulletin b max=50 6 A=0",
+      "bulletin b 6 max=5 A=0",
+      "get rain 0 0 0 max=50",
+      "districts max=50",
+    ] {
+      expect send("a", "{line}\n") == "error bad_syntax\n"
+    }
+  })
+}
+
+test "a district or a period can still be named 'max'" with scenarios {
+  with_setup(setup_json.replace(`"lake"`, `"max"`), () => {
+    _ = send("a", fair_day)
+    expect answer_for("max") == "paragraph q max 1 Dry. Light winds. Mild."
+    expect bulletin_for("6 max=5 max") == "bulletin b max 1 max: {fair_period}"
+    expect bulletin_for("6 max=5 max=5 max") == "bulletin b max 1 max: Dry."
+  })
+}
+
 // ## A slow client
 // Work takes no time here, so calls only stay unfinished while their client isn't reading.
 

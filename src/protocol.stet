@@ -4,6 +4,7 @@ import ./calls { Product }
 import ./clock { HourOfDay }
 import ./elements { Element, Value }
 import ./grid { Patch }
+import ./message { MaxLength }
 import ./refusal { Refusal }
 import ./setup { Name }
 import ./shape { Block, Span, parse_span }
@@ -12,7 +13,7 @@ pub type Command =
   | edit_grid(List<Patch>)
   | get(element: Element, hour: Span, block: Block)
   | districts
-  | ask(request: Name, product: Product, districts: List<Name>)
+  | ask(request: Name, product: Product, max_length: MaxLength?, districts: List<Name>)
 
 // Returns none if the line doesn't even begin as a command does.
 pub fn parse_command(line: [u8]) -> Command? {
@@ -55,7 +56,8 @@ fn parse_forecast(text: Str) -> Command {
   var words = text.words()
   request = name_in(words.next())
   hours = span_in(words.next())
-  :ask(request, :forecast(hours), (copy words).map(word => name_in(word)))
+  (max_length, districts) = limit_and_districts_in(words)
+  :ask(request, :forecast(hours), max_length, districts)
 }
 
 fn parse_bulletin(text: Str) -> Command {
@@ -63,7 +65,24 @@ fn parse_bulletin(text: Str) -> Command {
   request = name_in(words.next())
   clock = hour_of_day_in(words.next())
   product: Product = :bulletin(Frozen.of(Bulletin { clock, periods: periods_in(words.next()) }))
-  :ask(request, product, (copy words).map(word => name_in(word)))
+  (max_length, districts) = limit_and_districts_in(words)
+  :ask(request, product, max_length, districts)
+}
+
+// Reads `[max=N] [DISTRICT…]`. A name can't have an `=`, so a later `max=N` is refused.
+fn limit_and_districts_in(take words: WordParts) -> (MaxLength?, List<Name>) {
+  var max_length: MaxLength? = none
+  if (copy words).first()?.strip_prefix("max=") is some(digits) {
+    max_length = max_length_in(digits)
+    _ = words.next()
+  }
+
+  (max_length, (copy words).map(word => name_in(word)))
+}
+
+fn max_length_in(digits: Str) -> MaxLength {
+  number = digits.parse_digits(10) else fail Refusal.bad_syntax
+  MaxLength.of(number) else fail Refusal.bad_syntax
 }
 
 fn hour_of_day_in(word: Str?) -> HourOfDay {

@@ -570,7 +570,7 @@ fn expect_true_bulletin(
     "at {hours.0}: {text}"
   })
 
-  expect asked.word(wording.links, answer.reports) == expected.join(" | ")
+  expect asked.word(wording.links, answer.reports, none) == expected.join(" | ")
 }
 
 test "a period is its forecast, with the times and figures of its cells" (

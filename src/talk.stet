@@ -7,6 +7,7 @@ import server/listener
 import ./calls { Answer, Call, Calls, Product }
 import ./elements { Element }
 import ./grid { Grid, Patch }
+import ./message { MaxLength, Section }
 import ./phrases { Links }
 import ./protocol { parse_command }
 import ./refusal { Refusal }
@@ -95,14 +96,18 @@ fn catch_up(edit calls: Calls) -> Text {
 
 fn answer_line(answer: Answer, links: Links, version: Int) -> Text {
   about = describe(answer.call, version)
+  max_length = answer.call.max_length
   if answer.call.product is :bulletin(bulletin) {
     is_partial = answer.reports.any(report => report is :incomplete(_))
     kind = if is_partial { "partial" } else { "bulletin" }
-    return "{kind} {about} {bulletin.word(links, answer.reports)}\n"
+    return "{kind} {about} {bulletin.word(links, answer.reports, max_length)}\n"
   }
 
   match answer.reports[0] {
-    :paragraph(said, _) => "paragraph {about} {said.text()}\n"
+    :paragraph(said, _) => {
+      text = message.write([Section { heading: "", body: said }], max_length)
+      "paragraph {about} {text}\n"
+    }
     :incomplete(some(warning)) => "incomplete {about} {warning}\n"
     :incomplete(none) => "incomplete {about}\n"
   }
@@ -121,7 +126,7 @@ fn Session.run_command(edit self, line: [u8]) -> Text? {
     match try parse_command(line) {
       :edit_grid(patches) => edit_grid(patches)
       :districts => "districts {@setup.districts.keys().join(" ")}"
-      :ask(request, product, names) => @start_calls(request, product, names)
+      :ask(request, product, max_length, names) => @start_calls(request, product, max_length, names)
       :get(element, hour, block) => {
         shared_state.read(Latest, grid => list_values(grid, element, hour, block))
       }
@@ -132,7 +137,13 @@ fn Session.run_command(edit self, line: [u8]) -> Text? {
 }
 
 // Starts a call for each district that's named, or for all of them if none is.
-fn Session.start_calls(edit self, request: Name, product: Product, names: [Name]) -> Text {
+fn Session.start_calls(
+  edit self,
+  request: Name,
+  product: Product,
+  max_length: MaxLength?,
+  names: [Name],
+) -> Text {
   if not config.has_memory_for_growth() { fail Refusal.out_of_memory }
   districts = if names.is_empty() {
     @setup.districts.values()
@@ -145,7 +156,7 @@ fn Session.start_calls(edit self, request: Name, product: Product, names: [Name]
   }
 
   edit calls = @calls else panic("it was just set")
-  calls.add(districts.map(district => Call { request, district, product }))
+  calls.add(districts.map(district => Call { request, district, product, max_length }))
   "accepted {request} {districts.size}"
 }
 
