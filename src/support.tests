@@ -571,6 +571,13 @@ fn expect_true_bulletin(
   })
 
   expect asked.word(wording.links, answer.reports, none) == expected.join(" | ")
+  expect asked.word(wording.links, answer.reports, 1) == bare_minimum(expected)
+}
+
+// The first sentence and the warnings. These tables have no full stops in their words.
+fn bare_minimum(periods: [Text]) -> Text {
+  kept = periods[..1] + periods[1..].filter(text => text.contains("Warning: "))
+  kept.map(text => "{text.cut('.').0}.").join(" | ")
 }
 
 test "a period is its forecast, with the times and figures of its cells" (

@@ -76,6 +76,18 @@ fn expected_bulletins() -> List<Text> {
   (lines + ["restarted news d0"]).sorted()
 }
 
+// The same within 160 characters. The last period's warning outlasts all that's before it.
+fn expected_messages() -> List<Text> {
+  calm = "P: Dry. Mild. High -100, low -100. Wind up to 5."
+  windy = "P: Warning: gales in the north until 07:00. Dry. Mild. High -100, low -100. "
+    + "Wind up to 70. | P: Dry. Mild. | P: Warning: gales in the north from 13:00."
+  lines = List.filled_by(district_count, i => {
+    "bulletin sms d{i} {if i == 0 { windy } else { "{calm} | {calm} | {calm} | P: Dry." }}"
+  })
+
+  lines.sorted()
+}
+
 fn main() {
   program = Env.get("PROGRAM") else panic("PROGRAM isn't set")
   port = settings.port("PORT") else panic("PORT isn't set")
@@ -114,6 +126,8 @@ fn main() {
   check(next_line(edit reader), "paragraph soon d1 3 Dry. Mild.")
   ask(edit editor, "edit wind 199 0 0 70", "edited 4")
   if answers(edit reader) != expected_bulletins() { panic("wrong bulletins") }
+  ask(edit reader, "bulletin sms 6 {all_periods()} max=160", "accepted sms {district_count}")
+  if answers(edit reader) != expected_messages() { panic("wrong messages") }
   ask(edit reader, "bulletin news 6 {"A=0,".repeat(2_000_000)}A=0", "error bad_syntax")
 
   // A client that closes its sending side still gets its paragraphs.
