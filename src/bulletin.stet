@@ -26,6 +26,7 @@ pub data Bulletin { clock: HourOfDay, periods: Periods }
 pub fn Bulletin.word(self, links: Links, reports: [Report], max_length: MaxLength?) -> Text {
   require reports.size == @periods.size
 
+  claim every report in reports { result.contains(report.warning()) }
   claim if max_length is none {
     every report in reports { has_words_of(result, report) }
   }
@@ -41,14 +42,15 @@ pub fn Bulletin.word(self, links: Links, reports: [Report], max_length: MaxLengt
 // Nothing that's said of a period is lost, so nor is any of its warnings.
 spec fn has_words_of(text: [u8], report: Report) -> Bool {
   match report {
-    :paragraph(said, _) => text.contains(said.text())
+    :paragraph(said, _) => text.contains(said.sentences().join(" "))
     :incomplete(some(words)) => text.contains(words)
     :incomplete(none) => true
   }
 }
 
 fn word_period(links: Links, report: Report) -> Paragraph {
-  claim has_words_of(result.text(), report)
+  claim has_words_of(result.sentences().join(" "), report)
+  claim (result.warning else "") == report.warning()
 
   match report {
     :paragraph(said, found) => {

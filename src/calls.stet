@@ -87,6 +87,14 @@ pub data Answer { call: Call, reports: List<Report> }
 // paragraphs have figures.
 pub type Report = paragraph(said: Paragraph, figures: Figures?) | incomplete(warning: Text?)
 
+// The sentence that names all of the part's hazards, or "" if it has none.
+pub spec fn Report.warning(self) -> Text {
+  match self {
+    :paragraph(said, _) => said.warning else ""
+    :incomplete(warning) => warning else ""
+  }
+}
+
 data HourSummary { surveys: ByElement<Survey>, figures: Figures? }
 
 // `reports` has the parts that are finished, and `summaries` has the hours that have been read of

@@ -10,35 +10,63 @@ pub data Section { heading: Text, body: Paragraph }
 const divider = " | "
 
 pub fn write(sections: [Section], max_length: MaxLength?) -> Text {
+  claim if fits(sections, max_length) { result == written(sections) }
+  claim any kept: List<Section> {
+    is_cut_from(kept, sections)
+      and result == written(kept)
+      and (fits(kept, max_length) or is_bare_from(kept, 0))
+  }
+
+  // The harm that must never happen is a warning that's lost to the limit.
+  claim every section in sections {
+    if section.body.warning is some(warning) { result.contains(warning) }
+  }
+
+  claim if max_length is none {
+    every section in sections { result.contains(section.body.sentences().join(" ")) }
+  }
+
   limit = max_length else return text_of(sections)
   text_of(shortened(sections, limit))
 }
 
 // A section that has no sentences is left out, with its heading.
 fn text_of(sections: [Section]) -> Text {
-  var text = ""
-  for section in sections {
-    if section.is_empty() { continue }
-    if not text.is_empty() { text.add(divider) }
-    text.add(section.text())
+  claim result == written(sections)
+  claim every section in sections { has_all_of(result, section.body) } by {
+    section_is_written(sections, section)
   }
 
-  text
+  sections.filter(section => not section.is_empty()).map(section => section.text()).join(divider)
 }
 
 // Drops sentences, last first, until the text fits. Its first sentence stays, and so does every
 // warning, since no hazard may go unmentioned. So it may still be too long.
 fn shortened(sections: [Section], limit: MaxLength) -> List<Section> {
+  claim if fits(sections, limit) { result == sections }
+  claim is_cut_from(result, sections)
+  claim fits(result, limit) or is_bare_from(result, 0)
+
+  proof widths_add_up(sections)
   var kept = copy sections
   var length = sections.sum(section => section.width()) - divider.size
   for at in reverse 0..kept.size {
+    invariant is_cut_from(kept, sections) and length == kept.sum(width_of) - 3
+    invariant length <= limit or is_bare_from(kept, at)
+    invariant if fits(sections, limit) { kept == sections and length <= limit }
+
     while length > limit and kept[at].has_spare_sentence(is_first: at == 0) {
+      invariant is_cut_from(kept, sections) and length == kept.sum(width_of) - 3
+      invariant length <= limit or is_bare_from(kept, at + 1)
+      invariant if fits(sections, limit) { kept == sections and length <= limit }
+
       length -= kept[at].width()
       _ = kept[at].body.others.pop()
       length += kept[at].width()
     }
   }
 
+  proof widths_add_up(kept)
   kept
 }
 
@@ -48,9 +76,102 @@ fn Section.has_spare_sentence(self, is_first: Bool) -> Bool {
 
 fn Section.is_empty(self) -> Bool { @body.sentence_count() == 0 }
 
-fn Section.text(self) -> Text { @heading + @body.text() }
+fn Section.text(self) -> Text {
+  claim result == spelling_of(self)
+
+  @heading + @body.text()
+}
 
 // The characters that it adds to a text, with the divider before it.
 fn Section.width(self) -> Int {
+  claim result == width_of(self)
+
   if @is_empty() { 0 } else { divider.size + @text().char_count() }
+}
+
+// ## The terms of the claims
+
+spec fn written(sections: [Section]) -> [u8] {
+  sections.filter(has_sentences).map(spelling_of).join(" | ")
+}
+
+spec fn has_sentences(section: Section) -> Bool { not section.body.sentences().is_empty() }
+
+spec fn spelling_of(section: Section) -> [u8] {
+  section.heading.bytes + section.body.sentences().join(" ")
+}
+
+spec fn fits(sections: [Section], max_length: MaxLength?) -> Bool {
+  if max_length is some(limit) { written(sections).char_count() <= limit }
+}
+
+// Each section still has its heading and its warning, and has only lost whole sentences from its
+// end. The first still has its first sentence.
+spec fn is_cut_from(kept: [Section], full: [Section]) -> Bool {
+  kept.size == full.size and every at, section in kept {
+    section.heading == full[at].heading
+      and section.body.warning == full[at].body.warning
+      and section.body.others == full[at].body.others.first_items(section.body.others.size)
+      and if at == 0 { has_sentences(section) == has_sentences(full[at]) }
+  }
+}
+
+// From this section on, there are only warnings and the text's first sentence.
+spec fn is_bare_from(sections: [Section], first: Int) -> Bool {
+  every at, section in sections {
+    if at >= first {
+      section.body.others.is_empty() or at == 0 and section.body.sentences().size == 1
+    }
+  }
+}
+
+spec fn has_all_of(text: [u8], body: Paragraph) -> Bool {
+  text.contains(body.sentences().join(" ")) and text.contains(body.warning else "")
+}
+
+proof fn section_is_written(sections: [Section], section: Section) {
+  require sections.has(section)
+
+  claim has_all_of(written(sections), section.body)
+
+  if has_sentences(section) {
+    prove sections.filter(has_sentences).has(section)
+    prove sections.filter(has_sentences).map(spelling_of).has(spelling_of(section))
+    prove written(sections).contains(spelling_of(section))
+    prove spelling_of(section).contains(section.body.sentences().join(" "))
+    if section.body.warning is some(warning) {
+      prove section.body.sentences()[0] == warning
+      prove section.body.sentences().join(" ").contains(warning)
+    }
+  }
+}
+
+spec fn width_of(section: Section) -> Int {
+  if has_sentences(section) { 3 + spelling_of(section).char_count() } else { 0 }
+}
+
+// A text's length can be found without writing it out.
+proof fn widths_add_up(sections: [Section]) {
+  claim sections.sum(width_of)
+    == if sections.filter(has_sentences).is_empty() {
+      0
+    } else {
+      written(sections).char_count() + 3
+    }
+
+  if sections.last() is some(last) {
+    before = sections[..sections.size - 1]
+    widths_add_up(before)
+    prove sections == before + [last]
+    filter_join(before, [last], has_sentences)
+    sum_join(before, [last], width_of)
+    lengths_add_up(written(before), " | ")
+    lengths_add_up(written(before) + " | ", spelling_of(last))
+  }
+}
+
+proof fn lengths_add_up(one: [u8], other: [u8]) {
+  claim (one + other).char_count() == one.char_count() + other.char_count()
+
+  if not other.is_empty() { lengths_add_up(one, other[..other.size - 1]) }
 }

@@ -16,7 +16,13 @@ pub data Paragraph { warning: Text?, others: List<Text> }
 
 pub fn Paragraph.sentence_count(self) -> Int { Int(@warning is not none) + @others.size }
 
+pub spec fn Paragraph.sentences(self) -> [[u8]] {
+  if @warning is some(warning) { [warning] + @others } else { @others }
+}
+
 pub fn Paragraph.text(self) -> Text {
+  claim result == @sentences().join(" ")
+
   warning = @warning else return @others.join(" ")
   ([warning] + @others).join(" ")
 }

@@ -95,6 +95,9 @@ fn catch_up(edit calls: Calls) -> Text {
 }
 
 fn answer_line(answer: Answer, links: Links, version: Int) -> Text {
+  // Whatever the length limit, the line has the warning of every period.
+  claim every report in answer.reports { result.contains(report.warning()) }
+
   about = describe(answer.call, version)
   max_length = answer.call.max_length
   if answer.call.product is :bulletin(bulletin) {
@@ -103,7 +106,8 @@ fn answer_line(answer: Answer, links: Links, version: Int) -> Text {
     return "{kind} {about} {bulletin.word(links, answer.reports, max_length)}\n"
   }
 
-  match answer.reports[0] {
+  [report] = answer.reports else panic("a forecast has one report")
+  match report {
     :paragraph(said, _) => {
       text = message.write([Section { heading: "", body: said }], max_length)
       "paragraph {about} {text}\n"
