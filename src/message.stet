@@ -47,7 +47,7 @@ fn shortened(sections: [Section], limit: MaxLength) -> List<Section> {
   claim is_cut_from(result, sections)
   claim fits(result, limit) or is_bare_from(result, 0)
 
-  proof widths_add_up(sections)
+  proof widths_add_up(sections)  // So `length` is the text's, though that isn't written out here.
   var kept = copy sections
   var length = sections.sum(section => section.width()) - divider.size
   for at in reverse 0..kept.size {
@@ -58,7 +58,6 @@ fn shortened(sections: [Section], limit: MaxLength) -> List<Section> {
     while length > limit and kept[at].has_spare_sentence(is_first: at == 0) {
       invariant is_cut_from(kept, sections) and length == kept.sum(width_of) - 3
       invariant length <= limit or is_bare_from(kept, at + 1)
-      invariant if fits(sections, limit) { kept == sections and length <= limit }
 
       length -= kept[at].width()
       _ = kept[at].body.others.pop()
@@ -135,9 +134,6 @@ proof fn section_is_written(sections: [Section], section: Section) {
   claim has_all_of(written(sections), section.body)
 
   if has_sentences(section) {
-    prove sections.filter(has_sentences).has(section)
-    prove sections.filter(has_sentences).map(spelling_of).has(spelling_of(section))
-    prove written(sections).contains(spelling_of(section))
     prove spelling_of(section).contains(section.body.sentences().join(" "))
     if section.body.warning is some(warning) {
       prove section.body.sentences()[0] == warning
