@@ -35,8 +35,8 @@ or `0-11`, counted from 0, with column 0 in the west and row 0 in the north. An 
 | `edit ELEMENT HOURS COLUMNS ROWS VALUE…` | `edited VERSION` | Give one value for all the cells, or one for each, row by row. A `.` leaves its cell alone. Join several patches with `;` to make them one edit. |
 | `get ELEMENT HOUR COLUMNS ROWS` | `values VERSION VALUE…` | A `.` is a cell with no value yet. |
 | `districts` | `districts NAME…` | |
-| `forecast REQUEST HOURS [DISTRICT…]` | `accepted REQUEST COUNT` | Starts a *call* for each district named, or for all of them. REQUEST is a name that you choose. |
-| `bulletin REQUEST CLOCK PERIODS [DISTRICT…]` | `accepted REQUEST COUNT` | The same, but each call words all of PERIODS. See [Bulletins](#bulletins). |
+| `forecast REQUEST HOURS [max=N] [DISTRICT…]` | `accepted REQUEST COUNT` | Starts a *call* for each district named, or for all of them. REQUEST is a name that you choose. For `max=N`, see [Length limits](#length-limits). |
+| `bulletin REQUEST CLOCK PERIODS [max=N] [DISTRICT…]` | `accepted REQUEST COUNT` | The same, but each call words all of PERIODS. See [Bulletins](#bulletins). |
 
 You can go on sending commands while calls run. These lines arrive between the replies, and each
 call ends with one of the first four.
@@ -75,6 +75,24 @@ part. After the edits above, `bulletin b 6 This_morning=0-5,Afternoon=6-11 hills
 - A period that lacks a value has only the warning sentence of an `incomplete` line, with clock
   times, and then "Forecast incomplete."
 
+## Length limits
+For text messages, give either command `max=N`, where N is a whole number from 1 to 10000. It goes
+just after HOURS or PERIODS. Any other N, or `max=N` anywhere else or twice, is `error bad_syntax`.
+The limit belongs to its own request, and still applies after a call restarts.
+
+- It's on each answer's text, which is all that follows VERSION and its space. It counts characters
+  (Unicode code points), so "°C" is 2.
+- A text that's too long loses whole sentences, last first, until it fits. Nothing marks the cut. A
+  full stop inside the setup's own words doesn't end a sentence.
+- A period that has no sentence left loses its name too, and the ` | ` before it.
+- **The text's first sentence and every warning always stay,** with their periods' names. If they
+  alone are over the limit, so is the text.
+- The line's first word, such as `partial`, is the same as without the limit.
+
+After the edits above, `bulletin b 6 Early=0-3,Later=4-11 max=85 hills` is answered with:
+
+    bulletin b hills 2 Early: Dry. Light winds. Mild. | Later: Warning: gales in the north until 11:00.
+
 ## The setup file
 example/setup.json shows the format. It has the grid's size, the districts, each made of one or
 more blocks of cells, and the wording:
@@ -104,7 +122,8 @@ more blocks of cells, and the wording:
 ## What's proved
 These hold for every grid, district and phrase table, whenever the code returns. src/support.stet
 has the terms that the first seven are stated in. What the first eight say of a call, its paragraph
-or its being `incomplete` holds for each period of a bulletin.
+or its being `incomplete` holds for each period of a bulletin. An answer is the one before any
+length limit, except where a limit is mentioned.
 - If a hazardous phrase fits one of the district's cells in one of the call's hours, the answer has
   that phrase's words, whichever other values are missing. If its element has all its values, a
   warning that covers that hour is chosen.
@@ -129,6 +148,11 @@ or its being `incomplete` holds for each period of a bulletin.
 - A call's answer is exactly what reading all its hours from one version of the grid gives. For a
   bulletin, that's the same version for all its periods, and hours between them play no part.
 - A bulletin's text has the paragraph or the warning sentence of each of its periods.
+- Whatever the length limit, an answer's line has every warning sentence, and those name all of its
+  hazards.
+- A text that fits its limit is unchanged. A shortened one has only whole sentences of the full
+  text, including the first, in their order, each under its own period's name. It fits, unless
+  nothing is left but its first sentence and its warnings.
 - On moving to a newer grid, a call restarts if and only if one of its cells has changed in one of
   its hours. The others keep all their progress.
 - An accepted call stays in its connection's line until it's answered, and leaves it then.
@@ -149,6 +173,9 @@ The proofs begin at a parsed command and a district's blocks, and end at the tex
   figures' sentences, the periods' names and order, and the choice of `bulletin` or `partial`.
   src/support.tests expects the exact text for generated grids, periods and holes, from each
   period's forecast and its cells.
+- That a length limit takes from the last period first, and takes no more than it has to.
+  src/message.tests compares generated texts, at every limit, with a slow model. So is where each
+  sentence begins and ends, and that an answer is given its own request's limit.
 - Reading the setup file and the commands, and writing the replies.
 - That a connection keeps its calls until each is answered, and moves to the latest grid before it
   works. The compiler does check that nothing waits between that move and the work. One test has

@@ -39,7 +39,7 @@ pub fn Bulletin.word(self, links: Links, reports: [Report], max_length: MaxLengt
   message.write(sections, max_length)
 }
 
-// Nothing that's said of a period is lost, so nor is any of its warnings.
+// Nothing that's said of the period is lost.
 spec fn has_words_of(text: [u8], report: Report) -> Bool {
   match report {
     :paragraph(said, _) => text.contains(said.sentences().join(" "))
