@@ -152,7 +152,8 @@ length limit, except where a limit is mentioned.
   hazards.
 - A text that fits its limit is unchanged. A shortened one has only whole sentences of the full
   text, including the first, in their order, each under its own period's name. It fits, unless
-  nothing is left but its first sentence and its warnings.
+  nothing is left but its first sentence and its warnings. That the shortening is given the right
+  sentences, names and limit is only tested.
 - On moving to a newer grid, a call restarts if and only if one of its cells has changed in one of
   its hours. The others keep all their progress.
 - An accepted call stays in its connection's line until it's answered, and leaves it then.
@@ -174,8 +175,7 @@ The proofs begin at a parsed command and a district's blocks, and end at the tex
   src/support.tests expects the exact text for generated grids, periods and holes, from each
   period's forecast and its cells.
 - That a length limit takes from the last period first, and takes no more than it has to.
-  src/message.tests compares generated texts, at every limit, with a slow model. So is where each
-  sentence begins and ends, and that an answer is given its own request's limit.
+  src/message.tests compares generated texts, at every limit, with a slow model.
 - Reading the setup file and the commands, and writing the replies.
 - That a connection keeps its calls until each is answered, and moves to the latest grid before it
   works. The compiler does check that nothing waits between that move and the work. One test has
