@@ -120,48 +120,60 @@ more blocks of cells, and the wording:
   `"°C"` or `" km/h"`.
 
 ## What's proved
-These hold for every grid, district and phrase table, whenever the code returns. src/support.stet
-has the terms that the first seven are stated in. What the first eight say of a call, its paragraph
-or its being `incomplete` holds for each period of a bulletin. An answer is the one before any
-length limit, except where a limit is mentioned.
-- If a hazardous phrase fits one of the district's cells in one of the call's hours, the answer has
-  that phrase's words, whichever other values are missing. If its element has all its values, a
-  warning that covers that hour is chosen.
-- A paragraph is worded from chosen phrases and places, each of which meets the thresholds in the
-  grid's cells in every hour that it speaks of. The choice of "at first", "later", "for a time" or
-  "at times" matches its hours.
-- Change words are only chosen if a different phrase could be said of the hour before, and their own
-  phrase didn't cover the place then. That they are used whenever they're due is only tested.
-- A call is `incomplete` if and only if one of its cells has no value in one of its hours.
-- An `incomplete` call's text is worded from just the hazards that its cells have. A place and a
-  time are chosen for one if and only if its element has all its values. The cells support both.
-- The hours that are chosen for a warning are exactly those in which its phrase fits one of the
-  district's cells, and the runs that they're split into cover just those hours. Writing the runs as
-  clock times is only tested.
-- A period that has all its values has figures. Each is a value in its cells and hours, and no value
-  there goes beyond it. Writing them out is only tested.
-- If an hour's phrase has other weather both before and after it, then it or a more notable phrase
+These hold for every grid, district and phrase table. They don't promise that an answer arrives.
+What's said of a call's paragraph or warnings also holds for each period of a bulletin, and is about
+the full text unless a length limit is mentioned.
+
+The proofs cover three things: the grid, the work on a call once it's started, and the choice of what
+to say. Getting from a command to the right edit or calls is only tested. So is most of the step from
+the chosen phrases to the line that's sent. The next section lists these gaps.
+
+Warnings:
+- If a hazardous phrase fits one of the district's cells in one of the call's hours, the answer's
+  line has that phrase's words in a warning, whatever the length limit, and whichever other values
+  are missing.
+- If the hazard's element has all its values, the hours chosen for its warning are exactly those in
+  which it fits one of the district's cells. In a bulletin, the runs that they're split into cover
+  just those hours.
+- A warning is for the whole district only if its hazard is widespread, and for a half only if all
+  of the hazard is there.
+
+Other phrases and figures:
+- Each phrase and place that's chosen meets the thresholds in every hour that it speaks of. The
+  choice of "at first", "later", "for a time" or "at times" matches those hours.
+- Change words are chosen only if, in the hour before their phrase's first spell, a different phrase
+  could be said, and their own didn't cover the place. That they're used whenever they're due is
+  only tested.
+- If a phrase comes and goes, with other weather before and after it, then it or a more notable one
   is chosen for some of the hours between the first change and the last. That this choice reaches
   the paragraph is only tested.
+- A period that has all its values has figures. Each is a value in its cells and hours, and no value
+  there goes beyond it.
+- A bulletin's text has the paragraph or the warning sentence of each of its periods.
+
+Missing values:
+- A call is found incomplete if and only if one of its cells has no value in one of its hours.
+- It then warns of just the hazards that its cells have. A hazard gets a place and a time if and
+  only if its element has all its values.
+
+Length limits:
+- A text that fits its limit is unchanged.
+- A shortened one has only whole sentences of the full text, including the first, in their order,
+  each under its own period's name. If names repeat, that may not show which period is meant, since
+  the periods before it may be gone.
+- It fits, unless nothing is left but its first sentence and its warnings.
+
+Districts, edits and restarts:
 - A district has each cell of its blocks once, and no other. Its halves are those of the smallest
   rectangle around it.
 - A call's answer is exactly what reading all its hours from one version of the grid gives. For a
   bulletin, that's the same version for all its periods, and hours between them play no part.
-- A bulletin's text has the paragraph or the warning sentence of each of its periods.
-- Whatever the length limit, an answer's line has every warning sentence, and those name all of its
-  hazards.
-- A text that fits its limit is unchanged. A shortened one has only whole sentences of the full
-  text, including the first, in their order, each under its own period's name. It fits, unless
-  nothing is left but its first sentence and its warnings. That the shortening is given the right
-  sentences, names and limit is only tested.
 - On moving to a newer grid, a call restarts if and only if one of its cells has changed in one of
   its hours. The others keep all their progress.
-- An accepted call stays in its connection's line until it's answered, and leaves it then.
+- The queue of unfinished calls never loses or repeats one. A call leaves it when its answer is made.
 - The grid accepts an edit if and only if it fits the grid and the limits. Each cell then has the
   last value that the edit gives it, and the rest keep theirs. An edit that it refuses changes
   nothing. The server may refuse an edit before that, for a value out of range or for lack of memory.
-
-The proofs begin at a parsed command and a district's blocks, and end at the text of an answer.
 
 ## What's only tested
 - Putting the chosen phrases into words, beyond naming each hazard: the words for places, times and
@@ -175,9 +187,13 @@ The proofs begin at a parsed command and a district's blocks, and end at the tex
   src/support.tests expects the exact text for generated grids, periods and holes, from each
   period's forecast and its cells.
 - That a length limit takes from the last period first, and takes no more than it has to.
-  src/message.tests compares generated texts, at every limit, with a slow model.
-- Reading the setup file and the commands, and writing the replies.
-- That a connection keeps its calls until each is answered, and moves to the latest grid before it
+  src/message.tests compares generated texts, at every limit, with a slow model. That the shortening
+  is given the right sentences, names and limit is only tested too.
+- Reading the setup file and the commands, and acting on them: that an edit is handed to the grid,
+  and that a valid request is accepted and starts one call for each district that it asks for.
+- Writing and sending the replies, the `restarted` lines and the answers. That includes an answer's
+  first word, request, district and VERSION, and all of its text but the warnings.
+- That a connection keeps its queue of calls until it's empty, and moves to the latest grid before it
   works. The compiler does check that nothing waits between that move and the work. One test has
   three workstations make generated forecast requests and edits at once, and another has two ask
   for bulletins while a third edits.
