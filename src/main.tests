@@ -695,6 +695,27 @@ test "a limit never hides a storm" with scenarios {
   })
 }
 
+test "a limit doesn't move a storm to another night of the same name" with scenarios {
+  with_setup(setup_json.replace(`"hours": 12`, `"hours": 48`), () => {
+    fair_days = fair_day.replace("0-11", "0-47")
+    repeated = "6 Day=0-11,Night=12-23,Day=24-35,Night=36-47"
+    opening = "Showers, clearing later. Light winds. Mild. High 15, low 15."
+    storm = "Warning: storm-force winds from 20:00 to 22:00."
+
+    _ = send("a", fair_days + "edit rain 0-6 6-7 2-3 50; wind 38-39 6-7 2-3 95\n")
+    rest = "Night: Dry. | Day: Dry. | Night: {storm}"
+    expect bulletin_for("{repeated} max=160 lake") == "bulletin b lake 2 Day: {opening} | {rest}"
+    expect bulletin_for("{repeated} max=1 lake")
+      == "bulletin b lake 2 Day: Showers, clearing later. | {rest}"
+    expect bulletin_for("6 Mon=0-11,Mon_night=12-23,Tue=24-35,Tue_night=36-47 max=160 lake")
+      == "bulletin b lake 2 Mon: {opening} Wind up to 5. | Tue night: {storm}"
+
+    _ = send("a", "edit wind 38-39 6-7 2-3 5; wind 14-15 6-7 2-3 95\n")
+    expect bulletin_for("{repeated} max=160 lake")
+      == "bulletin b lake 3 Day: {opening} Wind up to 5. | Night: {storm}"
+  })
+}
+
 test "a bad or misplaced limit is refused, and leaves the connection open" with scenarios {
   with_server(() => {
     numbers: List<Text> = ["0", "10001", "", "ten", "-5", "+5", "1.5", "5-6", "9".repeat(30)]
