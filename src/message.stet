@@ -22,6 +22,11 @@ pub fn write(sections: [Section], max_length: MaxLength?) -> Text {
     if section.body.warning is some(warning) { result.contains(warning) }
   }
 
+  // Nor may a warning pass for another period's.
+  claim any kept: List<Section> {
+    is_cut_from(kept, sections) and result == written(kept) and are_warnings_placed(kept, sections)
+  }
+
   claim if max_length is none {
     every section in sections { result.contains(section.body.sentences().join(" ")) }
   }
@@ -121,6 +126,16 @@ spec fn is_bare_from(sections: [Section], first: Int) -> Bool {
     if at >= first {
       section.body.others.is_empty() or at == 0 and section.body.sentences().size == 1
     }
+  }
+}
+
+// A reader can tell whose a warning is, by a heading that no other section has, or else by counting
+// the sections before it.
+spec fn are_warnings_placed(kept: [Section], full: [Section]) -> Bool {
+  kept.size == full.size and every at, section in full {
+    section.body.warning is none
+      or (every other in 0..full.size { other == at or full[other].heading != section.heading })
+      or every earlier in 0..at { has_sentences(kept[earlier]) == has_sentences(full[earlier]) }
   }
 }
 
