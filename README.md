@@ -85,8 +85,12 @@ The limit belongs to its own request, and still applies after a call restarts.
 - A text that's too long loses whole sentences, last first, until it fits. Nothing marks the cut. A
   full stop inside the setup's own words doesn't end a sentence.
 - A period that has no sentence left loses its name too, and the ` | ` before it.
-- **The text's first sentence and every warning always stay,** with their periods' names. If they
-  alone are over the limit, so is the text.
+- **Some sentences always stay,** with their periods' names. If they alone are over the limit, so is
+  the text, and whatever sends the messages has to allow for that. They are:
+  - the text's first sentence
+  - every warning, even one that repeats an earlier period's
+  - if any two periods have the same name, the first sentence of every period before one with a
+    warning, so that a reader can count which is meant
 - The line's first word, such as `partial`, is the same as without the limit.
 
 After the edits above, `bulletin b 6 Early=0-3,Later=4-11 max=85 hills` is answered with:
@@ -159,9 +163,9 @@ Missing values:
 Length limits:
 - A text that fits its limit is unchanged.
 - A shortened one has only whole sentences of the full text, including the first, in their order,
-  each under its own period's name. If names repeat, that may not show which period is meant, since
-  the periods before it may be gone.
-- It fits, unless nothing is left but its first sentence and its warnings.
+  each under its own period's name.
+- If any two periods have the same name, every period before a warning is still shown.
+- It fits, unless nothing is left but the sentences that always stay.
 
 Districts, edits and restarts:
 - A district has each cell of its blocks once, and no other. Its halves are those of the smallest

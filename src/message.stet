@@ -14,7 +14,7 @@ pub fn write(sections: [Section], max_length: MaxLength?) -> Text {
   claim any kept: List<Section> {
     is_cut_from(kept, sections)
       and result == written(kept)
-      and (fits(kept, max_length) or is_bare_from(kept, 0))
+      and (fits(kept, max_length) or is_bare_from(kept, sections, 0))
   }
 
   // The harm that must never happen is a warning that's lost to the limit.
@@ -45,24 +45,25 @@ fn text_of(sections: [Section]) -> Text {
   sections.filter(section => not section.is_empty()).map(section => section.text()).join(divider)
 }
 
-// Drops sentences, last first, until the text fits. Its first sentence stays, and so does every
-// warning, since no hazard may go unmentioned. So it may still be too long.
+// Drops sentences, last first, until the text fits. Each leading section keeps its first, and every
+// warning stays, since no hazard may go unmentioned. So it may still be too long.
 fn shortened(sections: [Section], limit: MaxLength) -> List<Section> {
   claim if fits(sections, limit) { result == sections }
   claim is_cut_from(result, sections)
-  claim fits(result, limit) or is_bare_from(result, 0)
+  claim fits(result, limit) or is_bare_from(result, sections, 0)
 
   proof widths_add_up(sections)  // So `length` is the text's, though that isn't written out here.
+  leading = leading_count(sections)
   var kept = copy sections
   var length = sections.sum(section => section.width()) - divider.size
   for at in reverse 0..kept.size {
     invariant is_cut_from(kept, sections) and length == kept.sum(width_of) - 3
-    invariant length <= limit or is_bare_from(kept, at)
+    invariant length <= limit or is_bare_from(kept, sections, at)
     invariant if fits(sections, limit) { kept == sections and length <= limit }
 
-    while length > limit and kept[at].has_spare_sentence(is_first: at == 0) {
+    while length > limit and kept[at].has_spare_sentence(is_leading: at < leading) {
       invariant is_cut_from(kept, sections) and length == kept.sum(width_of) - 3
-      invariant length <= limit or is_bare_from(kept, at + 1)
+      invariant length <= limit or is_bare_from(kept, sections, at + 1)
 
       length -= kept[at].width()
       _ = kept[at].body.others.pop()
@@ -74,8 +75,22 @@ fn shortened(sections: [Section], limit: MaxLength) -> List<Section> {
   kept
 }
 
-fn Section.has_spare_sentence(self, is_first: Bool) -> Bool {
-  not @body.others.is_empty() and not (is_first and @body.sentence_count() == 1)
+// How many sections, from the first, are shown whatever the limit. If headings repeat, a reader
+// has to count the sections before a warning to tell whose it is.
+fn leading_count(sections: [Section]) -> Size {
+  claim every at in 0..sections.size { (at < result) == must_show(sections, at) }
+
+  has_repeat = any at in 0..sections.size, earlier in 0..at {
+    sections[earlier].heading == sections[at].heading
+  }
+
+  if not has_repeat { return 1 }
+  last_warned = sections.find_last_where(section => section.body.warning is not none) else return 1
+  max(last_warned, 1)
+}
+
+fn Section.has_spare_sentence(self, is_leading: Bool) -> Bool {
+  not @body.others.is_empty() and not (is_leading and @body.sentence_count() == 1)
 }
 
 fn Section.is_empty(self) -> Bool { @body.sentence_count() == 0 }
@@ -110,21 +125,29 @@ spec fn fits(sections: [Section], max_length: MaxLength?) -> Bool {
 }
 
 // Each section still has its heading and its warning, and has only lost whole sentences from its
-// end. The first still has its first sentence.
+// end. Those that must be shown still have their first sentence.
 spec fn is_cut_from(kept: [Section], full: [Section]) -> Bool {
   kept.size == full.size and every at, section in kept {
     section.heading == full[at].heading
       and section.body.warning == full[at].body.warning
       and section.body.others == full[at].body.others.first_items(section.body.others.size)
-      and if at == 0 { has_sentences(section) == has_sentences(full[at]) }
+      and if must_show(full, at) { has_sentences(section) == has_sentences(full[at]) }
   }
 }
 
-// From this section on, there are only warnings and the text's first sentence.
-spec fn is_bare_from(sections: [Section], first: Int) -> Bool {
-  every at, section in sections {
+// The first section is always shown. If any two have one heading, so is each before a warning.
+spec fn must_show(full: [Section], at: Int) -> Bool {
+  at == 0
+    or (any one in 0..full.size, other in 0..full.size {
+      one != other and full[one].heading == full[other].heading
+    }) and any later, section in full { later > at and section.body.warning is not none }
+}
+
+// From this section on, there are only warnings and the first sentences that must be shown.
+spec fn is_bare_from(kept: [Section], full: [Section], first: Int) -> Bool {
+  every at, section in kept {
     if at >= first {
-      section.body.others.is_empty() or at == 0 and section.body.sentences().size == 1
+      section.body.others.is_empty() or must_show(full, at) and section.body.sentences().size == 1
     }
   }
 }

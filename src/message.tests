@@ -23,19 +23,26 @@ test "an opening warning is the text's first sentence" {
 
 // ## A slow model, from the ticket's words and the rule that hazards are named
 
-data Sentence { period: Int, words: Text, is_warning: Bool }
+data Sentence { period: Int, name: Text, words: Text, is_warning: Bool }
 
 fn spelled_out(sentences: [Sentence]) -> Text {
   sentences
     .chunks_by(it => it.period)
-    .map(run => "P{run[0].period}: {run.map(it => it.words).join(" ")}")
+    .map(run => "{run[0].name}: {run.map(it => it.words).join(" ")}")
     .join(" | ")
+}
+
+fn may_go(sentences: [Sentence], at: Int) -> Bool {
+  has_twins = sentences.any(a => sentences.any(b => a.period != b.period and a.name == b.name))
+  opens_period = sentences[at - 1].period != sentences[at].period
+  places_warning = has_twins and opens_period and sentences[at..].any(it => it.is_warning)
+  not sentences[at].is_warning and not places_warning
 }
 
 fn cut_by_hand(sentences: [Sentence], limit: Int) -> Text {
   var left = copy sentences
   for at in reverse 1..sentences.size {
-    if spelled_out(left).char_list().size > limit and not left[at].is_warning { left.remove(at) }
+    if spelled_out(left).char_list().size > limit and may_go(sentences, at) { left.remove(at) }
   }
 
   spelled_out(left)
@@ -47,11 +54,13 @@ table Sample | words: Str {
   plain      | "Light winds."
   stops      | "Max. 15°C, min. 9°C."
   wide       | "雨 🌧."
-  barred     | "Wet. | P1: Windy."
+  barred     | "Wet. | day: Windy."
   alarming   | "Warning: none."
 }
 
-data Draft { has_warning: Bool, samples: List<Sample> } where 1 <= samples.size <= 7
+type Label = dawn | day | dusk | night
+
+data Draft { label: Label, has_warning: Bool, samples: List<Sample> } where 1 <= samples.size <= 7
 
 type Drafts = List<Draft> where 1 <= it.size <= 4
 
@@ -62,13 +71,14 @@ test "every limit gives what cutting by hand does" (drafts: Drafts) {
     for position, words in texts {
       sentences.push(Sentence {
         period: at,
+        name: draft.label.name,
         words,
         is_warning: draft.has_warning and position == 0,
       })
     }
 
     warning: Text? = if draft.has_warning { texts.remove(0) } else { none }
-    sections.push(period("P{at}", texts, warning))
+    sections.push(period(draft.label.name, texts, warning))
   }
 
   full = spelled_out(sentences)

@@ -76,11 +76,12 @@ fn expected_bulletins() -> List<Text> {
   (lines + ["restarted news d0"]).sorted()
 }
 
-// The same within 160 characters. The last period's warning outlasts all that's before it.
+// The same with a limit of 160. The periods share a name, so all are shown before d0's last
+// warning.
 fn expected_messages() -> List<Text> {
   calm = "P: Dry. Mild. High -100, low -100. Wind up to 5."
-  windy = "P: Warning: gales in the north until 07:00. Dry. Mild. High -100, low -100. "
-    + "Wind up to 70. | P: Dry. Mild. | P: Warning: gales in the north from 13:00."
+  windy = "P: Warning: gales in the north until 07:00. | {"P: Dry. | ".repeat(30)}"
+    + "P: Warning: gales in the north from 13:00."
   lines = List.filled_by(district_count, i => {
     "bulletin sms d{i} {if i == 0 { windy } else { "{calm} | {calm} | {calm} | P: Dry." }}"
   })
