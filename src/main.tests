@@ -716,6 +716,17 @@ test "a limit doesn't move a storm to another night of the same name" with scena
   })
 }
 
+test "a period that's shown says that it's incomplete, whatever the limit" with scenarios {
+  with_server(() => {
+    _ = send("a", "edit rain 0-11 0-7 0-3 0; wind 0-5 0-7 0-3 70\n")
+    periods = "6 Morning=0-5,Afternoon=6-11"
+    morning = "partial b lake 1 Morning: Warning: gales. Forecast incomplete."
+    expect bulletin_for("{periods} max=79 lake") == "{morning} | Afternoon: Forecast incomplete."
+    expect bulletin_for("{periods} max=78 lake") == morning
+    expect bulletin_for("{periods} max=30 lake") == morning
+  })
+}
+
 test "a bad or misplaced limit is refused, and leaves the connection open" with scenarios {
   with_server(() => {
     numbers: List<Text> = ["0", "10001", "", "ten", "-5", "+5", "1.5", "5-6", "9".repeat(30)]
