@@ -572,6 +572,19 @@ fn expect_true_bulletin(
 
   expect asked.word(wording.links, answer.reports, none) == expected.join(" | ")
   expect asked.word(wording.links, answer.reports, 1) == bare_minimum(expected)
+
+  // "Forecast incomplete." has 20 characters, so one of these limits falls in each.
+  for limit in 1..expected.join(" | ").size by 20 {
+    expect_gaps_admitted(asked.word(wording.links, answer.reports, limit), expected)
+  }
+}
+
+// Each period that's shown says that it's incomplete just if its full text does.
+fn expect_gaps_admitted(text: Str, periods: [Text]) {
+  for shown in text.split_text(" | ") {
+    full = periods.first_where(it => it.starts_with(shown)) else panic("no period has {shown}")
+    expect shown.ends_with("Forecast incomplete.") == full.ends_with("Forecast incomplete.")
+  }
 }
 
 // The first sentence and the warnings. These tables have no full stops in their words.
