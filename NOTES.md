@@ -18,7 +18,7 @@
 11. Each figure is a value in the period's cells and hours, and no value there goes beyond it.
 12. A text that already fits its length limit is sent unchanged.
 13. A shortened text has only whole sentences of the full text, in their order, each under its own period's name.
-14. A shortened bulletin never lets a warning pass for another period's.
+14. A shortened bulletin never lets a warning pass for another period's, or shows an incomplete period without saying so.
 
 ## Other rules
 - A district's halves are those of the smallest rectangle around it. A middle row or column is in neither half.

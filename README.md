@@ -91,6 +91,8 @@ The limit belongs to its own request, and still applies after a call restarts.
   - every warning, even one that repeats an earlier period's
   - if any two periods have the same name, the first sentence of every period before one with a
     warning, so that a reader can count which is meant
+  - "Forecast incomplete.", in any period that's shown. An incomplete period with no warning may
+    still go whole.
 - The line's first word, such as `partial`, is the same as without the limit.
 
 After the edits above, `bulletin b 6 Early=0-3,Later=4-11 max=85 hills` is answered with:
@@ -165,6 +167,7 @@ Length limits:
 - A shortened one has only whole sentences of the full text, including the first, in their order,
   each under its own period's name.
 - If any two periods have the same name, every period before a warning is still shown.
+- A period that's marked as incomplete is shown whole or not at all. Marking it is only tested.
 - It fits, unless nothing is left but the sentences that always stay.
 
 Districts, edits and restarts:

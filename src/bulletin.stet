@@ -33,7 +33,10 @@ pub fn Bulletin.word(self, links: Links, reports: [Report], max_length: MaxLengt
 
   sections = List.filled_by(reports.size, at => {
     heading = "{@periods[at].name.replace("_", " ")}: "
-    Section { heading, body: word_period(links, reports[at]) }
+
+    // An incomplete period's warning, shown alone, would read as if all else had been checked.
+    is_indivisible = reports[at] is :incomplete(_)
+    Section { heading, body: word_period(links, reports[at]), is_indivisible }
   })
 
   message.write(sections, max_length)

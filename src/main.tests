@@ -680,7 +680,7 @@ test "a limit never hides a storm" with scenarios {
     vague = "Warning: storm-force winds, extent unknown."
     expect answer_for("max=1 coast") == "incomplete q coast 1 {vague}"
     expect bulletin_for("{periods} max=1 coast")
-      == "partial b coast 1 Today: Forecast incomplete. | Tonight: {vague}"
+      == "partial b coast 1 Today: Forecast incomplete. | Tonight: {vague} Forecast incomplete."
 
     _ = send("a", fair_day + storm)
     tonight = "Tonight: Warning: storm-force winds from 14:00 to 16:00."

@@ -5,7 +5,11 @@ import ./paragraph { Paragraph }
 pub type MaxLength = Int where 1 <= it <= 10_000
 
 // A forecast has one section, with an empty heading. A bulletin has one for each period.
-pub data Section { heading: Text, body: Paragraph }
+pub data Section {
+  heading: Text,
+  body: Paragraph,
+  is_indivisible: Bool = false,  // whether it's shown whole or not at all
+}
 
 const divider = " | "
 
@@ -90,7 +94,8 @@ fn leading_count(sections: [Section]) -> Size {
 }
 
 fn Section.has_spare_sentence(self, is_leading: Bool) -> Bool {
-  not @body.others.is_empty() and not (is_leading and @body.sentence_count() == 1)
+  if @body.others.is_empty() { return false }
+  if @body.sentence_count() == 1 { not is_leading } else { not @is_indivisible }
 }
 
 fn Section.is_empty(self) -> Bool { @body.sentence_count() == 0 }
@@ -125,13 +130,15 @@ spec fn fits(sections: [Section], max_length: MaxLength?) -> Bool {
 }
 
 // Each section still has its heading and its warning, and has only lost whole sentences from its
-// end. Those that must be shown still have their first sentence.
+// end. Those that must be shown still have their first, and an indivisible one has all or none.
 spec fn is_cut_from(kept: [Section], full: [Section]) -> Bool {
   kept.size == full.size and every at, section in kept {
     section.heading == full[at].heading
       and section.body.warning == full[at].body.warning
       and section.body.others == full[at].body.others.first_items(section.body.others.size)
-      and if must_show(full, at) { has_sentences(section) == has_sentences(full[at]) }
+      and (if must_show(full, at) { has_sentences(section) == has_sentences(full[at]) })
+      and section.is_indivisible == full[at].is_indivisible
+      and if section.is_indivisible and has_sentences(section) { section.body == full[at].body }
   }
 }
 
@@ -143,11 +150,14 @@ spec fn must_show(full: [Section], at: Int) -> Bool {
     }) and any later, section in full { later > at and section.body.warning is not none }
 }
 
-// From this section on, there are only warnings and the first sentences that must be shown.
+// From this section on, there are only warnings, the first sentences that must be shown, and
+// sentences that can't be parted.
 spec fn is_bare_from(kept: [Section], full: [Section], first: Int) -> Bool {
   every at, section in kept {
     if at >= first {
-      section.body.others.is_empty() or must_show(full, at) and section.body.sentences().size == 1
+      section.body.others.is_empty()
+        or must_show(full, at) and section.body.sentences().size == 1
+        or section.is_indivisible and section.body.sentences().size > 1
     }
   }
 }

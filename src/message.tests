@@ -23,7 +23,7 @@ test "an opening warning is the text's first sentence" {
 
 // ## A slow model, from the ticket's words and the rule that hazards are named
 
-data Sentence { period: Int, name: Text, words: Text, is_warning: Bool }
+data Sentence { period: Int, name: Text, words: Text, is_warning: Bool, admits_gap: Bool }
 
 fn spelled_out(sentences: [Sentence]) -> Text {
   sentences
@@ -36,7 +36,8 @@ fn may_go(sentences: [Sentence], at: Int) -> Bool {
   has_twins = sentences.any(a => sentences.any(b => a.period != b.period and a.name == b.name))
   opens_period = sentences[at - 1].period != sentences[at].period
   places_warning = has_twins and opens_period and sentences[at..].any(it => it.is_warning)
-  not sentences[at].is_warning and not places_warning
+  qualifies_warning = sentences[at].admits_gap and not opens_period
+  not (sentences[at].is_warning or places_warning or qualifies_warning)
 }
 
 fn cut_by_hand(sentences: [Sentence], limit: Int) -> Text {
@@ -60,7 +61,8 @@ table Sample | words: Str {
 
 type Label = dawn | day | dusk | night
 
-data Draft { label: Label, has_warning: Bool, samples: List<Sample> } where 1 <= samples.size <= 7
+data Draft { label: Label, has_warning: Bool, has_gap: Bool, samples: List<Sample> }
+  where 1 <= samples.size <= 7
 
 type Drafts = List<Draft> where 1 <= it.size <= 4
 
@@ -68,17 +70,24 @@ test "every limit gives what cutting by hand does" (drafts: Drafts) {
   var sections = List<Section>(), sentences = List<Sentence>()
   for at, draft in drafts {
     var texts: List<Text> = draft.samples.map(it => "{it.words}")
+    if draft.has_gap {
+      texts.truncate(Int(draft.has_warning))
+      texts.push("Incomplete.")
+    }
+
     for position, words in texts {
       sentences.push(Sentence {
         period: at,
         name: draft.label.name,
         words,
         is_warning: draft.has_warning and position == 0,
+        admits_gap: draft.has_gap and position == texts.size - 1,
       })
     }
 
     warning: Text? = if draft.has_warning { texts.remove(0) } else { none }
-    sections.push(period(draft.label.name, texts, warning))
+    section = period(draft.label.name, texts, warning)
+    sections.push(Section { ..section, is_indivisible: draft.has_gap })
   }
 
   full = spelled_out(sentences)

@@ -587,10 +587,11 @@ fn expect_gaps_admitted(text: Str, periods: [Text]) {
   }
 }
 
-// The first sentence and the warnings. These tables have no full stops in their words.
+// The first sentence, the warnings, and their periods' "Forecast incomplete." These tables have no
+// full stops in their words.
 fn bare_minimum(periods: [Text]) -> Text {
   kept = periods[..1] + periods[1..].filter(text => text.contains("Warning: "))
-  kept.map(text => "{text.cut('.').0}.").join(" | ")
+  kept.map(it => if it.ends_with("incomplete.") { it } else { "{it.cut('.').0}." }).join(" | ")
 }
 
 test "a period is its forecast, with the times and figures of its cells" (
