@@ -760,6 +760,48 @@ test "a district or a period can still be named 'max'" with scenarios {
   })
 }
 
+// ## Worse weather beside milder
+
+const showers_everywhere = "edit rain 0-11 0-3 0-3 30"
+
+test "showers don't hide rain, nor cold frost" with scenarios {
+  with_server(() => {
+    frost = "temperature 0-11 0-3 0-3 9; temperature 0-11 0-3 0-2 -9"
+    _ = send("a", fair_day + "{showers_everywhere}; rain 0-11 0-3 0-1 100; {frost}\n")
+    expect answer_for("coast")
+      == "paragraph q coast 2 Showers. Rain in the north. Light winds. Cold. Frost in places."
+    expect answer_for("max=27 coast") == "paragraph q coast 2 Showers. Rain in the north."
+    expect answer_for("max=26 coast") == "paragraph q coast 2 Showers."
+  })
+}
+
+test "such rain has the place and time of all its hours, in each period" with scenarios {
+  with_server(() => {
+    _ = send("a", fair_day + "{showers_everywhere}; rain 2 0-3 0-1 100; rain 9-11 0-3 2-3 100\n")
+    expect answer_for("coast")
+      == "paragraph q coast 2 Showers. Rain in places at times. Light winds. Mild."
+    rest = "Light winds. Mild. High 15, low 15. Wind up to 5. Chance of rain up to 100%."
+    expect bulletin_for("6 Morning=0-5,Afternoon=6-11 coast")
+      == "bulletin b coast 2 Morning: Showers. Rain in the north for a time. {rest} | "
+        + "Afternoon: Showers. Rain in the south later. {rest}"
+  })
+}
+
+test "a low threshold for widespread doesn't hide rain behind 'dry'" with scenarios {
+  with_setup(setup_json.replace(`80, "scattered": 20`, `60, "scattered": 10`), () => {
+    _ = send("a", fair_day + "edit rain 0-11 0-2 0-1 100\n")
+    expect answer_for("coast") == "paragraph q coast 2 Dry. Rain in the north. Light winds. Mild."
+  })
+}
+
+test "a hazard has its warning, and no sentence beside the milder weather's" with scenarios {
+  with_server(() => {
+    _ = send("a", fair_day + "edit wind 0-11 0-3 0-3 25; wind 0-11 0-3 0-1 70\n")
+    expect answer_for("coast")
+      == "paragraph q coast 2 Warning: gales in the north. Dry. Breezy. Mild."
+  })
+}
+
 // ## A slow client
 // Work takes no time here, so calls only stay unfinished while their client isn't reading.
 
