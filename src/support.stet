@@ -120,6 +120,7 @@ pub spec fn Weather.bears_out(self, topic: Topic) -> Bool {
     and @is_warned_of(topic.warnings)
     and @is_worded_at(0, topic.clauses)
     and @is_worded_at(@hourly.size - 1, topic.clauses)
+    and @words_most_notable(topic)
 }
 
 // Beyond that, it announces no change that had already happened.
@@ -201,6 +202,26 @@ pub spec fn Weather.is_worded_at(self, at: Int, clauses: [Clause]) -> Bool {
   (every phrase in @known {
     not covers(phrase, :scattered, @coverage.scattered, readings)
   }) or any clause in clauses { clause.hours.get(at) == true }
+}
+
+// The phrase fits `scattered` percent of the district in one of the hours.
+pub spec fn Weather.reaches_scattered(self, id: Int) -> Bool {
+  @known.get(id) is some(phrase)
+    and any readings in @hourly { covers(phrase, :scattered, @coverage.scattered, readings) }
+}
+
+pub spec fn Weather.is_most_notable(self, id: Int) -> Bool {
+  @reaches_scattered(id) and every earlier in 0..id { not @reaches_scattered(earlier) }
+}
+
+// Milder weather never hides the most notable.
+pub spec fn Weather.words_most_notable(self, topic: Topic) -> Bool {
+  every id in 0..@known.size {
+    if @is_most_notable(id) {
+      (any warning in topic.warnings { warning.extent.mention.phrase == id })
+        or any clause in topic.clauses { clause.mention.phrase == id }
+    }
+  }
 }
 
 pub spec fn Weather.is_summed_up_by(self, summaries: [Summary]) -> Bool {

@@ -152,6 +152,15 @@ fn Facts.headline(self, hour: Int) -> Int? {
   none
 }
 
+// The first phrase that's scattered in any hour.
+fn Facts.most_notable(self) -> Int? {
+  for phrase in 0..@phrases.size {
+    if @each_hour(hour => @allows(phrase, "in places", hour)).has(true) { return phrase }
+  }
+
+  none
+}
+
 // Another phrase described the hour before, and this one didn't yet cover the place.
 fn Facts.takes_over(self, phrase: Int, place: Str, hour: Int) -> Bool {
   percent = if place == "in places" { @coverage.scattered } else { @coverage.widespread }
@@ -313,6 +322,9 @@ fn expect_true_text(scene: Scene, wording: PhraseTable, palette: Palette) {
     expect clauses.all(said => said.element == element)
     expect_warnings(facts, own_alerts)
     expect_sentence(facts, clauses, own_alerts)
+    if facts.most_notable() is some(phrase) {
+      expect (clauses + own_alerts.map(alert => alert.extent)).any(said => said.phrase == phrase)
+    }
   }
 }
 
