@@ -19,12 +19,13 @@
 12. A text that already fits its length limit is sent unchanged.
 13. A shortened text has only whole sentences of the full text, in their order, each under its own period's name.
 14. A shortened bulletin never lets a warning pass for another period's, or shows an incomplete period without saying so.
+15. Before any length limit, a paragraph always words each element's most notable phrase that reaches `scattered` in any hour.
 
 ## Other rules
 - A district's halves are those of the smallest rectangle around it. A middle row or column is in neither half.
 - Each hour is described by the first phrase that's widespread, or else by the first that's scattered. If there's neither, nothing is said of that hour.
 - Change words are judged by the hour before a clause's first hour alone, even if it's "at times". A clause that begins in the first hour of a forecast or a period never has them.
-- A sentence words the opening and closing spells, the most notable phrase between them, and any there that takes over a third of the hours. Other spells are left out, but a hazard's warning never is.
+- A sentence words the opening and closing spells, the most notable phrase between them, and any there that takes over a third of the hours. Other spells are left out of it, but see rules 2 and 15.
 - A widespread opening or closing spell takes in the patchy hours of its phrase that lie between it and other weather.
 - An opening spell drops "at first" if it lasts at least half the hours and the sentence ends with a "later".
 - Warnings come first, then rain, wind and temperature. A sentence is left out if each of its clauses has the same words, place and timing as a warning, and a paragraph with no phrases is "Nothing to report."

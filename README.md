@@ -109,6 +109,11 @@ more blocks of cells, and the wording:
 - `coverage` has two percentages. A phrase is said of a district if it fits `widespread` percent of
   the cells, and "in places" if it fits `scattered` percent. It's then "in the north" if it's
   widespread in that half and less than scattered in the south, and likewise for the other halves.
+- Milder weather doesn't hide an element's most notable phrase, which is the first that fits
+  `scattered` percent of the district in any hour. Unless that's hazardous, or the element's sentence
+  has a clause for it, it gets a sentence of its own just after, as in "Showers. Rain in the north
+  later." That has no change words or clock times, and speaks of all the hours in which the phrase
+  reaches `scattered`. It names a half only if that's the same in each of them.
 - `change` words are used when a phrase takes over from another, but not if, in the hour before, it
   already covered the place that's named. To cover the district or a half is to fit `widespread`
   percent of its cells, and to cover "in places" is to fit `scattered` percent of the district's.
@@ -153,6 +158,9 @@ Other phrases and figures:
 - If a phrase comes and goes, with other weather before and after it, then it or a more notable one
   is chosen for some of the hours between the first change and the last. That this choice reaches
   the paragraph is only tested.
+- Each element's most notable phrase that reaches `scattered` in any hour is chosen, for a warning, a
+  clause or a sentence of its own. Such a sentence speaks of exactly the hours in which it does. That
+  this choice reaches the paragraph is only tested.
 - A period that has all its values has figures. Each is a value in its cells and hours, and no value
   there goes beyond it.
 - A bulletin's text has the paragraph or the warning sentence of each of its periods.

@@ -394,13 +394,13 @@ fn topic_from(
   spec weather = part.subject(grid).weather(wording, element)
   claim if weather.is_summed_up_by(summaries) { weather.is_told_by(result) }
 
-  Topic { warnings, clauses } = paragraph.topic(summaries)
+  Topic { warnings, clauses, aside } = paragraph.topic(summaries)
   checked = clauses.map(clause => {
     is_change = clause.is_change and not is_old_news(part, wording, grid, element, clause)
     Clause { ..clause, is_change }
   })
 
-  Topic { warnings, clauses: checked }
+  Topic { warnings, clauses: checked, aside }
 }
 
 // Whether the clause's change words would be said of a place that its phrase already covered. The

@@ -2,7 +2,7 @@
 import ./district { Reading }
 import ./phrases { Coverage, PhraseId, Phrases }
 import ./summary { Mention, Place, Summary, Survey, summarize }
-import ./support { supports, supports_warning }
+import ./support { Weather, supports, supports_warning }
 
 // One thing that a paragraph says.
 pub data Clause {
@@ -335,6 +335,44 @@ fn clause_about(phrase: PhraseId, headlines: [Mention?], start: Size, end: Size)
   places = headlines.map(it => if it == widespread { none } else { place_of(phrase, it) })
   mention = Mention { phrase, place: common_place(places) }
   clause_of(mention, places.map(place => place is not none), headlines)
+}
+
+// A clause for the most notable phrase, unless it's worded already, as a hazard always is.
+pub fn aside(summaries: [Summary], warned: [Warning], clauses: [Clause]) -> Clause? {
+  claim every weather: Weather {
+    if weather.is_summed_up_by(summaries) {
+      weather.words_most_notable(warned, clauses, result)
+        and if result is some(clause) { weather.supports_aside(clause) }
+    }
+  }
+
+  clause = try most_notable(summaries)
+  phrase = clause.mention.phrase
+  is_worded = warned.any(it => it.extent.mention.phrase == phrase)
+    or clauses.any(it => it.mention.phrase == phrase)
+  if is_worded { none } else { clause }
+}
+
+// The most notable phrase that may be said of any hour, with all the hours that it may be said of.
+fn most_notable(summaries: [Summary]) -> Clause? {
+  claim if result is some(clause) {
+    agrees(clause, summaries.map(summary => summary.most_notable)) and not clause.is_change
+  }
+
+  claim every at, summary in summaries {
+    if summary.most_notable is some(it) {
+      result is some(clause)
+        and clause.mention.phrase <= it.phrase
+        and clause.hours.get(at) == (clause.mention.phrase == it.phrase)
+    }
+  }
+
+  phrase = try summaries.filter_map(summary => summary.most_notable?.phrase).min()
+  places = summaries.map(summary => place_of(phrase, summary.most_notable))
+  Clause {
+    mention: Mention { phrase, place: common_place(places) },
+    hours: places.map(place => place is not none),
+  }
 }
 
 fn place_of(phrase: PhraseId, mention: Mention?) -> Place? {

@@ -19,7 +19,8 @@ fn Clause.describe(self) -> Text {
 }
 
 fn outline_of(day: Str) -> Text {
-  summaries = day.words().map(word => Summary { headline: mention_in(word), hazards: [] })
+  summaries =
+    day.words().map(word => Summary { headline: mention_in(word), most_notable: none, hazards: [] })
   outline(summaries).map(clause => clause.describe()).join(", ")
 }
 
@@ -62,7 +63,7 @@ test "a widespread spell takes in its patchy edges, but not a later spell of its
 // Here an hour lists its hazards, as in "0n+1".
 fn warnings_of(day: Str) -> Text {
   summaries = day.words().map(word => {
-    Summary { headline: none, hazards: word.split('+').filter_map(mention_in) }
+    Summary { headline: none, most_notable: none, hazards: word.split('+').filter_map(mention_in) }
   })
 
   warnings(summaries)
@@ -93,6 +94,7 @@ test "an outline is short, and says how the hours begin and end" (
   if hours.is_empty() { return }
   clauses = outline(hours.map(((phrase, place)) => Summary {
     headline: Mention { phrase, place },
+    most_notable: none,
     hazards: [],
   }))
 
@@ -103,7 +105,8 @@ test "an outline is short, and says how the hours begin and end" (
 }
 
 fn expect_passing_weather_worded(headlines: [Mention?]) {
-  clauses = outline(headlines.map(headline => Summary { headline, hazards: [] }))
+  clauses =
+    outline(headlines.map(headline => Summary { headline, most_notable: none, hazards: [] }))
   expect clauses.size <= 5
 
   runs = headlines.chunks_by(it => it?.phrase).map(run => run.filter_map(it => it?.phrase))

@@ -9,7 +9,11 @@ import ./summary { Mention, Place, Summary, Survey }
 import ./support { Weather }
 
 // What's chosen to be said of one element.
-pub data Topic { warnings: List<Warning>, clauses: List<Clause> }
+pub data Topic {
+  warnings: List<Warning>,
+  clauses: List<Clause>,
+  aside: Clause?,  // its most notable phrase, if neither a warning nor a clause has that
+}
 
 // The sentences are kept apart, since the table's own words may have full stops in them.
 pub data Paragraph { warning: Text?, others: List<Text> }
@@ -43,10 +47,22 @@ pub spec fn follows_from(topic: Topic, summaries: [Summary]) -> Bool {
 pub fn topic(summaries: [Summary]) -> Topic {
   claim follows_from(result, summaries)
 
-  Topic { warnings: outline.warnings(summaries), clauses: outline.outline(summaries) }
+  warnings = outline.warnings(summaries)
+  clauses = outline.outline(summaries)
+  prove every clause in clauses, weather: Weather {
+    if weather.is_summed_up_by(summaries) {
+      weather.supports_clause(clause) and weather.supports_change(clause)
+    }
+  }
+
+  prove every warning in warnings, weather: Weather {
+    if weather.is_summed_up_by(summaries) { weather.supports_both_parts(warning) }
+  }
+
+  Topic { warnings, clauses, aside: outline.aside(summaries, warnings, clauses) }
 }
 
-// The warnings come first, and then a sentence for each element.
+// The warnings come first, and then each element's sentence and its aside.
 pub fn word(wording: PhraseTable, topics: ByElement<Topic>, start: HourOfDay?) -> Paragraph {
   claim names_warnings(result.warning else "", wording, topics)
 
@@ -55,11 +71,15 @@ pub fn word(wording: PhraseTable, topics: ByElement<Topic>, start: HourOfDay?) -
   var said = Paragraph { warning: warning_sentence(wording, hazards, start), others: [] }
   for element in Element.all {
     known = wording.phrases.of(element)
-    Topic { warnings, clauses } = topics.of(element)
+    Topic { warnings, clauses, aside } = topics.of(element)
 
     // A sentence is left out if it would only repeat a warning.
     if not clauses.all(clause => warnings.any(warning => repeats(known, clause, warning))) {
       said.others.push(sentence(word_outline(links, known, clauses)))
+    }
+
+    if aside is some(clause) {
+      said.others.push(sentence(word_outline(links, known, [clause])))
     }
   }
 

@@ -13,10 +13,10 @@ const english = PhraseTable {
   },
 }
 
-const blank = Summary { headline: none, hazards: [] }
+const blank = Summary { headline: none, most_notable: none, hazards: [] }
 
 fn mostly(phrase: PhraseId, place: Place = :widespread) -> Summary {
-  Summary { headline: Mention { phrase, place }, hazards: [] }
+  Summary { headline: Mention { phrase, place }, most_notable: none, hazards: [] }
 }
 
 fn Summary.with_hazard(self, place: Place) -> Summary {
@@ -62,6 +62,7 @@ test "a paragraph has room for all the warnings that a table can give" {
 
   all = Summary {
     headline: none,
+    most_notable: none,
     hazards: List.filled_by(50, at => Mention { phrase: u8(at), place: :widespread }),
   }
 
@@ -109,7 +110,7 @@ test "a sentence doesn't just repeat a warning" {
 test "nor does it when one hazard takes over from another, unless it has change words" {
   hours = [0, 1].map(phrase => {
     mention = Mention { phrase: u8(phrase), place: :widespread }
-    hour(temperature: Summary { headline: mention, hazards: [mention] })
+    hour(temperature: Summary { headline: mention, most_notable: none, hazards: [mention] })
   })
 
   var wording = english
@@ -126,6 +127,22 @@ test "a sentence is kept if its place or timing differs from the warning's" {
 
   hours = [mostly(0, :north), blank].map(it => hour(wind: it.with_hazard(:north)))
   expect compose(english, hours) == "Warning: gales in the north. Gales in the north at first."
+}
+
+test "hidden weather takes the place of a sentence that's left out, without change words" {
+  var wording = english
+  wording.phrases.wind = [
+    Phrase { words: "squalls", change: "turning squally" },
+    Phrase { words: "gales", hazardous: true },
+  ]
+
+  gales = Mention { phrase: 1, place: :widespread }
+  hours = [gales, Mention { phrase: 0, place: :west }].map(most_notable => {
+    hour(mostly(1), Summary { headline: gales, most_notable, hazards: [gales] }, mostly(1))
+  })
+
+  expect compose(wording, hours, start: each(none, 6))
+    == "Warning: gales. Dry. Squalls in the west later. Mild."
 }
 
 test "the table can replace the linking words" {

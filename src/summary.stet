@@ -3,7 +3,8 @@ import ./district { District, Reading, cells_in }
 import ./elements { Value, max_value, min_value }
 import ./phrases { Coverage, Percent, Phrase, PhraseId, Phrases }
 import ./support {
-  covers, describes, fits, is_hazard, is_hazard_among, is_in, supports, supports_warning,
+  covers, describes, fits, is_first_scattered, is_hazard, is_hazard_among, is_in, supports,
+  supports_warning,
 }
 
 // Where in a district a phrase applies, from the widest place to the vaguest.
@@ -15,6 +16,7 @@ pub data Mention { phrase: PhraseId, place: Place }
 
 pub data Summary {
   headline: Mention?,      // what best describes the district, if any phrase covers enough of it
+  most_notable: Mention?,  // the first phrase that covers enough, though a milder may cover more
   hazards: List<Mention>,  // each hazardous phrase that fits even one cell
 }
 
@@ -84,6 +86,7 @@ pub fn summarize(coverage: Coverage, phrases: Phrases, readings: [Reading]) -> S
     every phrase in phrases { not covers(phrase, :scattered, coverage.scattered, readings) }
   }
 
+  claim is_first_scattered(result.most_notable, coverage, phrases, readings)
   claim every it in result.hazards {
     it.phrase < phrases.size and supports_warning(coverage, phrases[it.phrase], it.place, readings)
   }
@@ -101,13 +104,13 @@ pub fn summarize(coverage: Coverage, phrases: Phrases, readings: [Reading]) -> S
     if finding.hazard_place is some(place) { hazards.push(Mention { phrase: u8(at), place }) }
   }
 
-  Summary { headline: headline(findings), hazards }
+  most_notable = first_mention(findings, place => place is not none)
+  headline = first_mention(findings, place => place is :widespread) else most_notable
+  Summary { headline, most_notable, hazards }
 }
 
-// The first phrase that's widespread, or else the first that has any place.
-fn headline(findings: [Finding]) -> Mention? {
-  at = try (findings.find_where(it => it.place is :widespread)
-    else findings.find_where(it => it.place is not none))
+fn first_mention(findings: [Finding], is_wanted: fn(Place?) -> Bool) -> Mention? {
+  at = try findings.find_where(it => is_wanted(it.place))
   Mention { phrase: u8(at), place: try findings[at].place }
 }
 

@@ -4,7 +4,7 @@ import ./clock { HourOfDay }
 import ./phrases { Coverage, Phrase, PhraseId, PhraseTable, Phrases }
 import ./outline { Clause, Hazards, Warning, warns_of }
 import ./paragraph { Paragraph, Topic }
-import ./summary { Place, Summary, Survey }
+import ./summary { Mention, Place, Summary, Survey }
 import ./district { Cell, District, Reading, cells_in }
 import ./elements { ByElement, Element, Value, by_element }
 import ./figures { Extremes, Figures }
@@ -86,6 +86,23 @@ pub spec fn supports_warning(
     }
 }
 
+// The mention is of the first phrase that may be said at all, or there's no such phrase.
+pub spec fn is_first_scattered(
+  mention: Mention?,
+  coverage: Coverage,
+  known: Phrases,
+  readings: [Reading],
+) -> Bool {
+  (if mention is some(it) {
+    it.phrase < known.size and supports(coverage, known[it.phrase], it.place, readings)
+  })
+    and every at, phrase in known {
+      if covers(phrase, :scattered, coverage.scattered, readings) {
+        mention is some(it) and it.phrase <= at
+      }
+    }
+}
+
 // The summary is true of the readings, and leaves out no hazard.
 pub spec fn describes(
   summary: Summary,
@@ -98,6 +115,7 @@ pub spec fn describes(
   } else {
     every phrase in known { not covers(phrase, :scattered, coverage.scattered, readings) }
   })
+    and is_first_scattered(summary.most_notable, coverage, known, readings)
     and (every it in summary.hazards {
       it.phrase < known.size and supports_warning(coverage, known[it.phrase], it.place, readings)
     })
@@ -120,7 +138,8 @@ pub spec fn Weather.bears_out(self, topic: Topic) -> Bool {
     and @is_warned_of(topic.warnings)
     and @is_worded_at(0, topic.clauses)
     and @is_worded_at(@hourly.size - 1, topic.clauses)
-    and @words_most_notable(topic)
+    and @words_most_notable(topic.warnings, topic.clauses, topic.aside)
+    and if topic.aside is some(clause) { @supports_aside(clause) }
 }
 
 // Beyond that, it announces no change that had already happened.
@@ -215,13 +234,29 @@ pub spec fn Weather.is_most_notable(self, id: Int) -> Bool {
 }
 
 // Milder weather never hides the most notable.
-pub spec fn Weather.words_most_notable(self, topic: Topic) -> Bool {
+pub spec fn Weather.words_most_notable(
+  self,
+  warnings: [Warning],
+  clauses: [Clause],
+  aside: Clause?,
+) -> Bool {
   every id in 0..@known.size {
     if @is_most_notable(id) {
-      (any warning in topic.warnings { warning.extent.mention.phrase == id })
-        or any clause in topic.clauses { clause.mention.phrase == id }
+      (any warning in warnings { warning.extent.mention.phrase == id })
+        or (any clause in clauses { clause.mention.phrase == id })
+        or aside?.mention.phrase == id
     }
   }
+}
+
+// It has no change words, and speaks of just the hours in which its phrase reaches `scattered`.
+pub spec fn Weather.supports_aside(self, clause: Clause) -> Bool {
+  @supports_clause(clause)
+    and not clause.is_change
+    and @known.get(clause.mention.phrase) is some(phrase)
+    and every at, readings in @hourly {
+      clause.hours.get(at) == covers(phrase, :scattered, @coverage.scattered, readings)
+    }
 }
 
 pub spec fn Weather.is_summed_up_by(self, summaries: [Summary]) -> Bool {

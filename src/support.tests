@@ -295,6 +295,24 @@ fn expect_sentence(facts: Facts, clauses: [Statement], alerts: [Alert]) {
   }
 }
 
+// The sentence that's due to the most notable phrase. One that describes an hour has a clause.
+fn Facts.aside(self, element: Element) -> Statement? {
+  phrase = try @most_notable()
+  if @phrases[phrase].hazardous or @each_hour(hour => @headline(hour) == phrase).has(true) {
+    return none
+  }
+
+  hours = @each_hour(hour => @allows(phrase, "in places", hour))
+  var places = List<Text>()
+  for hour, is_meant in hours {
+    half = opposites.first_where(it => @allows(phrase, it.0, hour))?.0
+    if is_meant { places.push_unique(half else "in places") }
+  }
+
+  place: Text = if places is [only] { only } else { "in places" }
+  Statement { element, phrase, is_change: false, place, timing: timing_of(hours) }
+}
+
 fn expect_true_text(scene: Scene, wording: PhraseTable, palette: Palette) {
   text = scene.paragraph(wording, palette).text().lower_ascii()
   var parts = text.trim_suffix(".").split_text(". ").list(), alerts = List<Alert>()
@@ -307,8 +325,7 @@ fn expect_true_text(scene: Scene, wording: PhraseTable, palette: Palette) {
 
   sentences = parts.map(part => part.split_text(", ").map(it => read_statement(wording, it)))
   expect alerts.map(alert => Int(alert.extent.element)).is_sorted()
-  expect sentences.map(it => it[0].element)
-    == Element.all.filter(element => sentences.any(it => it[0].element == element))
+  expect sentences.map(it => Int(it[0].element)).is_sorted()
 
   for element in Element.all {
     facts = Facts {
@@ -318,13 +335,18 @@ fn expect_true_text(scene: Scene, wording: PhraseTable, palette: Palette) {
     }
 
     own_alerts = alerts.filter(alert => alert.extent.element == element)
-    clauses = sentences.filter(it => it[0].element == element).flat_map(it => it)
+    var own_sentences = sentences.filter(it => it[0].element == element)
+    worded = own_sentences.flat_map(it => it) + own_alerts.map(alert => alert.extent)
+    if facts.most_notable() is some(phrase) { expect worded.any(said => said.phrase == phrase) }
+    if facts.aside(element) is some(due) {
+      expect own_sentences.pop() is some([said]) and said == due
+    }
+
+    expect own_sentences.size <= 1
+    clauses = own_sentences.flat_map(it => it)
     expect clauses.all(said => said.element == element)
     expect_warnings(facts, own_alerts)
     expect_sentence(facts, clauses, own_alerts)
-    if facts.most_notable() is some(phrase) {
-      expect (clauses + own_alerts.map(alert => alert.extent)).any(said => said.phrase == phrase)
-    }
   }
 }
 
