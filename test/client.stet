@@ -5,6 +5,16 @@ import net
 import settings
 import server/listener
 
+pub const example_setup: [u8] = embed "../example/setup.json"
+
+pub type Client { pub socket: net.Conn, pub connection: listener.Connection }
+
+pub fn Client.new(port: net.Port) -> Client {
+  socket = net.connect("127.0.0.1", port)
+  connection = listener.wrap_outgoing(socket.id(), 60s)
+  Client { socket, connection }
+}
+
 pub fn next_line(edit connection: listener.Connection) -> Text {
   connection.read_line(8 << 20).utf8_lossy()
 }
@@ -55,4 +65,33 @@ pub fn with_small_server<E>(size: (Int, Int, Int), scenario: fn(edit listener.Co
     scenario(edit connection)
     Net.shutdown(socket)
   })
+}
+
+// A grid, and each of its districts' blocks as JSON. The districts are named d0, d1 and so on.
+pub data Layout { columns: Int, rows: Int, hours: Int, districts: List<Text> }
+
+pub fn block(left: Int, top: Int, width: Int, height: Int) -> Text {
+  "\{\"columns\": [{left}, {left + width - 1}], \"rows\": [{top}, {top + height - 1}]}"
+}
+
+// Squares that tile a larger one, row by row.
+pub fn tiles(across: Int, side: Int) -> List<Text> {
+  List.filled_by(across * across, at => block(at % across * side, at / across * side, side, side))
+}
+
+// It has the example's wording.
+pub fn Layout.setup(self) -> List<u8> {
+  districts = List.filled_by(@districts.size, at => {
+    "\{\"name\": \"d{at}\", \"blocks\": [{@districts[at]}]}"
+  })
+
+  grid = "\{\"columns\": {@columns}, \"rows\": {@rows}, \"hours\": {@hours}}"
+  wording = example_setup.cut_bytes(`"wording"`).1 else panic("the example has no wording")
+  concat(["\{\"grid\": {grid}, \"districts\": [{districts.join(", ")}], \"wording\"", wording])
+}
+
+// An edit that fills the grid with fair weather.
+pub fn Layout.fair(self) -> Text {
+  cells = "0-{@hours - 1} 0-{@columns - 1} 0-{@rows - 1}"
+  "edit rain {cells} 0; wind {cells} 5; temperature {cells} 15"
 }

@@ -1,21 +1,11 @@
 // Opens connections to the built server until it's full. Only a real memory limit fills it.
 import net
-import server/listener
-import ./client { ask, check, next_line, with_server }
+import ./client { Client, ask, check, example_setup, next_line, with_server }
 
-const setup_json: [u8] = embed "../example/setup.json"
 const served = "districts coast hills lake"
 
-type Client { socket: net.Conn, connection: listener.Connection }
-
-fn Client.new(port: net.Port) -> Client {
-  socket = net.connect("127.0.0.1", port)
-  connection = listener.wrap_outgoing(socket.id(), 60s)
-  Client { socket, connection }
-}
-
-fn Client.check_closed(edit self) {
-  line = next_line(edit @connection) catch :closed { return }
+fn check_closed(edit client: Client) {
+  line = next_line(edit client.connection) catch :closed { return }
   panic("expected the server to close the connection, but got {line}")
 }
 
@@ -28,7 +18,7 @@ fn fill_server(port: net.Port) -> List<Client> {
     reply = next_line(edit client.connection) catch :closed { "no reply" }
     if reply != served {
       check(reply, "error server_full")
-      client.check_closed()
+      check_closed(edit client)
       return clients
     }
 
@@ -39,14 +29,14 @@ fn fill_server(port: net.Port) -> List<Client> {
 }
 
 fn main() {
-  with_server(setup_json, "64M", port => {
+  with_server(example_setup, "64M", port => {
     var clients = fill_server(port)
     for edit client in clients { ask(edit client.connection, "districts", served) }
 
     // Waiting for the server to close its side shows that it has seen this one leave.
     var leaver = clients.pop() else panic("nobody was served")
     Net.shutdown(leaver.socket)
-    leaver.check_closed()
+    check_closed(edit leaver)
 
     var newcomer = Client(port)
     ask(edit newcomer.connection, "districts", served)
