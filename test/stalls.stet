@@ -32,8 +32,8 @@ fn fill(edit editor: Client, layout: Layout) -> Duration {
   max(2s, (Clock.monotonic() - start) * 5)
 }
 
-fn edit_column(edit editor: Client, layout: Layout, column: Int) {
-  patch = "0-{layout.hours - 1} {column} 0-{layout.rows - 1} 9"
+fn edit_last_column(edit editor: Client, layout: Layout) {
+  patch = "0-{layout.hours - 1} {layout.columns - 1} 0-{layout.rows - 1} 9"
   ask(edit editor.connection, "edit rain {patch}; wind {patch}; temperature {patch}", "edited 2")
 }
 
@@ -49,7 +49,7 @@ fn time_to_answer(layout: Layout, requests: Int, has_edit: Bool) -> Duration {
         ask(edit reader.connection, "forecast q 0-{layout.hours - 1}", "accepted q {count}")
       }
 
-      if has_edit { edit_column(edit editor, layout, layout.columns - 1) }
+      if has_edit { edit_last_column(edit editor, layout) }
       answers = List.filled_by(requests * count, _ => next_line(edit reader.connection))
       time = Clock.monotonic() - start
       ending = "{1 + Int(has_edit)} Dry. Light winds. Mild."
@@ -69,8 +69,47 @@ fn check_calls_go_on(layout: Layout, requests: Int) {
   }
 }
 
+// Returns once the server has checked the reader's calls against the latest grid.
+fn request(edit reader: Client, line: Str) {
+  reader.connection.send("{line}\n")
+  loop {
+    reply = next_line(edit reader.connection)
+    if reply.starts_with("accepted ") { return }
+    if reply.words().first() is not some("paragraph" | "bulletin") { panic("got {reply}") }
+  }
+}
+
+// The first three workstations each use nearly all of their cell-hours, in a different way: on
+// cells that are apart, on periods of one hour, and on districts that overlap. Twenty more have
+// calls that cross every row.
+fn check_hardest_calls() {
+  comb = List.filled_by(512, tooth => block(2 * tooth, 0, 1, 1024)).join(", ")
+  districts = [comb, block(0, 0, 100, 1024)] + List.filled(470, block(0, 0, 1023, 1024))
+  layout = Layout { columns: 1024, rows: 1024, hours: 47, districts }
+  periods = List.filled_by(32, hour => "P={hour}").join(",")
+  var workloads: List<List<Text>> = [
+    List.filled(20, "forecast q 0-46 d0"),
+    List.filled(29, "bulletin q 6 {periods} d0"),
+    ["forecast q 0 {List.filled_by(470, at => "d{at + 2}").join(" ")}"],
+  ]
+
+  workloads.grow_by(20, ["forecast q 0-46 d1", "forecast q 0-46 d1", "forecast q 0-46 d1"])
+  with_server(layout.setup(), "2500M", port => {
+    var editor = Client(port), readers = workloads.map(_ => Client(port))
+    with_newcomers(port, fill(edit editor, layout), () => {
+      for at, lines in workloads {
+        for line in lines { request(edit readers[at], line) }
+      }
+
+      edit_last_column(edit editor, layout)
+      for edit reader in readers { request(edit reader, "forecast last 0 d1") }
+    })
+  })
+}
+
 fn main() {
   check_calls_go_on(Layout { columns: 360, rows: 360, hours: 384, districts: tiles(14, 25) }, 10)
   strips = List.filled_by(1000, column => block(column, 0, 1, 1024))
   check_calls_go_on(Layout { columns: 1024, rows: 1024, hours: 47, districts: strips }, 1)
+  check_hardest_calls()
 }
