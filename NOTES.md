@@ -20,6 +20,7 @@
 13. A shortened text has only whole sentences of the full text, in their order, each under its own period's name.
 14. A shortened bulletin never lets a warning pass for another period's, or shows an incomplete period without saying so.
 15. Before any length limit, a paragraph always words each element's most notable phrase that reaches `scattered` in any hour.
+16. Within the limits below, finding which calls an edit touches never ends a connection, or holds up the others for seconds.
 
 ## Other rules
 - A district's halves are those of the smallest rectangle around it. A middle row or column is in neither half.

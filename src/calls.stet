@@ -236,7 +236,7 @@ pub fn Calls.catch_up(edit self, take latest: Grid) -> List<Call> {
       == any was in old @unfinished { was.call == call and has_changed(call, old @grid, @grid) }
   }
 
-  comparison = Comparison(@grid, latest)
+  var comparison = Comparison(@grid, latest)
   var restarted = List<Call>()
   for at in 0..@unfinished.size {
     invariant every done in 0..at { is_current(@unfinished[done], @wording, latest) }
@@ -257,7 +257,7 @@ pub fn Calls.catch_up(edit self, take latest: Grid) -> List<Call> {
     }
 
     call = @unfinished[at].call
-    if call.is_touched_in(comparison) {
+    if call.is_touched_in(edit comparison) {
       restarted.push(call)
       @unfinished[at] = Progress { call }
     } else {
@@ -436,12 +436,21 @@ fn if_whole(hour: HourSummary) -> ByElement<Summary>? {
 
 // ## After an edit
 
-fn Call.is_touched_in(self, comparison: Comparison) -> Bool {
+fn Call.is_touched_in(self, edit comparison: Comparison) -> Bool {
   proved require @is_inside(comparison.before.shape)
 
+  claim identical(comparison.before, old comparison.before)
+  claim identical(comparison.after, old comparison.after)
   claim result == has_changed(self, comparison.before, comparison.after)
 
-  @spans().any(hours => comparison.touches(@district, hours))
+  prove every at, hours in @spans() {
+    grid.differ_during(comparison.before, comparison.after, @district, hours)
+      == @part(at).has_changed(comparison.before, comparison.after)
+  } by {
+    grid.runs_differ(comparison.before, comparison.after, @district, hours)
+  }
+
+  comparison.touches(@district, @spans())
 }
 
 // What a call has read is still right for a grid in which none of its cells has changed.

@@ -1,7 +1,10 @@
 // The forecasters' hourly grids. A copy of a Grid is a cheap snapshot, since it shares every row
 // of cells with the original until an edit replaces that row.
+part comparison
+
 import ./district { Cell, District, Run, cells_in }
 import ./elements { ByElement, Element, Value, by_element }
+import ./hour_set { HourSet }
 import ./refusal { Refusal }
 import ./shape { Block, Index, Shape, Span }
 
@@ -281,86 +284,6 @@ fn Patch.paint(self, edit rows: List<Row>) {
 
     rows[row].cells = Frozen.of(cells)
   }
-}
-
-// Two versions of the grid. The rows that differ are found once, since every unfinished call asks.
-pub type Comparison {
-  pub readonly before: Grid,
-  pub readonly after: Grid,
-  changed_rows: ByElement<List<List<Bool>?>>,  // for each hour
-}
-  claim @before.shape == @after.shape
-  claim every element: Element {
-    @changed_rows.of(element).size == @before.shape.hours
-      and every hour, rows in @changed_rows.of(element) {
-        lists_changes(
-          rows,
-          @before.layers.of(element)[hour].value,
-          @after.layers.of(element)[hour].value,
-        )
-      }
-  }
-
-spec fn lists_changes(changes: List<Bool>?, one: [Row], other: [Row]) -> Bool {
-  is_changed = changes else return one == other
-  is_changed.size == one.size == other.size
-    and every row in 0..one.size { is_changed[row] == (one[row] != other[row]) }
-}
-
-pub fn Comparison.new(before: Grid, after: Grid) -> Comparison {
-  require before.shape == after.shape
-
-  claim result.before == before and result.after == after
-
-  changed_rows = by_element(element => {
-    List.filled_by(before.shape.hours, hour => {
-      compare_rows(before.layers.of(element)[hour], after.layers.of(element)[hour])
-    })
-  })
-
-  Comparison { before, after, changed_rows }
-}
-
-// Returns none if no row differs.
-fn compare_rows(one: Layer, other: Layer) -> List<Bool>? {
-  claim if one.size == other.size { lists_changes(result, one.value, other.value) }
-
-  if one == other { return none }
-  List.filled_by(one.size, row => one[row] != other[row])
-}
-
-// Whether any of the district's values in those hours has changed.
-pub fn Comparison.touches(self, district: District, hours: Span) -> Bool {
-  proved require @before.shape.has_hours(hours) and district.is_inside(@before.shape)
-
-  claim result
-    == any hour in hours.first..=hours.last, element in Element.all, run in district.runs {
-      @before.cells(element, hour, run.row, run.columns)
-        != @after.cells(element, hour, run.row, run.columns)
-    }
-
-  for hour in hours.first..hours.last + 1 {
-    if Element.all.any(element => @touches_layer(element, hour, district.runs)) { return true }
-  }
-
-  false
-}
-
-fn Comparison.touches_layer(self, element: Element, hour: Int, runs: [Run]) -> Bool {
-  proved require 0 <= hour < @before.shape.hours
-  proved require every run in runs { run.is_inside(@before.shape) }
-
-  claim result == any run in runs {
-    @before.cells(element, hour, run.row, run.columns)
-      != @after.cells(element, hour, run.row, run.columns)
-  }
-
-  is_changed = @changed_rows.of(element)[hour] else return false
-  runs.any(run => {
-    is_changed[run.row]
-      and @before.cells(element, hour, run.row, run.columns)
-        != @after.cells(element, hour, run.row, run.columns)
-  })
 }
 
 // If none of a district's cells has changed at an hour, it reads the same in both grids.

@@ -75,3 +75,33 @@ test "an edit may write all the grids, but not over and over" {
   grid.apply(List.filled(103, patch))
   expect grid.apply(List.filled(104, patch)) fails Refusal.edit_too_large
 }
+
+// These are on both sides of where a comparison's windows meet.
+const edges: List<Index> = [0, 62, 63, 64, 65, 127, 128, 382, 383]
+
+test "a comparison finds a change in just its own cell and hour, however often it's asked" {
+  (element, hour) = (each(Element.all), each(edges))
+  before = Grid.new(Shape { columns: 3, rows: 2, hours: 384 })
+  blocks = List.filled_by(6, at => Block {
+    columns: between((at % 3, at % 3)),
+    rows: between((at / 3, at / 3)),
+  })
+
+  var after = copy before
+  after.apply([
+    Patch { element, hours: Span { first: hour, last: hour }, block: blocks[4], values: [0] },
+  ])
+
+  var comparison = Comparison(before, after)
+  for block in blocks {
+    for at, first in edges {
+      for last in edges[at..] {
+        whole = Span { first, last }
+        ends = [Span { first, last: first }, Span { first: last, last }]
+        cell = District.new("cell", [block])
+        expect comparison.touches(cell, [whole]) == (block == blocks[4] and first <= hour <= last)
+        expect comparison.touches(cell, ends) == (block == blocks[4] and [first, last].has(hour))
+      }
+    }
+  }
+}

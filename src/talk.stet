@@ -26,6 +26,7 @@ pub const options: listener.Options = listener.Options {
   read_timeout: 60s,
   shutdown_timeout: 4s,  // Unfinished calls get all but the last 0.6 s of this.
   limits: tasks.Limits { cpu: :per_slice(10s), memory: 512 << 20 },
+  queues_new_callers: false,  // Running calls look like overload, and would keep newcomers waiting.
   files_per_connection: 0,
   memory_per_connection: 1 << 20,
 }
