@@ -220,12 +220,12 @@ pub fn Calls.add(edit self, calls: [Call]) {
   for call in calls { @unfinished.push_back(Progress { call }) }
 }
 
-// Moves to a newer grid. The calls whose values have changed start again, and are returned. The
-// others keep their progress.
-pub fn Calls.catch_up(edit self, take latest: Grid) -> List<Call> {
-  require latest.shape == @grid.shape
+// Moves to the comparison's newer grid. The calls whose values have changed start again, and are
+// returned. The others keep their progress.
+pub fn Calls.catch_up(edit self, edit comparison: Comparison) -> List<Call> {
+  require comparison.before == @grid
 
-  claim @grid == old latest and @unfinished.size == (old @unfinished).size
+  claim @grid == old comparison.after and @unfinished.size == (old @unfinished).size
   claim every at, was in old @unfinished {
     @unfinished[at]
       == if has_changed(was.call, old @grid, @grid) { Progress { call: was.call } } else { was }
@@ -236,7 +236,7 @@ pub fn Calls.catch_up(edit self, take latest: Grid) -> List<Call> {
       == any was in old @unfinished { was.call == call and has_changed(call, old @grid, @grid) }
   }
 
-  var comparison = Comparison(@grid, latest)
+  latest = comparison.after
   var restarted = List<Call>()
   for at in 0..@unfinished.size {
     invariant every done in 0..at { is_current(@unfinished[done], @wording, latest) }

@@ -92,6 +92,7 @@ fn Expected.new(call: Call, area: Area, spans: [Span]) -> Expected {
 
 fn expect_restarts_and_answers(start: Grid, steps: [Step]) {
   var grid = start, calls = Calls(wording(), grid), model = List<Expected>()
+  var comparison = Comparison(grid, grid)
   for at, step in steps + [Step.turn, :turn, :turn] {
     match step {
       :ask(area, (first, last)) => {
@@ -117,7 +118,8 @@ fn expect_restarts_and_answers(start: Grid, steps: [Step]) {
           }
         }
 
-        expect calls.catch_up(grid) == touched
+        comparison = comparison.reused_for(before, grid)
+        expect calls.catch_up(edit comparison) == touched
       }
       :turn => {
         for edit it in model { it.turns_left -= 1 }

@@ -11,7 +11,7 @@ pub type Comparison { pub readonly before: Grid, pub readonly after: Grid, windo
     window.start == at * 64 and window.is_true_of(@before, @after)
   }
 
-// What's known so far of the 64 hours from `start`.
+// What's known so far of the 64 hours from `start`. No cell differs outside `changed_hours`.
 type Window { start: Index, changed_hours: HourSet, rows: List<RowChanges?> }
 
 // The hours in which each of a row's cells differs. It's empty if none does.
@@ -86,6 +86,72 @@ fn Window.new(before: Grid, after: Grid, start: Index) -> Window {
   }
 
   Window { start, changed_hours, rows: List.filled(before.shape.rows, none) }
+}
+
+// Starts a comparison of two other versions, with what's known of the rows that they share with
+// these.
+pub fn Comparison.reused_for(self, before: Grid, after: Grid) -> Comparison {
+  require before.shape == after.shape == @before.shape
+
+  claim result.before == before and result.after == after
+
+  windows = @windows.map(window => window.reused_for(@before, @after, before, after))
+  Comparison { before, after, windows }
+}
+
+fn Window.reused_for(self, one: Grid, other: Grid, before: Grid, after: Grid) -> Window {
+  proved require one.shape == other.shape == before.shape == after.shape
+  proved require @is_true_of(one, other)
+
+  claim result.start == @start and result.is_true_of(before, after)
+
+  var changed_hours = HourSet(), rows = @rows
+  for offset in 0..min(hour_set.capacity, before.shape.hours - @start) {
+    invariant every it in 0..64 {
+      if changed_hours.has(it) {
+        it < offset
+      } else {
+        it >= offset or every cell: Cell { not differ(before, after, @start + it, cell) }
+      }
+    }
+
+    invariant rows.size == @rows.size and every row, it in rows {
+      it is none
+        or it == @rows[row] and every done in 0..offset, column in 0..before.shape.columns {
+          cell = Cell { row, column }
+          differ(one, other, @start + done, cell) == differ(before, after, @start + done, cell)
+        }
+    }
+
+    hour = @start + offset
+    if is_hour_changed(one, before, hour) or is_hour_changed(other, after, hour) {
+      changed_hours.add(offset)
+      forget_changed_rows(edit rows, one, before, hour)
+      forget_changed_rows(edit rows, other, after, hour)
+    } else if @changed_hours.has(offset) {
+      changed_hours.add(offset)
+    }
+  }
+
+  Window { start: @start, changed_hours, rows }
+}
+
+fn forget_changed_rows(edit rows: List<RowChanges?>, was: Grid, now: Grid, hour: Size) {
+  proved require was.shape == now.shape and hour < was.shape.hours and rows.size == was.shape.rows
+
+  claim rows.size == (old rows).size and every row, it in rows {
+    it is none
+      or it == (old rows)[row] and every column in 0..was.shape.columns {
+        not differ(was, now, hour, Cell { row, column })
+      }
+  }
+
+  for row in 0..rows.size {
+    if rows[row] is not none
+        and Element.all.any(it => was.layers.of(it)[hour][row] != now.layers.of(it)[hour][row]) {
+      rows[row] = none
+    }
+  }
 }
 
 fn is_hour_changed(before: Grid, after: Grid, hour: Int) -> Bool {

@@ -105,3 +105,27 @@ test "a comparison finds a change in just its own cell and hour, however often i
     }
   }
 }
+
+type Version = Int where 0 <= it < 5
+
+test "a reused comparison gives the answers of a new one, for any two versions" (
+  strokes: [Stroke; 4],
+  pairs: List<(Version, Version)>,
+) {
+  var grid = Grid.new(Shape { columns: 4, rows: 4, hours: 4 })
+  var versions: List<Grid> = [grid], reused = Comparison(grid, grid)
+  for stroke in strokes {
+    grid.apply([stroke.patch()])
+    versions.push(grid)
+  }
+
+  for (before, after) in pairs {
+    reused = reused.reused_for(versions[before], versions[after])
+    var fresh = Comparison(versions[before], versions[after])
+    for stroke in strokes {
+      Patch { block, hours, .. } = stroke.patch()
+      area = District.new("area", [block])
+      expect reused.touches(area, [hours]) == fresh.touches(area, [hours])
+    }
+  }
+}

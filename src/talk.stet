@@ -10,11 +10,12 @@ import ./grid { Grid, Patch }
 import ./message { MaxLength, Section }
 import ./phrases { Links }
 import ./protocol { parse_command }
+import ./recent { Recent }
 import ./refusal { Refusal }
 import ./setup { Name, Setup }
 import ./shape { Block, Span }
 
-// The grid is all that connections share.
+// The grid that connections share.
 pub shared port Latest = SharedState<Grid>
 
 const max_line_size = 8 << 20   // This has room for a value for each cell of the largest grid.
@@ -77,7 +78,7 @@ fn Session.work(edit self, edit connection: listener.Connection) {
 }
 
 // Returns a line about each call that restarts or finishes.
-fn advance(edit calls: Calls) -> Text uses Latest, tasks {
+fn advance(edit calls: Calls) -> Text uses Latest, Recent, Clock, tasks {
   // Nothing here waits and lets an edit in, so a call always finishes on the latest grid.
   claim never uses tasks except [shared_state.read]
   claim before Calls.take_turn { catch_up returned _ }
@@ -91,7 +92,7 @@ fn advance(edit calls: Calls) -> Text uses Latest, tasks {
 // Restarts the calls that have been touched by edits, and returns a line about each.
 fn catch_up(edit calls: Calls) -> Text {
   if shared_state.read(Latest, grid => grid.version) == calls.grid.version { return "" }
-  restarted = calls.catch_up(shared_state.read(Latest, grid => grid))
+  restarted = recent.catch_up(edit calls, shared_state.read(Latest, grid => grid))
   restarted.map(call => "restarted {describe(call, calls.grid.version)}\n").join("")
 }
 
@@ -149,7 +150,7 @@ fn Session.start_calls(
   max_length: MaxLength?,
   names: [Name],
 ) -> Text {
-  if not config.has_memory_for_growth() { fail Refusal.out_of_memory }
+  make_room(0)
   districts = if names.is_empty() {
     @setup.districts.values()
   } else {
@@ -167,11 +168,17 @@ fn Session.start_calls(
 
 fn edit_grid(patches: [Patch]) -> Text {
   bytes = shared_state.read(Latest, grid => grid.memory_for(patches))
-  if not config.has_memory_for_growth(bytes) { fail Refusal.out_of_memory }
+  make_room(bytes)
   shared_state.change(Latest, (grid, _) => {
     grid.apply(patches)
     "edited {grid.version}"
   })
+}
+
+fn make_room(bytes: Int) {
+  if config.has_memory_for_growth(bytes) { return }
+  Recent.forget()
+  if not config.has_memory_for_growth(bytes) { fail Refusal.out_of_memory }
 }
 
 fn list_values(grid: Grid, element: Element, hour: Span, block: Block) -> Text {

@@ -25,6 +25,10 @@ pub fn check(actual: Str, expected: Str) {
   }
 }
 
+pub fn check_within(what: Str, time: Duration, limit: Duration) {
+  if time >= limit { panic("{what} took {time}, and not under {limit}") }
+}
+
 pub fn ask(edit connection: listener.Connection, line: Str, expected: Str) {
   connection.send("{line}\n")
   check(next_line(edit connection), expected)
@@ -94,4 +98,9 @@ pub fn Layout.setup(self) -> List<u8> {
 pub fn Layout.fair(self) -> Text {
   cells = "0-{@hours - 1} 0-{@columns - 1} 0-{@rows - 1}"
   "edit rain {cells} 0; wind {cells} 5; temperature {cells} 15"
+}
+
+pub fn Layout.edit_of_last_column(self, value: Int) -> Text {
+  patch = "0-{@hours - 1} {@columns - 1} 0-{@rows - 1} {value}"
+  "edit rain {patch}; wind {patch}; temperature {patch}"
 }

@@ -1,5 +1,5 @@
 // Runs the built server with too little memory for its grid.
-import ./client { ask, check, next_line, with_small_server }
+import ./client { Client, Layout, ask, block, check, next_line, with_server, with_small_server }
 
 // The grids take up to 50 MB, and the old ones are kept until an edit of them all is complete.
 fn refuses_an_edit_that_has_no_room() {
@@ -11,6 +11,21 @@ fn refuses_an_edit_that_has_no_room() {
     ask(edit connection, all, "error out_of_memory")
     ask(edit connection, "get rain 0 0 0", "values 2 0")
     ask(edit connection, "edit rain 0-4 0-499 0-499 1", "edited 3")
+  })
+}
+
+// The server keeps a slow comparison, and so an old grid, for other connections to use. Each edit
+// here needs that room.
+fn makes_room_for_edits_during_calls() {
+  layout = Layout { columns: 1024, rows: 1024, hours: 16, districts: [block(0, 0, 1000, 1024)] }
+  with_server(layout.setup(), "750M", port => {
+    var editor = Client(port), reader = Client(port)
+    ask(edit editor.connection, layout.fair(), "edited 1")
+    for version in 2..6 {
+      ask(edit reader.connection, "forecast q 0-15", "accepted q 1")
+      ask(edit editor.connection, layout.edit_of_last_column(version + 5), "edited {version}")
+      check(next_line(edit reader.connection), "paragraph q d0 {version} Dry. Light winds. Mild.")
+    }
   })
 }
 
@@ -46,6 +61,7 @@ fn fills_up_safely(size: (Int, Int, Int), rows: Int, step: Int) {
 
 fn main() {
   refuses_an_edit_that_has_no_room()
+  makes_room_for_edits_during_calls()
   for size in [
     (1, 1024, 384),
     (24, 1024, 384),
