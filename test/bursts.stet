@@ -1,0 +1,79 @@
+// Times the built server on commands that are sent without waiting for replies, while calls run.
+import tasks
+import server/listener
+import ./client { Client, Layout, ask, check, check_within, next_line, tiles, with_server }
+
+data Exchange { command: Text, reply: Text }
+
+// Requests every district and hour, then makes the exchanges, and returns how long it all took.
+// Each district's paragraph has to arrive once.
+fn time_burst(layout: Layout, exchanges: [Exchange], is_shared: Bool, limit: Duration) -> Duration {
+  var time = forever
+  with_server(layout.setup(), "2500M", port => {
+    var reader = Client(port), other = Client(port), answered = Set<Text>()
+    count = layout.districts.size
+    ask(edit other.connection, layout.fair(), "edited 1")
+    start = Clock.monotonic()
+    ask(edit reader.connection, "forecast q 0-{layout.hours - 1}", "accepted q {count}")
+
+    edit sender = if is_shared { reader } else { other }
+    socket = sender.socket.id()
+    _ = tasks.all(
+      () => {
+        for exchange in exchanges {
+          var line = next_line(edit sender.connection)
+          while is_about_call(line, edit answered) { line = next_line(edit sender.connection) }
+          check(line, exchange.reply)
+          check_within("the replies", Clock.monotonic() - start, limit)
+        }
+      },
+      () => {
+        var writer = listener.wrap_outgoing(socket, 60s)
+        for exchange in exchanges { writer.send("{exchange.command}\n") }
+        writer.flush()
+      },
+    )
+
+    while answered.size < count {
+      line = next_line(edit reader.connection)
+      if not is_about_call(line, edit answered) { panic("got {line}") }
+    }
+
+    time = Clock.monotonic() - start
+    check_within("the paragraphs", time, limit)
+  })
+
+  time
+}
+
+// Adds a paragraph's district to `answered`.
+fn is_about_call(line: Str, edit answered: Set<Text>) -> Bool {
+  ["paragraph", "q", district, ..] =
+    line.words().list() else return line.starts_with("restarted q ")
+  if not answered.add(district) { panic("{district} was answered twice") }
+  true
+}
+
+fn check_either_connection(layout: Layout, exchanges: [Exchange]) {
+  usual = time_burst(layout, exchanges, is_shared: false, limit: forever)
+  _ = time_burst(layout, exchanges, is_shared: true, limit: usual * 2)
+}
+
+// One for each element, hour and district of 50 by 50, with the district changing fastest.
+fn edits_of_everything() -> List<Exchange> {
+  var edits = List<Exchange>()
+  for (element, value) in [("rain", 50), ("wind", 25), ("temperature", 22)] {
+    for at in 0..168 * 100 {
+      (hour, x, y) = (at / 100, at % 10 * 50, at / 10 % 10 * 50)
+      command = "edit {element} {hour} {x}-{x + 49} {y}-{y + 49} {value}"
+      edits.push(Exchange { command, reply: "edited {edits.size + 2}" })
+    }
+  }
+
+  edits
+}
+
+fn main() {
+  squares = Layout { columns: 500, rows: 500, hours: 168, districts: tiles(10, 50) }
+  check_either_connection(squares, edits_of_everything())
+}
