@@ -73,7 +73,59 @@ fn edits_of_everything() -> List<Exchange> {
   edits
 }
 
+// These keep every call restarting, and each costs far less than a turn, or than checking the
+// calls.
+fn small_commands(layout: Layout) -> List<Exchange> {
+  var exchanges = List<Exchange>()
+  for at in 0..20_000 {
+    (hour, row, value) = (at % layout.hours, at * 7 % layout.rows, at % 19)
+    cells = "wind {hour} 0-{layout.columns - 1} {row}"
+    exchanges.push(Exchange { command: "edit {cells} {value}", reply: "edited {at + 2}" })
+    exchanges.push(Exchange {
+      command: "get wind {hour} 0 {row}",
+      reply: "values {at + 2} {value}",
+    })
+
+    exchanges.push(Exchange { command: "edit {cells} -1", reply: "error bad_value" })
+  }
+
+  exchanges
+}
+
+// The edits touch no district, and there's always another waiting until the last paragraph is in.
+fn check_calls_finish(layout: Layout) {
+  usual = time_burst(layout, [], is_shared: true, limit: forever)
+  with_server(layout.setup(), "2500M", port => {
+    var client = Client(port), answered = Set<Text>()
+    count = layout.districts.size
+    ask(edit client.connection, layout.fair(), "edited 1")
+    start = Clock.monotonic()
+    ask(edit client.connection, "forecast q 0-{layout.hours - 1}", "accepted q {count}")
+    socket = client.socket.id()
+    tasks.cancel_when(
+      () => {
+        while answered.size < count {
+          line = next_line(edit client.connection)
+          if not is_about_call(line, edit answered) { check(line.cut(' ').0, "edited") }
+          check_within("the paragraphs", Clock.monotonic() - start, usual * 10)
+        }
+      },
+      () => {
+        var writer = listener.wrap_outgoing(socket, 60s)
+        edits =
+          List.filled_by(100, value => "edit rain 0 {layout.columns - 1} 0-99 {value}\n").join("")
+        loop {
+          writer.send(edits) catch _ { return }
+        }
+      },
+    )
+  })
+}
+
 fn main() {
   squares = Layout { columns: 500, rows: 500, hours: 168, districts: tiles(10, 50) }
   check_either_connection(squares, edits_of_everything())
+  parishes = Layout { columns: 310, rows: 310, hours: 384, districts: tiles(31, 10) }
+  check_either_connection(parishes, small_commands(parishes))
+  check_calls_finish(Layout { ..squares, columns: 501 })
 }
