@@ -21,6 +21,7 @@
 14. A shortened bulletin never lets a warning pass for another period's, or shows an incomplete period without saying so.
 15. Before any length limit, a paragraph always words each element's most notable phrase that reaches `scattered` in any hour.
 16. Within the limits below, finding which calls an edit touches never ends a connection, or holds up the others for seconds.
+17. Commands take about as long on a connection that has calls as on another, and calls that they don't touch still finish while they keep arriving.
 
 ## Other rules
 - A district's halves are those of the smallest rectangle around it. A middle row or column is in neither half.
@@ -34,7 +35,7 @@
 - A period's name is printed as it's given, apart from its underscores, so it gets no capital.
 - The word after a bulletin's CLOCK is always its PERIODS, so `max=5` there is a period named "max", and not a length limit.
 - A unit is held to the same rule as the other `links`, so it can't be blank. To have none, leave its key out.
-- Writing the value that a cell already has restarts nothing. Edits that land between two turns of a call's work restart it once, or not at all if they cancel out.
+- Writing the value that a cell already has restarts nothing. Edits that land between two turns of a call's work restart it once, or not at all if they cancel out. That includes its own connection's edits, so a `restarted` line may follow the replies to several commands.
 - A change in any of a bulletin's periods restarts the whole call, even if that period had been read already.
 - A call restarts for as long as edits keep changing its values. A paragraph that has been sent isn't sent again.
 - A district that's named twice in a request gets one call. Request names needn't be unique.

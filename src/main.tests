@@ -121,7 +121,7 @@ test "plain words that only repeat the warnings are left out" with scenarios {
   })
 }
 
-// Each line is read after a turn of work, so these edits arrive while the calls are unfinished.
+// Work takes no time here, so each line is read after one turn, while the calls are unfinished.
 test "an edit restarts just the calls whose values it changes" with scenarios {
   with_server(() => {
     _ = send("a", fair_day)

@@ -22,6 +22,9 @@ const max_line_size = 8 << 20   // This has room for a value for each cell of th
 const cells_per_turn = 200_000  // This is a few milliseconds of work.
 const never_woken = tasks.Notify.new()
 
+// The calls hold an old grid until their next turn, so they get one after each large edit.
+const max_time_for_commands = 20ms
+
 pub const options: listener.Options = listener.Options {
   idle_timeout: 1h,  // A forecaster may think for a long time between edits.
   read_timeout: 60s,
@@ -38,12 +41,17 @@ type Session { setup: read Setup, calls: Calls? = none }
 pub fn handle_connection(edit connection: listener.Connection, setup: Setup) {
   var session = Session { setup }
   loop {
-    session.work(edit connection)
-    line = session.next_line(edit connection) else continue
+    // Waiting commands get as much time as the calls just had, so that neither starves the other.
+    var time_left = min(session.work(edit connection), max_time_for_commands)
+    while session.next_line(edit connection) is some(line) {
+      start = Clock.monotonic()
 
-    // An unknown command closes the connection, since the client may speak some other protocol.
-    reply = session.reply_to(line) else return connection.send("error unknown_command\n")
-    connection.send("{reply}\n")
+      // An unknown command closes the connection, since the client may speak some other protocol.
+      reply = session.reply_to(line) else return connection.send("error unknown_command\n")
+      time_left -= Clock.monotonic() - start
+      connection.send("{reply}\n")
+      if time_left <= 0s { break }
+    }
   }
 }
 
@@ -54,12 +62,15 @@ fn Session.next_line(edit self, edit connection: listener.Connection) -> List<u8
     return connection.read_line(max_line_size)
   }
 
+  // `read_line_or` would give every other busy connection a turn before each line.
+  if connection.buffered().has('\n') { return connection.read_line(max_line_size) }
+
   // The connection isn't marked idle here, so a shutdown waits for its calls, and doesn't fail this
   // read with :draining.
   connection.read_line_or(max_line_size, never_woken, () => true) catch reason {
     // A client that has closed its sending side, as nc does, still expects its paragraphs.
     if reason is :closed {
-      while @calls is not none { @work(edit connection) }
+      while @calls is not none { _ = @work(edit connection) }
       connection.mark_idle()
     }
 
@@ -67,14 +78,18 @@ fn Session.next_line(edit self, edit connection: listener.Connection) -> List<u8
   }
 }
 
-// Gives the calls a turn, sends what came of it, and lets the other connections run.
-fn Session.work(edit self, edit connection: listener.Connection) {
-  edit calls = @calls else return
+// Gives the calls a turn, sends what came of it, and lets the other connections run. Returns how
+// long the turn itself took.
+fn Session.work(edit self, edit connection: listener.Connection) -> Duration {
+  edit calls = @calls else return 0s
+  start = Clock.monotonic()
   lines = advance(edit calls)
+  time = Clock.monotonic() - start
   if calls.is_empty() { @calls = none }
   connection.send(lines)
   connection.flush()
   if tasks.sleep(0s) is not :woke { fail listener.EndReason.aborted }
+  time
 }
 
 // Returns a line about each call that restarts or finishes.
@@ -122,12 +137,6 @@ fn answer_line(answer: Answer, links: Links, version: Int) -> Text {
 fn describe(call: Call, version: Int) -> Text { "{call.request} {call.district.name} {version}" }
 
 fn Session.reply_to(edit self, line: [u8]) -> Text? {
-  // This comes first, or a new call would be restarted by an edit that was made before it.
-  restarted = if edit @calls is some(calls) { catch_up(edit calls) } else { "" }
-  restarted + try @run_command(line)
-}
-
-fn Session.run_command(edit self, line: [u8]) -> Text? {
   {
     match try parse_command(line) {
       :edit_grid(patches) => edit_grid(patches)
@@ -138,9 +147,11 @@ fn Session.run_command(edit self, line: [u8]) -> Text? {
       }
     }
   } catch Refusal(refusal) {
-    "error {refusal.name}"
+    error_line(refusal)
   }
 }
+
+fn error_line(refusal: Refusal) -> Text { "error {refusal.name}" }
 
 // Starts a call for each district that's named, or for all of them if none is.
 fn Session.start_calls(
@@ -162,8 +173,12 @@ fn Session.start_calls(
   }
 
   edit calls = @calls else panic("it was just set")
-  calls.add(districts.map(district => Call { request, district, product, max_length }))
-  "accepted {request} {districts.size}"
+
+  // This comes first, or a new call would be restarted by an edit that was made before it.
+  restarted = catch_up(edit calls)
+  added = districts.map(district => Call { request, district, product, max_length })
+  calls.add(added) catch refusal { return restarted + error_line(refusal) }
+  "{restarted}accepted {request} {districts.size}"
 }
 
 fn edit_grid(patches: [Patch]) -> Text {

@@ -6,33 +6,44 @@ import ./client { Client, Layout, ask, check, check_within, next_line, tiles, wi
 data Exchange { command: Text, reply: Text }
 
 // Requests every district and hour, then makes the exchanges, and returns how long it all took.
-// Each district's paragraph has to arrive once.
-fn time_burst(layout: Layout, exchanges: [Exchange], is_shared: Bool, limit: Duration) -> Duration {
+// Each district's paragraph has to arrive once. Each of the bystanders makes the same request.
+fn time_burst(
+  layout: Layout,
+  exchanges: [Exchange],
+  bystanders: Int,
+  is_shared: Bool,
+  limit: Duration,
+) -> Duration {
   var time = forever
   with_server(layout.setup(), "2500M", port => {
     var reader = Client(port), other = Client(port), answered = Set<Text>()
     count = layout.districts.size
     ask(edit other.connection, layout.fair(), "edited 1")
     start = Clock.monotonic()
-    ask(edit reader.connection, "forecast q 0-{layout.hours - 1}", "accepted q {count}")
+    request = "forecast q 0-{layout.hours - 1}"
+    var busy = List.filled_by(bystanders, _ => Client(port))
+    for edit client in busy { ask(edit client.connection, request, "accepted q {count}") }
+    ask(edit reader.connection, request, "accepted q {count}")
 
     edit sender = if is_shared { reader } else { other }
     socket = sender.socket.id()
-    _ = tasks.all(
-      () => {
-        for exchange in exchanges {
-          var line = next_line(edit sender.connection)
-          while is_about_call(line, edit answered) { line = next_line(edit sender.connection) }
-          check(line, exchange.reply)
-          check_within("the replies", Clock.monotonic() - start, limit)
-        }
-      },
-      () => {
-        var writer = listener.wrap_outgoing(socket, 60s)
-        for exchange in exchanges { writer.send("{exchange.command}\n") }
-        writer.flush()
-      },
-    )
+    tasks.cancel_when_with(edit busy, () => {
+      _ = tasks.all(
+        () => {
+          for exchange in exchanges {
+            var line = next_line(edit sender.connection)
+            while is_about_call(line, edit answered) { line = next_line(edit sender.connection) }
+            check(line, exchange.reply)
+            check_within("the replies", Clock.monotonic() - start, limit)
+          }
+        },
+        () => {
+          var writer = listener.wrap_outgoing(socket, 60s)
+          for exchange in exchanges { writer.send("{exchange.command}\n") }
+          writer.flush()
+        },
+      )
+    }, keep_reading)
 
     while answered.size < count {
       line = next_line(edit reader.connection)
@@ -46,6 +57,17 @@ fn time_burst(layout: Layout, exchanges: [Exchange], is_shared: Bool, limit: Dur
   time
 }
 
+// Until it's canceled. The server stops working for a client that doesn't read.
+fn keep_reading(edit clients: List<Client>) {
+  tasks.each(edit clients, (_, client) => {
+    loop {
+      _ = next_line(edit client.connection) catch _ { return }
+    }
+  })
+
+  _ = tasks.sleep(forever)
+}
+
 // Adds a paragraph's district to `answered`.
 fn is_about_call(line: Str, edit answered: Set<Text>) -> Bool {
   ["paragraph", "q", district, ..] =
@@ -54,9 +76,9 @@ fn is_about_call(line: Str, edit answered: Set<Text>) -> Bool {
   true
 }
 
-fn check_either_connection(layout: Layout, exchanges: [Exchange]) {
-  usual = time_burst(layout, exchanges, is_shared: false, limit: forever)
-  _ = time_burst(layout, exchanges, is_shared: true, limit: usual * 2)
+fn check_either_connection(layout: Layout, exchanges: [Exchange], bystanders: Int) {
+  usual = time_burst(layout, exchanges, bystanders, is_shared: false, limit: forever)
+  _ = time_burst(layout, exchanges, bystanders, is_shared: true, limit: usual * 2)
 }
 
 // One for each element, hour and district of 50 by 50, with the district changing fastest.
@@ -94,7 +116,7 @@ fn small_commands(layout: Layout) -> List<Exchange> {
 
 // The edits touch no district, and there's always another waiting until the last paragraph is in.
 fn check_calls_finish(layout: Layout) {
-  usual = time_burst(layout, [], is_shared: true, limit: forever)
+  usual = time_burst(layout, [], bystanders: 0, is_shared: true, limit: forever)
   with_server(layout.setup(), "2500M", port => {
     var client = Client(port), answered = Set<Text>()
     count = layout.districts.size
@@ -124,8 +146,8 @@ fn check_calls_finish(layout: Layout) {
 
 fn main() {
   squares = Layout { columns: 500, rows: 500, hours: 168, districts: tiles(10, 50) }
-  check_either_connection(squares, edits_of_everything())
+  check_either_connection(squares, edits_of_everything(), bystanders: 0)
   parishes = Layout { columns: 310, rows: 310, hours: 384, districts: tiles(31, 10) }
-  check_either_connection(parishes, small_commands(parishes))
+  check_either_connection(parishes, small_commands(parishes), bystanders: 1)
   check_calls_finish(Layout { ..squares, columns: 501 })
 }
