@@ -1,14 +1,13 @@
 # Notes
 
 ## Open questions
-- May `max=N` cut a warning? The ticket cuts a text from its end, which would drop a later period's warning, but SPEC.md and rule 2 say that every hazard is mentioned. So for now warnings stay, and the other sentences go, last first. A text is over its limit if its first sentence and its warnings alone are, so whatever sends the messages has to allow for that.
-- May it at least cut a warning whose hazards an earlier period has named? For now that stays too, since "Today: Warning: gales until 07:00." tells nobody of tonight's gales.
+None.
 
 ## Rules that must always hold
 1. Every phrase is supported by the grid under the supplied thresholds.
 2. A hazardous value in a call's cells and hours is named in its answer, even if it covers only one cell for one hour, even if other values are missing, and whatever the length limit.
 3. No paragraph mixes values from before and after an edit.
-4. An edit restarts the unfinished calls whose values it changes, and no others.
+4. An edit restarts the unfinished calls whose values it changes, and no others, and loses none.
 5. Every call that's accepted gets exactly one answer, unless its connection ends first.
 6. An edit changes just the cells that it names, and one that's refused changes nothing.
 7. An `incomplete` line comes from one version of the grid. Neither it nor a bulletin's period gives a place or time for a hazard whose element has missing values there.
@@ -33,11 +32,10 @@
 - Warnings come first, then rain, wind and temperature. A sentence is left out if each of its clauses has the same words, place and timing as a warning, and a paragraph with no phrases is "Nothing to report."
 - In a bulletin, sentences are left out just as in a forecast, by "at first", "later" and so on, and not by clock times. A period with nothing to report still gets its figures.
 - A period's name is printed as it's given, apart from its underscores, so it gets no capital.
-- The word after a bulletin's CLOCK is always its PERIODS, so `max=5` there is a period named "max", and not a length limit.
 - A unit is held to the same rule as the other `links`, so it can't be blank. To have none, leave its key out.
 - Writing the value that a cell already has restarts nothing. Edits that land between two turns of a call's work restart it once, or not at all if they cancel out. That includes its own connection's edits, so a `restarted` line may follow the replies to several commands.
 - A change in any of a bulletin's periods restarts the whole call, even if that period had been read already.
-- A call restarts for as long as edits keep changing its values. A paragraph that has been sent isn't sent again.
+- A paragraph that has been sent isn't sent again.
 - A district that's named twice in a request gets one call. Request names needn't be unique.
 - A client that closes its sending side still gets its answers. At shutdown, calls get at least 2 seconds to finish, and the server exits within 4. An idle connection is closed after an hour.
 - A connection is closed, and its calls are lost, if its client stops for 60 seconds in the middle of a line, or leaves the server waiting that long to send. So a client has to keep reading while it sends.

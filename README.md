@@ -130,6 +130,16 @@ more blocks of cells, and the wording:
   `incomplete`. `temperature_unit` and `wind_unit` follow their figures with no space added, as in
   `"°C"` or `" km/h"`.
 
+## Limits to allow for
+- A length limit never cuts a warning, even a repeated one, so a text may be over its limit.
+- The word after a bulletin's CLOCK is always its PERIODS, so `max=5` there is a period named "max".
+- The table's order decides what's most notable, so brief heat can hide longer frost.
+- An island moves its district's halves, so it's best made its own district.
+- A call restarts for as long as edits keep changing its values, and gives no warning until it
+  finishes.
+- Calls left unanswered when a connection ends must be requested again.
+- An edit is only sure to be made once its reply has been read.
+
 ## What's proved
 These hold for every grid, district and phrase table. They don't promise that an answer arrives.
 What's said of a call's paragraph or warnings also holds for each period of a bulletin, and is about
@@ -174,8 +184,9 @@ Length limits:
 - A text that fits its limit is unchanged.
 - A shortened one has only whole sentences of the full text, including the first, in their order,
   each under its own period's name.
-- If any two periods have the same name, every period before a warning is still shown.
-- A period that's marked as incomplete is shown whole or not at all. Marking it is only tested.
+- If any two periods have the same name, every period before a warning keeps its first sentence.
+- An incomplete period is shown whole or not at all. Telling the shortening which periods those are
+  is only tested.
 - It fits, unless nothing is left but the sentences that always stay.
 
 Districts, edits and restarts:
@@ -193,8 +204,9 @@ Districts, edits and restarts:
 ## What's only tested
 - Putting the chosen phrases into words, beyond naming each hazard: the words for places, times and
   changes, their order, and dropping an "at first" or a sentence that repeats a warning. So is the
-  choice among phrases and places that are all supported. src/support.tests reads the text back, and
-  checks it against the cells of generated grids, with the example's table and with generated ones.
+  choice among phrases and places that are all supported, and that the most notable phrase gets its
+  own sentence only when that's due. src/support.tests reads the text back, and checks it against
+  the cells of generated grids, with the example's table and with generated ones.
 - The wording of an `incomplete` line beyond naming each hazard, including "extent unknown".
   src/support.tests leaves generated holes in its grids, and expects the exact sentence.
 - A bulletin's wording: its clock times, that those of a "widespread" part leave out no hour, the
@@ -213,6 +225,11 @@ Districts, edits and restarts:
   three workstations make generated forecast requests and edits at once, and another has two ask
   for bulletins while a third edits.
 - That every call does finish, even at shutdown or after its client has closed its sending side.
+- That finding the calls that an edit touches ends no connection, and doesn't hold up the others for
+  seconds (test/stalls.stet).
+- That a burst of commands is about as quick on a connection that has calls as on another, and that
+  calls finish meanwhile (test/bursts.stet). Work takes no time in the simulated tests, so there each
+  command follows a turn of the calls.
 - The limits in NOTES.md, and the idle timeout.
 - That a client who finds the server full is told so, and the others are still served
   (test/full.stet).
@@ -228,3 +245,7 @@ test/run.stet runs the built server on the largest grid, with 1,000 districts. W
 grids take 470 to 650 MB, depending on the build. Replacing them all in one edit briefly doubles
 that, so allow 2.5 GB. The server takes its limit from STET_MEMORY, as in `STET_MEMORY=2500M`, or
 else from its container or machine.
+
+Everyone waits while an edit is made and while calls are checked against it. For an edit of every row
+of the largest grid, that's about a second in all, even with 20 busy workstations. Each connection
+that has spent its whole quota on one-hour calls of huge districts adds up to half a second.
