@@ -248,4 +248,4 @@ else from its container or machine.
 
 Everyone waits while an edit is made and while calls are checked against it. For an edit of every row
 of the largest grid, that's about a second in all, even with 20 busy workstations. Each connection
-that has spent its whole quota on one-hour calls of huge districts adds up to half a second.
+that has spent its whole quota on one-hour calls of huge districts adds about half a second.

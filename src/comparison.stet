@@ -172,10 +172,6 @@ pub fn Comparison.touches(edit self, district: District, spans: [Span]) -> Bool 
     if @windows[at].touches(@before, @after, district, spans) { return true }
   }
 
-  prove every hours in spans, hour in hours.first..=hours.last {
-    not is_touched_at(hour, @before, @after, district, spans)
-  }
-
   false
 }
 
@@ -209,7 +205,6 @@ fn Window.touches(edit self, before: Grid, after: Grid, district: District, span
 
   if not @changed_hours.meets(wanted) { return false }
   for at, run in district.runs {
-    invariant @start == old @start and @is_true_of(before, after)
     invariant every done in district.runs[..at], hour in @start..@start + 64 {
       not (wanted.has(hour - @start) and differ_in(before, after, hour, done))
     }
@@ -306,12 +301,5 @@ pub proof fn runs_differ(before: Grid, after: Grid, district: District, hours: S
         cell = Cell { row: run.row, column }
         before.value(element, hour, cell) == after.value(element, hour, cell)
       }
-  } by {
-    prove every column in run.columns.first..=run.columns.last {
-      cell = Cell { row: run.row, column }
-      at = column - run.columns.first
-      before.value(element, hour, cell) == before.cells(element, hour, run.row, run.columns)[at]
-        and after.value(element, hour, cell) == after.cells(element, hour, run.row, run.columns)[at]
-    }
   }
 }

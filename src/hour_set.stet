@@ -12,7 +12,6 @@ pub fn HourSet.has(self, offset: Int) -> Bool {
 pub fn HourSet.new() -> HourSet {
   claim every offset: Int { not result.has(offset) }
 
-  proof zero_has_no_bits()
   HourSet { bits: 0 }
 }
 
@@ -21,9 +20,7 @@ pub fn HourSet.of_spans(spans: [Span], start: Index) -> HourSet {
   claim result.has_just(spans, start)
 
   var hours = HourSet()
-  for at, span in spans {
-    invariant hours.has_just(spans[..at], start)
-
+  for span in spans {
     spec earlier = hours
     for hour in max(span.first, start)..min(span.last + 1, start + capacity) {
       invariant every offset in 0..64 {
@@ -48,7 +45,6 @@ pub fn HourSet.add(edit self, offset: Int) {
 
   claim every it: Int { @has(it) == ((old self).has(it) or it == offset) }
 
-  proof set_bit_if(@bits, offset, true)
   @bits |= u64(1) << offset
 }
 

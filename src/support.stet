@@ -521,6 +521,9 @@ proof fn hazards_are_true(
     prove summaries.size == surveys.size
       and every at, summary in summaries { surveys[at] == :whole(summary) }
     prove subject.weather(wording, element).is_summed_up_by(summaries)
+    prove every warning in outline.warnings(summaries) {
+      subject.weather(wording, element).supports_both_parts(warning)
+    }
   }
 }
 
