@@ -521,10 +521,15 @@ proof fn hazards_are_true(
     prove summaries.size == surveys.size
       and every at, summary in summaries { surveys[at] == :whole(summary) }
     prove subject.weather(wording, element).is_summed_up_by(summaries)
-    prove every warning in outline.warnings(summaries) {
-      subject.weather(wording, element).supports_both_parts(warning)
-    }
+    warnings_are_true(subject.weather(wording, element), summaries, outline.warnings(summaries))
   }
+}
+
+proof fn warnings_are_true(weather: Weather, summaries: [Summary], warnings: [Warning]) {
+  require weather.is_summed_up_by(summaries)
+  require every warning in warnings { outline.is_founded(warning, summaries) }
+
+  claim every warning in warnings { weather.supports_both_parts(warning) }
 }
 
 pub proof fn gap_is_a_lack(subject: Subject) {
