@@ -2,7 +2,7 @@
 // race can be repeated.
 import net
 import tasks
-import server/scenarios { checkpoint, send_sigterm, wait, write_bytes }
+import server/scenarios { checkpoint, run_command, send_sigterm, wait, write_bytes }
 
 // The coast is columns 0-3 and the hills are columns 4-7, apart from the lake in their south-east.
 const setup_json: [u8] = embed "../example/setup.json"
@@ -359,6 +359,98 @@ test "an idle connection is closed after an hour" with scenarios {
     expect not write_bytes("a", "", 1s).is_closed()
     wait(2m)
     expect write_bytes("a", "", 1s).is_closed()
+  })
+}
+
+test "a line may end with a carriage return, and an empty line is unknown" with scenarios {
+  with_server(() => {
+    expect send("a", "districts\r\n") == "districts coast hills lake\n"
+    expect send("a", "edit rain 0 0 0 .\r\n") == "edited 1\n"
+    expect send("a", "get rain 0 0 0\r\n") == "values 1 .\n"
+    expect send("a", "edit rain 0 0 0 7\r\n") == "edited 2\n"
+    reply = write_bytes("a", "\n", 1s)
+    expect reply.bytes() == "error unknown_command\n"
+    expect reply.is_closed()
+    expect send("b", "get rain 0 0 0\n") == "values 2 7\n"
+  })
+}
+
+test "a bad or missing setup file stops the program before it listens" with scenarios {
+  twins = setup_json.replace(`"hills"`, `"coast"`)
+  scenarios.run(main, autostart: false, files: [("twins.json", twins)], () => {
+    repeated = run_command("--listen 127.0.0.1:8090 --setup twins.json")
+    expect repeated.exit_code == 2 and repeated.stdout == ""
+    expect repeated.stderr.contains("repeats a district's name")
+    missing = run_command("--listen 127.0.0.1:8090 --setup missing.json")
+    expect missing.exit_code == 2 and missing.stdout == ""
+    expect missing.stderr.contains("missing.json")
+  })
+}
+
+test "the setup can replace the words for places, times and warnings" with scenarios {
+  links = `
+    {
+      "north": "up north", "south": "down south", "east": "out east", "west": "out west",
+      "scattered": "locally", "widespread": "general", "at_first": "early", "later": "late",
+      "for_a_time": "briefly", "at_times": "on and off", "warning": "alert:"
+    }
+    `
+  with_setup(setup_with_links(links), () => {
+    _ = send("a", fair_day)
+    _ = send(
+      "a",
+      "edit rain 0-2 0-3 0-1 50; wind 4-6 0 0 70; wind 5 0-3 0-3 70; temperature 2 2-3 0-3 30; "
+        + "temperature 8 2-3 0-3 30\n",
+    )
+    expect answer_for("coast")
+      == "paragraph q coast 2 Alert: gales locally briefly, general briefly. "
+        + "Showers up north early, clearing late. "
+        + "Light winds early, gales briefly, winds easing late. "
+        + "Mild on and off, hot out east on and off."
+    _ = send(
+      "a",
+      "edit rain 0-11 0-3 0-3 0; wind 0-11 0-3 0-3 5; temperature 0-11 0-3 0-3 15; "
+        + "rain 0-11 0-3 2-3 90; wind 0-11 0-1 0-3 45\n",
+    )
+    expect answer_for("coast")
+      == "paragraph q coast 3 Rain down south. Strong winds out west. Mild."
+  })
+}
+
+test "an island moves its district's halves" with scenarios {
+  mainland = `{"columns": [0, 3], "rows": [0, 3]}`
+  with_island = setup_json
+    .replace(`"rows": 4`, `"rows": 12`)
+    .replace(mainland, mainland + `, {"columns": [0, 0], "rows": [11, 11]}`)
+  (contents, rows, half) = each((copy setup_json, "0-3", "south"), (with_island, "0-11", "north"))
+  with_setup(contents, () => {
+    _ = send("a", fair_day.replace("0-3", rows) + "edit wind 0-11 0-3 3 70\n")
+    expect answer_for("coast")
+      == "paragraph q coast 2 Warning: gales in the {half}. Dry. Gales in places. Mild."
+  })
+}
+
+test "brief heat hides longer frost, but a bulletin's low shows it" with scenarios {
+  with_server(() => {
+    _ = send("a", fair_day + "edit temperature 2 0-3 0-3 28; temperature 6-9 0-3 0-3 -9\n")
+    expect bulletin_for("6 Today=0-11 coast")
+      == "bulletin b coast 2 Today: Dry. Light winds. Mild at first, hot for a time, mild later. "
+        + "High 28, low -9. Wind up to 5."
+  })
+}
+
+test "a limit keeps an incomplete period before a warning only if names repeat" with scenarios {
+  with_server(() => {
+    _ = send(
+      "a",
+      "edit rain 0-11 0-7 0-3 30; rain 0-11 0-3 0-1 100; wind 0-11 0-7 0-3 5; wind 7 0-3 0-3 95; "
+        + "temperature 0-2 0-7 0-3 15; temperature 6-11 0-7 0-3 15\n",
+    )
+    storm = "A: Warning: storm-force winds from 13:00 to 14:00."
+    expect bulletin_for("6 A=0-2,B=3-5,A=6-8,C=9-11 max=1 coast")
+      == "partial b coast 1 A: Showers. | B: Forecast incomplete. | {storm}"
+    expect bulletin_for("6 a=0-2,B=3-5,A=6-8,C=9-11 max=1 coast")
+      == "partial b coast 1 a: Showers. | {storm}"
   })
 }
 
