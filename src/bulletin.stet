@@ -1,10 +1,10 @@
 // A bulletin is a district's forecast for several named periods, with figures and clock times.
-import ./calls { Report }
 import ./clock { HourOfDay }
 import ./figures
 import ./message { MaxLength, Section }
 import ./paragraph { Paragraph }
 import ./phrases { Links }
+import ./report { Report }
 import ./setup { Name }
 import ./shape { Span }
 

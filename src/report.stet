@@ -1,0 +1,134 @@
+// Works out what's said of one part of a call. Each of its hours is summarized as it's read, and
+// the summaries are then worded together.
+part report_terms, proofs/report_is_true, proofs/report_stays
+
+import ./clock { HourOfDay }
+import ./district { District }
+import ./elements { ByElement, Element, by_element }
+import ./figures { Figures }
+import ./grid { Grid }
+import ./outline { Clause }
+import ./paragraph { Paragraph, Topic }
+import ./phrases { PhraseTable }
+import ./shape { Shape, Span }
+import ./summary { Mention, Summary, Survey, is_covering, survey }
+import ./support { Subject }
+
+// Hours that are worded together. A forecast has one part, and a bulletin has one for each period.
+// Only those have a `start`, which is when their first hour begins.
+pub data Part { district: Frozen<District>, hours: Span, start: HourOfDay? }
+
+pub fn Part.is_inside(self, shape: Shape) -> Bool {
+  shape.has_hours(@hours) and @district.is_inside(shape)
+}
+
+// A part is incomplete if one of its cells has no value at one of its hours. Only a bulletin's
+// paragraphs have figures.
+pub type Report = paragraph(said: Paragraph, figures: Figures?) | incomplete(warning: Text?)
+
+// The sentence that names all of the part's hazards, or "" if it has none.
+pub spec fn Report.warning(self) -> Text {
+  match self {
+    :paragraph(said, _) => said.warning else ""
+    :incomplete(warning) => warning else ""
+  }
+}
+
+pub data HourSummary { surveys: ByElement<Survey>, figures: Figures? }
+
+pub fn summarize_hour(wording: PhraseTable, part: Part, values: grid.Values) -> HourSummary {
+  surveys = by_element(element => {
+    survey(wording.coverage, wording.phrases.of(element), part.district, values.of(element))
+  })
+
+  HourSummary { surveys, figures: if part.start is none { none } else { figures.of_hour(values) } }
+}
+
+pub fn report_from(
+  part: Part,
+  wording: PhraseTable,
+  grid: Grid,
+  summaries: [HourSummary],
+) -> Report {
+  hours = summaries.filter_map(if_whole)
+  if hours.size < summaries.size {
+    return :incomplete(paragraph.warn(wording, summaries.map(hour => hour.surveys), part.start))
+  }
+
+  said = paragraph_from(part, wording, grid, hours)
+  :paragraph(said, figures.of_period(summaries.map(hour => hour.figures)))
+}
+
+fn paragraph_from(
+  part: Part,
+  wording: PhraseTable,
+  grid: Grid,
+  hours: [ByElement<Summary>],
+) -> Paragraph {
+  claim any topics: ByElement<Topic> {
+    paragraph.word(wording, topics, part.start) returns _
+      and result == paragraph.word(wording, topics, part.start)
+      and paragraph.names_warnings(result.warning else "", wording, topics)
+      and every element: Element {
+        weather = part.subject(grid).weather(wording, element)
+        if weather.is_summed_up_by(hours.map(hour => hour.of(element))) {
+          weather.is_told_by(topics.of(element))
+        }
+      }
+  }
+
+  topics = by_element(
+    element => topic_from(part, wording, grid, element, hours.map(hour => hour.of(element)))
+  )
+  paragraph.word(wording, topics, part.start)
+}
+
+fn topic_from(
+  part: Part,
+  wording: PhraseTable,
+  grid: Grid,
+  element: Element,
+  summaries: [Summary],
+) -> Topic {
+  spec weather = part.subject(grid).weather(wording, element)
+  claim if weather.is_summed_up_by(summaries) { weather.is_told_by(result) }
+
+  Topic { warnings, clauses, aside } = paragraph.topic(summaries)
+  checked = clauses.map(clause => {
+    is_change = clause.is_change and not is_old_news(part, wording, grid, element, clause)
+    Clause { ..clause, is_change }
+  })
+
+  Topic { warnings, clauses: checked, aside }
+}
+
+// Whether the clause's change words would be said of a place that its phrase already covered. The
+// hour before is read again, since keeping every phrase's coverage would double a call's memory.
+fn is_old_news(
+  part: Part,
+  wording: PhraseTable,
+  grid: Grid,
+  element: Element,
+  clause: Clause,
+) -> Bool {
+  require part.is_inside(grid.shape)
+    and clause.is_change
+    and 0 < clause.first_hour() < part.hours.size()
+
+  claim result == part.subject(grid).weather(wording, element).announces_old_news(clause)
+
+  Mention { phrase: id, place } = clause.mention
+  phrase = wording.phrases.of(element)[id]
+  if phrase.change is none { return false }
+  values = grid.values(part.district, part.hours.first + clause.first_hour() - 1)
+  readings = part.district.readings(values.of(element)) else panic("the part has all its values")
+  is_covering(wording.coverage, phrase, place, readings)
+}
+
+fn if_whole(hour: HourSummary) -> ByElement<Summary>? {
+  ByElement {
+    rain: try hour.surveys.rain.summary(),
+    wind: try hour.surveys.wind.summary(),
+    temperature: try hour.surveys.temperature.summary(),
+  }
+}
