@@ -8,7 +8,7 @@ import ./support { Weather, supports, supports_warning }
 pub data Clause {
   mention: Mention,
   hours: List<Bool>,        // for each of the call's hours, whether the clause speaks of it
-  is_change: Bool = false,  // whether it takes over from another phrase
+  is_change: Bool = false,  // whether change words are due, as src/change.stet decides
 } where hours.has(true)
 
 pub type Timing = throughout | at_first | later | for_a_time | at_times
@@ -42,12 +42,6 @@ pub spec fn agrees(clause: Clause, mentions: [Mention?]) -> Bool {
   clause.hours.size == mentions.size and clause.hours.has(true) and every at in 0..mentions.size {
     if clause.hours[at] { mentions[at] is some(it) and implies(it, clause.mention) }
   }
-}
-
-pub spec fn takes_over(clause: Clause, mentions: [Mention?]) -> Bool {
-  clause.hours.find(true) is some(first)
-    and mentions.get(first - 1) is some(some(previous))
-    and previous.phrase != clause.mention.phrase
 }
 
 // Weather that comes and goes is only passed over for other such weather that's as notable.
@@ -209,12 +203,7 @@ pub fn outline(summaries: [Summary]) -> List<Clause> {
   require not summaries.is_empty()
 
   claim every clause in result { agrees(clause, summaries.map(summary => summary.headline)) }
-  claim every clause in result {
-    if clause.is_change {
-      takes_over(clause, summaries.map(summary => summary.headline))
-    }
-  }
-
+  claim every clause in result { not clause.is_change }
   claim if summaries[0].headline is not none {
     any clause in result { clause.hours[0] }
   }
@@ -235,13 +224,13 @@ pub fn outline(summaries: [Summary]) -> List<Clause> {
   if headlines[0] is some(mention) and not clauses.any(clause => clause.hours[0]) {
     hours = List.filled_by(headlines.size, at => at < opening_end)
     prove hours[0]
-    clauses.push(clause_of(mention, hours, headlines))
+    clauses.push(Clause { mention, hours })
   }
 
   if headlines[final] is some(mention) and not clauses.any(clause => clause.hours[final]) {
     hours = List.filled_by(headlines.size, at => at >= closing_start)
     prove hours[final]
-    clauses.push(clause_of(mention, hours, headlines))
+    clauses.push(Clause { mention, hours })
   }
 
   sorted = clauses.sorted_by(clause => clause.first_hour())
@@ -257,11 +246,7 @@ proof fn interludes_stay_worded(clauses: [Clause], more: [Clause], mentions: [Me
 
 // Says what stands out between the opening and closing spells.
 fn middle_clauses(headlines: [Mention?]) -> List<Clause> {
-  claim every clause in result { agrees(clause, headlines) }
-  claim every clause in result {
-    if clause.is_change { takes_over(clause, headlines) }
-  }
-
+  claim every clause in result { agrees(clause, headlines) and not clause.is_change }
   claim words_interludes(result, headlines)
 
   start = spell_length(headlines)
@@ -277,7 +262,19 @@ fn middle_clauses(headlines: [Mention?]) -> List<Clause> {
     if headlines[at] is some(it) { between.has(it.phrase) }
   }
 
-  featured(between, headlines.size).map(phrase => clause_about(phrase, headlines, start, end))
+  chosen = featured(between, headlines.size)
+  clauses = chosen.map(phrase => clause_about(phrase, headlines, start, end))
+  prove every at, clause in clauses {
+    clause.mention.phrase == chosen[at] and speaks_between(clause, headlines)
+  }
+
+  prove if between.min() is some(phrase) {
+    any clause in clauses {
+      clause.mention.phrase == phrase and speaks_between(clause, headlines)
+    }
+  }
+
+  clauses
 }
 
 // How many hours the first spell lasts. A widespread one takes in the patchy hours of its phrase
@@ -324,17 +321,16 @@ fn clause_about(phrase: PhraseId, headlines: [Mention?], start: Size, end: Size)
   proved require any at in start..end { headlines[at]?.phrase == phrase }
 
   claim result.mention.phrase == phrase and any at in start..end { result.hours.get(at) == true }
-  claim agrees(result, headlines)
-  claim if result.is_change { takes_over(result, headlines) }
+  claim agrees(result, headlines) and not result.is_change
 
   widespread = Mention { phrase, place: :widespread }
   if headlines[start..end].has(widespread) {
-    return clause_of(widespread, headlines.map(it => it == widespread), headlines)
+    return Clause { mention: widespread, hours: headlines.map(it => it == widespread) }
   }
 
   places = headlines.map(it => if it == widespread { none } else { place_of(phrase, it) })
   mention = Mention { phrase, place: common_place(places) }
-  clause_of(mention, places.map(place => place is not none), headlines)
+  Clause { mention, hours: places.map(place => place is not none) }
 }
 
 // A clause for the most notable phrase, unless it's worded already, as a hazard always is.
@@ -389,19 +385,6 @@ fn common_place(places: [Place?]) -> Place {
   } else {
     :scattered
   }
-}
-
-fn clause_of(mention: Mention, take hours: List<Bool>, headlines: [Mention?]) -> Clause {
-  proved require hours.size == headlines.size and hours.has(true)
-
-  claim result.mention == mention and result.hours == old hours
-  claim if result.is_change { takes_over(result, headlines) }
-
-  is_change = hours.find(true) is some(first)
-    and first > 0
-    and headlines[first - 1] is some(previous)
-    and previous.phrase != mention.phrase
-  Clause { mention, hours, is_change }
 }
 
 // ## From the readings to the clauses

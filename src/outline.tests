@@ -1,3 +1,5 @@
+import ./change { follows_another }
+
 // Reads an hour such as "1n", which is phrase 1 in the north. "1" is widespread, "1p" is in places,
 // and "-" has no phrase.
 fn mention_in(word: Str) -> Mention? {
@@ -18,10 +20,13 @@ fn Clause.describe(self) -> Text {
   "{if @is_change { "to " } else { "" }}{@mention.phrase}{place} {@timing().name}"
 }
 
+// A clause that takes over from another phrase begins with "to".
 fn outline_of(day: Str) -> Text {
   summaries =
     day.words().map(word => Summary { headline: mention_in(word), most_notable: none, hazards: [] })
-  outline(summaries).map(clause => clause.describe()).join(", ")
+  outline(summaries)
+    .map(clause => Clause { ..clause, is_change: follows_another(clause, summaries) }.describe())
+    .join(", ")
 }
 
 test "steady weather is one clause" {

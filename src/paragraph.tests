@@ -1,3 +1,4 @@
+import ./change { follows_another }
 import ./phrases { Coverage, Phrase, PhraseId }
 import ./summary { Mention }
 
@@ -31,8 +32,16 @@ fn hour(
   ByElement { rain, wind, temperature }
 }
 
+// There's no grid here, so a phrase that takes over is always new to its place.
+fn topic_with_changes(summaries: [Summary]) -> Topic {
+  var chosen = topic(summaries)
+  for edit clause in chosen.clauses { clause.is_change = follows_another(clause, summaries) }
+  chosen
+}
+
 fn compose(wording: PhraseTable, hours: [ByElement<Summary>], start: HourOfDay? = none) -> Text {
-  word(wording, by_element(element => topic(hours.map(hour => hour.of(element)))), start).text()
+  topics = by_element(element => topic_with_changes(hours.map(hour => hour.of(element))))
+  word(wording, topics, start).text()
 }
 
 test "the example in SPEC.md" {

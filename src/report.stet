@@ -2,6 +2,7 @@
 // the summaries are then worded together.
 part report_terms, proofs/report_is_true, proofs/report_stays
 
+import ./change
 import ./clock { HourOfDay }
 import ./district { District }
 import ./elements { ByElement, Element, by_element }
@@ -11,7 +12,7 @@ import ./outline { Clause }
 import ./paragraph { Paragraph, Topic }
 import ./phrases { PhraseTable }
 import ./shape { Shape, Span }
-import ./summary { Mention, Summary, Survey, is_covering, survey }
+import ./summary { Summary, Survey, survey }
 import ./support { Subject }
 
 // Hours that are worded together. A forecast has one part, and a bulletin has one for each period.
@@ -94,35 +95,11 @@ fn topic_from(
   claim if weather.is_summed_up_by(summaries) { weather.is_told_by(result) }
 
   Topic { warnings, clauses, aside } = paragraph.topic(summaries)
-  checked = clauses.map(clause => {
-    is_change = clause.is_change and not is_old_news(part, wording, grid, element, clause)
-    Clause { ..clause, is_change }
+  marked = clauses.map(clause => {
+    Clause { ..clause, is_change: change.is_due(part, wording, grid, element, summaries, clause) }
   })
 
-  Topic { warnings, clauses: checked, aside }
-}
-
-// Whether the clause's change words would be said of a place that its phrase already covered. The
-// hour before is read again, since keeping every phrase's coverage would double a call's memory.
-fn is_old_news(
-  part: Part,
-  wording: PhraseTable,
-  grid: Grid,
-  element: Element,
-  clause: Clause,
-) -> Bool {
-  require part.is_inside(grid.shape)
-    and clause.is_change
-    and 0 < clause.first_hour() < part.hours.size()
-
-  claim result == part.subject(grid).weather(wording, element).announces_old_news(clause)
-
-  Mention { phrase: id, place } = clause.mention
-  phrase = wording.phrases.of(element)[id]
-  if phrase.change is none { return false }
-  values = grid.values(part.district, part.hours.first + clause.first_hour() - 1)
-  readings = part.district.readings(values.of(element)) else panic("the part has all its values")
-  is_covering(wording.coverage, phrase, place, readings)
+  Topic { warnings, clauses: marked, aside }
 }
 
 fn if_whole(hour: HourSummary) -> ByElement<Summary>? {

@@ -1,7 +1,7 @@
 // What makes a report true of the grid. The claims on a call's answer are stated in these terms.
 part of report
 
-spec fn Part.subject(self, grid: Grid) -> Subject {
+pub spec fn Part.subject(self, grid: Grid) -> Subject {
   Subject { grid, district: @district.value, hours: @hours }
 }
 
