@@ -129,7 +129,7 @@ pub fn Calls.add(edit self, calls: [Call]) {
 
 // Moves to the comparison's newer grid. The calls whose values have changed start again, and are
 // returned. The others keep their progress.
-pub fn Calls.catch_up(edit self, edit comparison: Comparison) -> List<Call> {
+pub fn Calls.switch_grid(edit self, edit comparison: Comparison) -> List<Call> {
   require comparison.before == @grid
 
   claim @grid == old comparison.after and @unfinished.size == (old @unfinished).size

@@ -119,7 +119,7 @@ fn expect_restarts_and_answers(start: Grid, steps: [Step]) {
         }
 
         comparison = comparison.reused_for(before, grid)
-        expect calls.catch_up(edit comparison) == touched
+        expect calls.switch_grid(edit comparison) == touched
       }
       :turn => {
         for edit it in model { it.turns_left -= 1 }

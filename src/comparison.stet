@@ -11,7 +11,8 @@ pub type Comparison { pub readonly before: Grid, pub readonly after: Grid, windo
     window.start == at * 64 and window.is_true_of(@before, @after)
   }
 
-// What's known so far of the 64 hours from `start`. No cell differs outside `changed_hours`.
+// What's known so far of the 64 hours from `start`. No cell differs outside `changed_hours`. A
+// row is none until it has been compared.
 type Window { start: Index, changed_hours: HourSet, rows: List<RowChanges?> }
 
 // The hours in which each of a row's cells differs. It's empty if none does.
@@ -99,9 +100,18 @@ pub fn Comparison.reused_for(self, before: Grid, after: Grid) -> Comparison {
   Comparison { before, after, windows }
 }
 
-fn Window.reused_for(self, one: Grid, other: Grid, before: Grid, after: Grid) -> Window {
-  proved require one.shape == other.shape == before.shape == after.shape
-  proved require @is_true_of(one, other)
+// This window is true of `known_before` and `known_after`, and the result is true of `before` and
+// `after`. What's known of a row still holds only if both sides have it as they did, in every hour.
+// So a row is forgotten if either side has changed it, and is compared again when a call asks.
+fn Window.reused_for(
+  self,
+  known_before: Grid,
+  known_after: Grid,
+  before: Grid,
+  after: Grid,
+) -> Window {
+  proved require known_before.shape == known_after.shape == before.shape == after.shape
+  proved require @is_true_of(known_before, known_after)
 
   claim result.start == @start and result.is_true_of(before, after)
 
@@ -119,15 +129,17 @@ fn Window.reused_for(self, one: Grid, other: Grid, before: Grid, after: Grid) ->
       it is none
         or it == @rows[row] and every done in 0..offset, column in 0..before.shape.columns {
           cell = Cell { row, column }
-          differ(one, other, @start + done, cell) == differ(before, after, @start + done, cell)
+          differ(known_before, known_after, @start + done, cell)
+            == differ(before, after, @start + done, cell)
         }
     }
 
     hour = @start + offset
-    if is_hour_changed(one, before, hour) or is_hour_changed(other, after, hour) {
+    if is_hour_changed(known_before, before, hour) or is_hour_changed(known_after, after, hour) {
+      // The new pair may not differ in this hour, but `changed_hours` is allowed to have extras.
       changed_hours.add(offset)
-      forget_changed_rows(edit rows, one, before, hour)
-      forget_changed_rows(edit rows, other, after, hour)
+      forget_changed_rows(edit rows, known_before, before, hour)
+      forget_changed_rows(edit rows, known_after, after, hour)
     } else if @changed_hours.has(offset) {
       changed_hours.add(offset)
     }

@@ -8,8 +8,8 @@ import settings
 import shared_state
 import tasks
 import server/listener
+import ./comparison_cache { ComparisonCache }
 import ./grid { Grid }
-import ./recent { Kept, Recent }
 import ./setup { Setup, SetupFile }
 import ./talk { Latest }
 
@@ -23,7 +23,8 @@ fn main() {
   options = cli.read<Options>("forecast-wording")
   address = options.listen
   setup = Setup(settings.json_file<SetupFile>(options.setup.path()))
-  with Latest = shared_state.new(Grid.new(setup.shape)), Recent = Kept {} {
+  with Latest = shared_state.new(Grid.new(setup.shape)),
+      ComparisonCache = comparison_cache.empty() {
     has_listened = listener.serve(
       address.host,
       address.port,
@@ -31,7 +32,7 @@ fn main() {
       port => Console.line("listening on {address.line_with_port(port)}"),
       connection => talk.handle_connection(edit connection, setup),
       talk.send_goodbye,
-      background: recent.forget_regularly,
+      background: comparison_cache.forget_regularly,
     )
     if not has_listened { tasks.quit(1) }
   }

@@ -5,12 +5,12 @@ import tasks
 import server/config
 import server/listener
 import ./calls { Answer, Call, Calls, Product }
+import ./comparison_cache { ComparisonCache }
 import ./elements { Element }
 import ./grid { Grid, Patch }
 import ./message { MaxLength, Section }
 import ./phrases { Links }
 import ./protocol { parse_command }
-import ./recent { Recent }
 import ./refusal { Refusal }
 import ./setup { Name, Setup }
 import ./shape { Block, Span }
@@ -20,7 +20,6 @@ pub shared port Latest = SharedState<Grid>
 
 const max_line_size = 8 << 20   // This has room for a value for each cell of the largest grid.
 const cells_per_turn = 200_000  // This is a few milliseconds of work.
-const never_woken = tasks.Notify.new()
 
 // The calls hold an old grid until their next turn, so they get one after each large edit.
 const max_time_for_commands = 20ms
@@ -62,12 +61,12 @@ fn Session.next_line(edit self, edit connection: listener.Connection) -> List<u8
     return connection.read_line(max_line_size)
   }
 
-  // `read_line_or` would give every other busy connection a turn before each line.
+  // `line_if_arrived` would give every other busy connection a turn before each line.
   if connection.buffered().has('\n') { return connection.read_line(max_line_size) }
 
   // The connection isn't marked idle here, so a shutdown waits for its calls, and doesn't fail this
   // read with :draining.
-  connection.read_line_or(max_line_size, never_woken, () => true) catch reason {
+  line_if_arrived(edit connection) catch reason {
     // A client that has closed its sending side, as nc does, still expects its paragraphs.
     if reason is :closed {
       while @calls is not none { _ = @work(edit connection) }
@@ -76,6 +75,14 @@ fn Session.next_line(edit self, edit connection: listener.Connection) -> List<u8
 
     fail reason
   }
+}
+
+const never_woken = tasks.Notify.new()
+
+// `read_line_or` waits for a line until its test is true, and tries the test first and then at each
+// wake. With a test that's always true it never waits, so nothing has to wake it.
+fn line_if_arrived(edit connection: listener.Connection) -> List<u8>? {
+  connection.read_line_or(max_line_size, never_woken, () => true)
 }
 
 // Gives the calls a turn, sends what came of it, and lets the other connections run. Returns how
@@ -93,7 +100,7 @@ fn Session.work(edit self, edit connection: listener.Connection) -> Duration {
 }
 
 // Returns a line about each call that restarts or finishes.
-fn advance(edit calls: Calls) -> Text uses Latest, Recent, Clock, tasks {
+fn advance(edit calls: Calls) -> Text uses Latest, ComparisonCache, Clock, tasks {
   // Nothing here waits and lets an edit in, so a call always finishes on the latest grid.
   claim never uses tasks except [shared_state.read]
   claim before Calls.take_turn { catch_up returned _ }
@@ -104,10 +111,17 @@ fn advance(edit calls: Calls) -> Text uses Latest, Recent, Clock, tasks {
   restarted + lines.join("")
 }
 
-// Restarts the calls that have been touched by edits, and returns a line about each.
+// Moves the calls to the latest grid, and returns a line about each that has to restart.
 fn catch_up(edit calls: Calls) -> Text {
   if shared_state.read(Latest, grid => grid.version) == calls.grid.version { return "" }
-  restarted = recent.catch_up(edit calls, shared_state.read(Latest, grid => grid))
+  latest = shared_state.read(Latest, grid => grid)
+  start = Clock.monotonic()
+  var comparison = ComparisonCache.compare(calls.grid, latest)
+  restarted = calls.switch_grid(edit comparison)
+  if comparison_cache.is_worth_keeping(Clock.monotonic() - start) {
+    ComparisonCache.keep(comparison)
+  }
+
   restarted.map(call => "restarted {describe(call, calls.grid.version)}\n").join("")
 }
 
@@ -161,6 +175,8 @@ fn Session.start_calls(
   max_length: MaxLength?,
   names: [Name],
 ) -> Text {
+  // A request adds nothing to the grid, but its calls need memory to work in. If that's short, a
+  // refusal now is better than a reset later, which would lose all of the connection's calls.
   make_room(0)
   districts = if names.is_empty() {
     @setup.districts.values()
@@ -190,9 +206,11 @@ fn edit_grid(patches: [Patch]) -> Text {
   })
 }
 
+// Refuses the command unless the server can grow by that much. The old grid that a kept comparison
+// holds is given up first.
 fn make_room(bytes: Int) {
   if config.has_memory_for_growth(bytes) { return }
-  Recent.forget()
+  ComparisonCache.forget()
   if not config.has_memory_for_growth(bytes) { fail Refusal.out_of_memory }
 }
 

@@ -7,7 +7,8 @@ fn example() -> Setup {
   Setup(json.decode<SetupFile>(setup_json) catch _ { panic("a bad example") })
 }
 
-with Latest = shared_state.new(Grid.new(example().shape)), Recent = recent.Kept {}
+with Latest = shared_state.new(Grid.new(example().shape)),
+  ComparisonCache = comparison_cache.empty()
 
 test "an edit between two turns restarts only the calls that were accepted before it" {
   supplied = example()
