@@ -1,5 +1,6 @@
 // One connection's unfinished calls. A call asks for one district's paragraph or bulletin, and is
 // worked on an hour at a time, in turn with the others, so a short one doesn't wait for a long one.
+import ./answer { Answer }
 import ./bulletin { Bulletin }
 import ./clock
 import ./district { District }
@@ -69,8 +70,8 @@ fn Call.is_inside(self, shape: Shape) -> Bool {
 
 fn Call.cell_hours(self) -> Int { @district.cell_count * @spans().sum(hours => hours.size()) }
 
-// There's a report for each of the call's parts.
-pub data Answer { call: Call, reports: List<Report> }
+// How a line names the call, and the version of the grid that the line is about.
+pub fn Call.label(self, version: Int) -> Text { "{@request} {@district.name} {version}" }
 
 // ## The queue
 

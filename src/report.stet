@@ -23,17 +23,9 @@ pub fn Part.is_inside(self, shape: Shape) -> Bool {
   shape.has_hours(@hours) and @district.is_inside(shape)
 }
 
-// A part is incomplete if one of its cells has no value at one of its hours. Only a bulletin's
-// paragraphs have figures.
-pub type Report = paragraph(said: Paragraph, figures: Figures?) | incomplete(warning: Text?)
-
-// The sentence that names all of the part's hazards, or "" if it has none.
-pub spec fn Report.warning(self) -> Text {
-  match self {
-    :paragraph(said, _) => said.warning else ""
-    :incomplete(warning) => warning else ""
-  }
-}
+// A part is incomplete if one of its cells has no value at one of its hours. Then all that's said
+// is its warning, if it has one. Only a bulletin's complete periods have figures.
+pub data Report { said: Paragraph, is_complete: Bool, figures: Figures? = none }
 
 pub data HourSummary { surveys: ByElement<Survey>, figures: Figures? }
 
@@ -53,11 +45,15 @@ pub fn report_from(
 ) -> Report {
   hours = summaries.filter_map(if_whole)
   if hours.size < summaries.size {
-    return :incomplete(paragraph.warn(wording, summaries.map(hour => hour.surveys), part.start))
+    warning = paragraph.warn(wording, summaries.map(hour => hour.surveys), part.start)
+    return Report { said: Paragraph { warning, others: [] }, is_complete: false }
   }
 
-  said = paragraph_from(part, wording, grid, hours)
-  :paragraph(said, figures.of_period(summaries.map(hour => hour.figures)))
+  Report {
+    said: paragraph_from(part, wording, grid, hours),
+    is_complete: true,
+    figures: figures.of_period(summaries.map(hour => hour.figures)),
+  }
 }
 
 fn paragraph_from(

@@ -36,20 +36,16 @@ spec fn comes_from(report: Report, part: Part, wording: PhraseTable, grid: Grid)
 // What the report has to be for these cells, without regard to how it's worked out.
 spec fn is_true_of(report: Report, part: Part, wording: PhraseTable, grid: Grid) -> Bool {
   subject = part.subject(grid)
-  match report {
-    :paragraph(said, found) => {
-      not subject.has_gap()
-        and (found is none) == (part.start is none)
-        and (if found is some(it) { subject.has_figures(it) })
-        and subject.supports_text(wording, said, part.start)
-        and subject.has_hazards_named(wording, said.warning else "")
+  Report { said, is_complete, figures: found } = report
+  is_complete == (not subject.has_gap())
+    and subject.has_hazards_named(wording, said.warning else "")
+    and (found is not none) == (is_complete and part.start is not none)
+    and (if found is some(it) { subject.has_figures(it) })
+    and if is_complete {
+      subject.supports_text(wording, said, part.start)
+    } else {
+      said.others.is_empty() and subject.supports_warning_text(wording, said.warning, part.start)
     }
-    :incomplete(warning) => {
-      subject.has_gap()
-        and subject.supports_warning_text(wording, warning, part.start)
-        and subject.has_hazards_named(wording, warning else "")
-    }
-  }
 }
 
 pub spec fn are_read_from(

@@ -1,12 +1,15 @@
 // These tests read the finished text, as a member of the public would, and check it against the
 // cells of the grid with arithmetic of their own.
 import json
+import ./answer { Answer }
 import ./bulletin { Bulletin, Period, Periods }
-import ./calls { Answer, Call, Calls, Product }
+import ./calls { Call, Calls, Product }
 import ./district { District }
 import ./elements { ByElement, Element, Value, by_element }
 import ./grid { Grid, Patch }
+import ./message { MaxLength }
 import ./phrases { Percent, PhraseTable, Phrases }
+import ./report { Report }
 import ./setup { SetupFile }
 import ./shape { Block, Shape, Span }
 
@@ -65,8 +68,9 @@ fn Scene.answer_to(self, product: Product, wording: PhraseTable, grid: Grid) -> 
 }
 
 fn Scene.paragraph(self, wording: PhraseTable, palette: Palette) -> Paragraph {
-  :paragraph(said, none) = @answer(wording, @grid(palette)).reports[0] else panic("incomplete")
-  said
+  report = @answer(wording, @grid(palette)).reports[0]
+  expect report.is_complete and report.figures is none
+  report.said
 }
 
 // `values` has one for each of the call's hours.
@@ -492,13 +496,9 @@ fn expect_every_warning(scene: Scene, holes: [Hole], wording: PhraseTable, palet
   }
 
   report = scene.answer(wording, with_holes(scene.grid(palette), holes)).reports[0]
-  if is_complete {
-    expect report == :paragraph(whole, none)
-  } else if warnings.is_empty() {
-    expect report == :incomplete(none)
-  } else {
-    expect report == :incomplete("Warning: {warnings.join("; ")}.")
-  }
+  warning: Text? = if warnings.is_empty() { none } else { "Warning: {warnings.join("; ")}." }
+  said = if is_complete { whole } else { Paragraph { warning, others: [] } }
+  expect report == Report { said, is_complete, figures: none }
 }
 
 test "whichever values are missing, the rest get their warnings" (scene: Scene, holes: List<Hole>) {
@@ -573,12 +573,9 @@ fn Scene.figures(self, palette: Palette) -> Text {
 
 // Starts from the forecast for the scene's hours, which the tests above check.
 fn Scene.period_text(self, grid: Grid, start: Int, wording: PhraseTable, palette: Palette) -> Text {
-  text = match @answer(wording, grid).reports[0] {
-    :paragraph(said, _) => "{said.text()} {@figures(palette)}"
-    :incomplete(some(warning)) => "{warning} Forecast incomplete."
-    :incomplete(none) => "Forecast incomplete."
-  }
-
+  Report { said, is_complete, .. } = @answer(wording, grid).reports[0]
+  ending: Text = if is_complete { @figures(palette) } else { "Forecast incomplete." }
+  text = "{said.text()} {ending}".trim()
   warned = text.strip_prefix("Warning: ") else return text
   (warnings, rest) = warned.cut('.')
   timed = warnings.split_text("; ").map(warning => @retimed(warning, start, wording, palette))
@@ -586,6 +583,10 @@ fn Scene.period_text(self, grid: Grid, start: Int, wording: PhraseTable, palette
 }
 
 data Request { clock: HourOfDay, roles: [Role; 5] } where roles.any(role => role is not :gap)
+
+fn text_within(answer: Answer, wording: PhraseTable, max_length: MaxLength?) -> Text {
+  Answer { ..answer, call: Call { ..answer.call, max_length } }.text(wording.links)
+}
 
 fn expect_true_bulletin(
   scene: Scene,
@@ -604,12 +605,12 @@ fn expect_true_bulletin(
     "at {hours.0}: {text}"
   })
 
-  expect asked.word(wording.links, answer.reports, none) == expected.join(" | ")
-  expect asked.word(wording.links, answer.reports, 1) == bare_minimum(expected)
+  expect text_within(answer, wording, none) == expected.join(" | ")
+  expect text_within(answer, wording, 1) == bare_minimum(expected)
 
   // "Forecast incomplete." has 20 characters, so one of these limits falls in each.
   for limit in 1..expected.join(" | ").size by 20 {
-    expect_gaps_admitted(asked.word(wording.links, answer.reports, limit), expected)
+    expect_gaps_admitted(text_within(answer, wording, limit), expected)
   }
 }
 

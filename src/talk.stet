@@ -1,15 +1,15 @@
-// Handles one connection: it reads each line, parses it, and sends the reply.
+// Handles one connection. It carries out each command and sends the reply, and between commands it
+// gives the connection's calls their turns.
 import net
 import shared_state { SharedState }
 import tasks
 import server/config
 import server/listener
-import ./calls { Answer, Call, Calls, Product }
+import ./calls { Call, Calls, Product }
 import ./comparison_cache { ComparisonCache }
 import ./elements { Element }
 import ./grid { Grid, Patch }
-import ./message { MaxLength, Section }
-import ./phrases { Links }
+import ./message { MaxLength }
 import ./protocol { parse_command }
 import ./refusal { Refusal }
 import ./setup { Name, Setup }
@@ -107,7 +107,7 @@ fn advance(edit calls: Calls) -> Text uses Latest, ComparisonCache, Clock, tasks
 
   restarted = catch_up(edit calls)
   answers = calls.take_turn(cells_per_turn)
-  lines = answers.map(answer => answer_line(answer, calls.wording.links, calls.grid.version))
+  lines = answers.map(answer => answer.line(calls.wording.links, calls.grid.version))
   restarted + lines.join("")
 }
 
@@ -122,33 +122,8 @@ fn catch_up(edit calls: Calls) -> Text {
     ComparisonCache.keep(comparison)
   }
 
-  restarted.map(call => "restarted {describe(call, calls.grid.version)}\n").join("")
+  restarted.map(call => "restarted {call.label(calls.grid.version)}\n").join("")
 }
-
-fn answer_line(answer: Answer, links: Links, version: Int) -> Text {
-  // Whatever the length limit, the line has the warning of every period.
-  claim every report in answer.reports { result.contains(report.warning()) }
-
-  about = describe(answer.call, version)
-  max_length = answer.call.max_length
-  if answer.call.product is :bulletin(bulletin) {
-    is_partial = answer.reports.any(report => report is :incomplete(_))
-    kind = if is_partial { "partial" } else { "bulletin" }
-    return "{kind} {about} {bulletin.word(links, answer.reports, max_length)}\n"
-  }
-
-  [report] = answer.reports else panic("a forecast has one report")
-  match report {
-    :paragraph(said, _) => {
-      text = message.write([Section { heading: "", body: said }], max_length)
-      "paragraph {about} {text}\n"
-    }
-    :incomplete(some(warning)) => "incomplete {about} {warning}\n"
-    :incomplete(none) => "incomplete {about}\n"
-  }
-}
-
-fn describe(call: Call, version: Int) -> Text { "{call.request} {call.district.name} {version}" }
 
 fn Session.reply_to(edit self, line: [u8]) -> Text? {
   {

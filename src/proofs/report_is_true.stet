@@ -95,18 +95,17 @@ proof fn report_is_true(
   }
 
   prove subject.has_gap() == any summary in summaries { if_whole(summary) is none }
-  if report is :incomplete(warning) {
+  said = report.said
+  if not report.is_complete {
     support.warning_is_true(
       subject,
       wording,
       summaries.map(hour => hour.surveys),
-      warning,
+      said.warning,
       part.start,
     )
-  }
-
-  if report is :paragraph(said, found) {
-    figures_are_true(found, part, summaries, grid)
+  } else {
+    figures_are_true(report.figures, part, summaries, grid)
     hours = summaries.filter_map(if_whole)
     prove hours.size == summaries.size
       and every at, hour in hours { if_whole(summaries[at]) == hour }

@@ -30,16 +30,12 @@ proof fn truth_stays(report: Report, part: Part, wording: PhraseTable, before: G
 
   // The prover can do without two of these, but together they show each part of `is_true_of`.
   support.weather_carries_over(one, other, wording)
-  match report {
-    :paragraph(said, found) => {
-      support.text_carries_over(one, other, wording, said, part.start)
-      support.naming_carries_over(one, other, wording, said.warning else "")
-      if found is some(it) { support.figures_carry_over(one, other, it) }
-    }
-    :incomplete(warning) => {
-      support.warning_carries_over(one, other, wording, warning, part.start)
-      support.naming_carries_over(one, other, wording, warning else "")
-    }
+  support.naming_carries_over(one, other, wording, report.said.warning else "")
+  if report.figures is some(it) { support.figures_carry_over(one, other, it) }
+  if report.is_complete {
+    support.text_carries_over(one, other, wording, report.said, part.start)
+  } else {
+    support.warning_carries_over(one, other, wording, report.said.warning, part.start)
   }
 }
 
