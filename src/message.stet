@@ -1,4 +1,4 @@
-// Writes out an answer's text, and shortens it if its request has a length limit.
+// Joins the sections of an answer's text, and shortens it if its request has a length limit.
 import ./paragraph { Paragraph }
 
 // Lengths are counted in Unicode code points.
@@ -14,25 +14,24 @@ pub data Section {
 const divider = " | "
 
 pub fn write(sections: [Section], max_length: MaxLength?) -> Text {
-  claim if fits(sections, max_length) { result == written(sections) }
+  // A text that fits, as any does with no limit, is unchanged, and so has all that was said.
+  claim if fits(sections, max_length) {
+    result == written(sections) and every section in sections { has_all_of(result, section.body) }
+  }
+
+  // Any text is what's left after cutting whole sentences. It fits, unless nothing more may go, and
+  // no warning in it can pass for another period's.
   claim any kept: List<Section> {
     is_cut_from(kept, sections)
       and result == written(kept)
       and (fits(kept, max_length) or is_bare_from(kept, sections, 0))
+      and are_warnings_placed(kept, sections)
   }
 
-  // The harm that must never happen is a warning that's lost to the limit.
+  // The worst harm is a warning that's lost to the limit. This rules that out from the text alone,
+  // so it doesn't rely on the terms above being right.
   claim every section in sections {
     if section.body.warning is some(warning) { result.contains(warning) }
-  }
-
-  // Nor may a warning pass for another period's.
-  claim any kept: List<Section> {
-    is_cut_from(kept, sections) and result == written(kept) and are_warnings_placed(kept, sections)
-  }
-
-  claim if max_length is none {
-    every section in sections { result.contains(section.body.sentences().join(" ")) }
   }
 
   limit = max_length else return text_of(sections)
