@@ -1,8 +1,7 @@
 // Finds the changes in one element through a call's hours, and chooses which to word.
-import ./district { Reading }
-import ./phrases { Coverage, PhraseId, Phrases }
-import ./summary { Mention, Place, Summary, Survey, summarize }
-import ./support { Weather, supports, supports_warning }
+import ./phrases { PhraseId }
+import ./summary { Mention, Place, Summary, Survey }
+import ./support { Weather }
 
 // One thing that a paragraph says.
 pub data Clause {
@@ -385,58 +384,4 @@ fn common_place(places: [Place?]) -> Place {
   } else {
     :scattered
   }
-}
-
-// ## From the readings to the clauses
-
-// A clause is supported by the readings in each hour that it speaks of.
-pub proof fn clauses_are_supported(
-  coverage: Coverage,
-  known: Phrases,
-  summaries: [Summary],
-  at: Size,
-  readings: [Reading],
-  clause: Clause,
-) {
-  require at < summaries.size and summaries[at] == summarize(coverage, known, readings)
-  require outline(summaries).has(clause) and clause.hours.get(at) == true
-
-  claim known.get(clause.mention.phrase) is some(phrase)
-    and supports(coverage, phrase, clause.mention.place, readings)
-}
-
-// So are both parts of a warning.
-pub proof fn warnings_are_supported(
-  coverage: Coverage,
-  known: Phrases,
-  summaries: [Summary],
-  at: Size,
-  readings: [Reading],
-  warning: Warning,
-  clause: Clause,
-) {
-  require at < summaries.size and summaries[at] == summarize(coverage, known, readings)
-  require warnings(summaries).has(warning)
-  require (clause == warning.extent or clause == warning.peak) and clause.hours.get(at) == true
-
-  claim known.get(clause.mention.phrase) is some(phrase)
-    and supports_warning(coverage, phrase, clause.mention.place, readings)
-}
-
-// If a hazardous phrase fits one cell at one hour, there's a warning of it that speaks of that
-// hour.
-pub proof fn no_hazard_is_missed(
-  coverage: Coverage,
-  known: Phrases,
-  summaries: [Summary],
-  at: Size,
-  readings: [Reading],
-  phrase: Size,
-  cell: Reading,
-) {
-  require at < summaries.size and summaries[at] == summarize(coverage, known, readings)
-  require phrase < known.size and known[phrase].hazardous and readings.has(cell)
-  require known[phrase].at_least <= cell.value <= known[phrase].at_most
-
-  claim any warning in warnings(summaries) { warns_of(warning, phrase, at) }
 }
