@@ -1,4 +1,7 @@
-// Finds the changes in one element through a call's hours, and chooses which to word.
+// Chooses what to say of one element through the hours of a forecast or a period:
+// - a warning for each hazard
+// - an outline, whose clauses say how the weather begins, changes and ends
+// - an aside, which is a sentence for the most notable phrase if neither of those has it
 import ./phrases { PhraseId }
 import ./summary { Mention, Place, Summary, Survey }
 import ./support { Weather }
@@ -9,6 +12,14 @@ pub data Clause {
   hours: List<Bool>,        // for each of the call's hours, whether the clause speaks of it
   is_change: Bool = false,  // whether change words are due, as src/change.stet decides
 } where hours.has(true)
+
+fn Clause.new(mention: Mention, take hours: List<Bool>) -> Clause {
+  proved require hours.has(true)
+
+  claim result.mention == mention and result.hours == old hours and not result.is_change
+
+  Clause { mention, hours }
+}
 
 pub type Timing = throughout | at_first | later | for_a_time | at_times
 
@@ -43,39 +54,35 @@ pub spec fn agrees(clause: Clause, mentions: [Mention?]) -> Bool {
   }
 }
 
-// Weather that comes and goes is only passed over for other such weather that's as notable.
-spec fn words_interludes(clauses: [Clause], mentions: [Mention?]) -> Bool {
-  every at, mention in mentions {
-    if is_interlude(at, mentions) and mention is some(it) {
-      any clause in clauses {
-        clause.mention.phrase <= it.phrase and speaks_between(clause, mentions)
-      }
-    }
-  }
-}
-
-spec fn speaks_between(clause: Clause, mentions: [Mention?]) -> Bool {
-  any at, is_meant in clause.hours { is_meant and is_between_changes(at, mentions) }
-}
-
-// The hour has a phrase that comes and goes, with other weather both before and after.
-spec fn is_interlude(at: Int, mentions: [Mention?]) -> Bool {
-  mentions.get(at) is some(some(it))
-    and (any earlier in 0..at { mentions[earlier]?.phrase != it.phrase })
-    and any later in at..mentions.size { mentions[later]?.phrase != it.phrase }
-}
-
-// The weather has changed by this hour, and will change again.
-spec fn is_between_changes(at: Int, mentions: [Mention?]) -> Bool {
-  0 <= at < mentions.size
-    and (any earlier in 0..=at { mentions[earlier] != mentions[0] })
-    and any later in at..mentions.size { mentions[later] != mentions[mentions.size - 1] }
-}
-
 // Whatever is true of a half or of the whole district is also true in places.
 pub spec fn implies(known: Mention, said: Mention) -> Bool {
   known.phrase == said.phrase and (known.place == said.place or said.place is :scattered)
 }
+
+// Speaks of the hours in which the phrase has a place. Weather that moves about is scattered.
+fn clause_from(phrase: PhraseId, places: [Place?]) -> Clause {
+  proved require any place in places { place is not none }
+
+  Clause(Mention { phrase, place: common_place(places) }, places.map(place => place is not none))
+}
+
+// The place that all the hours agree on, if they do.
+fn common_place(places: [Place?]) -> Place {
+  claim result is :scattered or every place in places { place is none or place == result }
+
+  known = places.filter_map(place => place)
+  if known.first() is some(first) and known.all(place => place == first) {
+    first
+  } else {
+    :scattered
+  }
+}
+
+fn place_of(phrase: PhraseId, mention: Mention?) -> Place? {
+  if mention is some(it) and it.phrase == phrase { it.place } else { none }
+}
+
+// ## The warnings
 
 // A hazardous phrase. `extent` speaks of every hour in which it fits a cell.
 pub data Warning {
@@ -144,17 +151,13 @@ fn warning_about(phrase: PhraseId, summaries: [Summary]) -> Warning? {
 
   if not summaries.any(summary => summary.hazard_place(phrase) is not none) { return none }
   places = summaries.map(summary => summary.hazard_place(phrase))
-  extent = Clause {
-    mention: Mention { phrase, place: common_place(places) },
-    hours: places.map(place => place is not none),
-  }
-
+  extent = clause_from(phrase, places)
   worst = places.map(place => place is :widespread)
   if extent.mention.place is :widespread or not worst.has(true) {
     return Warning { extent, peak: none }
   }
 
-  Warning { extent, peak: Clause { mention: Mention { phrase, place: :widespread }, hours: worst } }
+  Warning { extent, peak: Clause(Mention { phrase, place: :widespread }, worst) }
 }
 
 // One element's hazards. If it lacks a value, nobody can say where or when they stop.
@@ -196,6 +199,37 @@ pub fn hazards(surveys: [Survey]) -> Hazards {
   :unlocated(found)
 }
 
+// ## The outline
+
+// Weather that comes and goes is only passed over for other such weather that's as notable.
+spec fn words_interludes(clauses: [Clause], mentions: [Mention?]) -> Bool {
+  every at, mention in mentions {
+    if is_interlude(at, mentions) and mention is some(it) {
+      any clause in clauses {
+        clause.mention.phrase <= it.phrase and speaks_between(clause, mentions)
+      }
+    }
+  }
+}
+
+spec fn speaks_between(clause: Clause, mentions: [Mention?]) -> Bool {
+  any at, is_meant in clause.hours { is_meant and is_between_changes(at, mentions) }
+}
+
+// The hour has a phrase that comes and goes, with other weather both before and after.
+spec fn is_interlude(at: Int, mentions: [Mention?]) -> Bool {
+  mentions.get(at) is some(some(it))
+    and (any earlier in 0..at { mentions[earlier]?.phrase != it.phrase })
+    and any later in at..mentions.size { mentions[later]?.phrase != it.phrase }
+}
+
+// The weather has changed by this hour, and will change again.
+spec fn is_between_changes(at: Int, mentions: [Mention?]) -> Bool {
+  0 <= at < mentions.size
+    and (any earlier in 0..=at { mentions[earlier] != mentions[0] })
+    and any later in at..mentions.size { mentions[later] != mentions[mentions.size - 1] }
+}
+
 // Says how the hours begin, what stands out in between, and how they end, in that order. That's at
 // most five clauses, however changeable the weather is.
 pub fn outline(summaries: [Summary]) -> List<Clause> {
@@ -216,20 +250,20 @@ pub fn outline(summaries: [Summary]) -> List<Clause> {
   headlines = summaries.map(summary => summary.headline)
   final = headlines.size - 1
   opening_end = headlines.find_where(it => it != headlines[0]) else headlines.size
-  closing_start = (headlines.find_last_where(it => it != headlines[final]) else final) + 1
+  closing_start = (headlines.find_last_where(it => it != headlines[final]) else -1) + 1
 
   var clauses = middle_clauses(headlines)
   spec middle = clauses
   if headlines[0] is some(mention) and not clauses.any(clause => clause.hours[0]) {
     hours = List.filled_by(headlines.size, at => at < opening_end)
     prove hours[0]
-    clauses.push(Clause { mention, hours })
+    clauses.push(Clause(mention, hours))
   }
 
   if headlines[final] is some(mention) and not clauses.any(clause => clause.hours[final]) {
     hours = List.filled_by(headlines.size, at => at >= closing_start)
     prove hours[final]
-    clauses.push(Clause { mention, hours })
+    clauses.push(Clause(mention, hours))
   }
 
   sorted = clauses.sorted_by(clause => clause.first_hour())
@@ -324,13 +358,14 @@ fn clause_about(phrase: PhraseId, headlines: [Mention?], start: Size, end: Size)
 
   widespread = Mention { phrase, place: :widespread }
   if headlines[start..end].has(widespread) {
-    return Clause { mention: widespread, hours: headlines.map(it => it == widespread) }
+    return Clause(widespread, headlines.map(it => it == widespread))
   }
 
   places = headlines.map(it => if it == widespread { none } else { place_of(phrase, it) })
-  mention = Mention { phrase, place: common_place(places) }
-  Clause { mention, hours: places.map(place => place is not none) }
+  clause_from(phrase, places)
 }
+
+// ## The aside
 
 // A clause for the most notable phrase, unless it's worded already, as a hazard always is.
 pub fn aside(summaries: [Summary], warned: [Warning], clauses: [Clause]) -> Clause? {
@@ -363,25 +398,5 @@ fn most_notable(summaries: [Summary]) -> Clause? {
   }
 
   phrase = try summaries.filter_map(summary => summary.most_notable?.phrase).min()
-  places = summaries.map(summary => place_of(phrase, summary.most_notable))
-  Clause {
-    mention: Mention { phrase, place: common_place(places) },
-    hours: places.map(place => place is not none),
-  }
-}
-
-fn place_of(phrase: PhraseId, mention: Mention?) -> Place? {
-  if mention is some(it) and it.phrase == phrase { it.place } else { none }
-}
-
-// The place that all the hours agree on. Weather that moves about is scattered.
-fn common_place(places: [Place?]) -> Place {
-  claim result is :scattered or every place in places { place is none or place == result }
-
-  known = places.filter_map(place => place)
-  if known.first() is some(first) and known.all(place => place == first) {
-    first
-  } else {
-    :scattered
-  }
+  clause_from(phrase, summaries.map(summary => place_of(phrase, summary.most_notable)))
 }
