@@ -34,45 +34,58 @@ pub fn ask(edit connection: listener.Connection, line: Str, expected: Str) {
   check(next_line(edit connection), expected)
 }
 
-// Runs `scenario` against a new server, and gives it the port. `memory` is the server's limit.
-pub fn with_server<E>(setup: [u8], memory: Setting, scenario: fn(net.Port) fails E) {
+// Runs `scenario` against a new server, and then stops that. `memory` is the server's limit. A
+// script starts in an empty folder, with the program's path in PROGRAM and a free port in PORT.
+pub fn with_server<R, E>(setup: [u8], memory: Setting, scenario: fn(net.Port) -> R fails E) -> R {
   program = Env.get("PROGRAM") else panic("PROGRAM isn't set")
   port = settings.port("PORT") else panic("PORT isn't set")
   io.save("setup.json", setup)
   command = exec.any_program(program, ["--listen", "127.0.0.1:{port}", "--setup", "setup.json"])
   limit = exec.EnvVar { name: "STET_MEMORY", value: memory }
-  :started(server) = exec.start(command, exec.Start { output: :pipe, settings: [limit] })
-    else panic("the server didn't start")
+  start = exec.Start { output: :pipe, error: :inherit, settings: [limit] }
+  :started(server) = exec.start(command, start) else panic("the server didn't start")
   if Exec.stream(server, :output)?.next() is none { panic("the server didn't start") }
 
-  scenario(port)
+  outcome = scenario(port)
   if exec.stop(server, :term, 10s) is not :exited(0) { panic("the server didn't stop cleanly") }
+  outcome
 }
 
-// Runs `scenario` against a new server, whose one district, "corner", is the first cell. `size` is
-// the grid's columns, rows and hours, and the server has 100 MB of memory.
+// Runs `scenario` against a new server, whose one district is the first cell. `size` is the grid's
+// columns, rows and hours. The server has no phrases, and 100 MB of memory.
 pub fn with_small_server<E>(size: (Int, Int, Int), scenario: fn(edit listener.Connection) fails E) {
-  setup = `
-    {
-      "grid": {SIZE},
-      "districts": [{"name": "corner", "blocks": [{"columns": [0, 0], "rows": [0, 0]}]}],
-      "wording": {
-        "coverage": {"widespread": 80, "scattered": 20},
-        "phrases": {"rain": [], "wind": [], "temperature": []}
-      }
-    }
-    `.replace("SIZE", "\"columns\": {size.0}, \"rows\": {size.1}, \"hours\": {size.2}")
-
-  with_server(setup, "100M", port => {
-    socket = net.connect("127.0.0.1", port)
-    var connection = listener.wrap_outgoing(socket.id(), 60s)
-    scenario(edit connection)
-    Net.shutdown(socket)
+  (columns, rows, hours) = size
+  wording = wording_with(`"rain": [], "wind": [], "temperature": []`)
+  layout = Layout { columns, rows, hours, districts: [block(0, 0, 1, 1)], wording }
+  with_server(layout.setup(), "100M", port => {
+    var client = Client(port)
+    scenario(edit client.connection)
+    Net.shutdown(client.socket)
   })
 }
 
-// A grid, and each of its districts' blocks as JSON. The districts are named d0, d1 and so on.
-pub data Layout { columns: Int, rows: Int, hours: Int, districts: List<Text> }
+// A grid, with each of its districts' blocks and its wording as JSON. The districts are named d0,
+// d1 and so on.
+pub data Layout {
+  columns: Int,
+  rows: Int,
+  hours: Int,
+  districts: List<Text>,
+  wording: Text = example_wording(),
+}
+
+// It's the last thing in the example's file.
+fn example_wording() -> Text {
+  rest = example_setup.cut_bytes(`"wording":`).1 else panic("the example has no wording")
+  rest.cut_last('}').0.utf8_lossy()
+}
+
+pub fn wording_with(phrases: Str) -> Text {
+  `{"coverage": {"widespread": 80, "scattered": 20}, "phrases": {PHRASES}}`.replace(
+    "PHRASES",
+    phrases,
+  )
+}
 
 pub fn block(left: Int, top: Int, width: Int, height: Int) -> Text {
   "\{\"columns\": [{left}, {left + width - 1}], \"rows\": [{top}, {top + height - 1}]}"
@@ -83,15 +96,13 @@ pub fn tiles(across: Int, side: Int) -> List<Text> {
   List.filled_by(across * across, at => block(at % across * side, at / across * side, side, side))
 }
 
-// It has the example's wording.
-pub fn Layout.setup(self) -> List<u8> {
+pub fn Layout.setup(self) -> Text {
   districts = List.filled_by(@districts.size, at => {
     "\{\"name\": \"d{at}\", \"blocks\": [{@districts[at]}]}"
   })
 
   grid = "\{\"columns\": {@columns}, \"rows\": {@rows}, \"hours\": {@hours}}"
-  wording = example_setup.cut_bytes(`"wording"`).1 else panic("the example has no wording")
-  concat(["\{\"grid\": {grid}, \"districts\": [{districts.join(", ")}], \"wording\"", wording])
+  "\{\"grid\": {grid}, \"districts\": [{districts.join(", ")}], \"wording\": {@wording}}"
 }
 
 // An edit that fills the grid with fair weather.

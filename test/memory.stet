@@ -49,9 +49,9 @@ fn fills_up_safely(size: (Int, Int, Int), rows: Int, step: Int) {
       if is_made { version += 1 }
       ask(edit connection, "forecast x {first}", "accepted x 1")
       answer = if is_made {
-        "paragraph x corner {version} Nothing to report."
+        "paragraph x d0 {version} Nothing to report."
       } else {
-        "incomplete x corner {version}"
+        "incomplete x d0 {version}"
       }
 
       check(next_line(edit connection), answer)

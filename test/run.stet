@@ -1,36 +1,20 @@
 // Runs the built server on real sockets, with as many cell-hours and districts as it allows.
-//
-// This starts in an empty folder, with the program's path in PROGRAM and a free port in PORT.
-import exec
-import io
-import net
-import settings
 import server/listener
-import ./client { ask, check, next_line }
+import ./client { Client, Layout, ask, block, check, next_line, with_server, wording_with }
 
 const district_count = 1000
 const everywhere = "0-199 0-499 0-499"
 
-const wording = `
-  {
-    "coverage": {"widespread": 80, "scattered": 20},
-    "phrases": {
-      "rain": [{"words": "rain", "at_least": 70}, {"words": "dry", "at_most": 29}],
-      "wind": [{"words": "gales", "at_least": 62, "hazardous": true}],
-      "temperature": [{"words": "mild"}]
-    }
-  }
+const phrases = `
+  "rain": [{"words": "rain", "at_least": 70}, {"words": "dry", "at_most": 29}],
+  "wind": [{"words": "gales", "at_least": 62, "hazardous": true}],
+  "temperature": [{"words": "mild"}]
   `
 
 // The districts are blocks of 20 by 12 cells, and d0 is in the north-west corner.
-fn setup_json() -> Text {
-  districts = List.filled_by(district_count, i => {
-    (x, y) = (i % 25 * 20, i / 25 * 12)
-    "\{\"name\": \"d{i}\", \"blocks\": [\{\"columns\": [{x}, {x + 19}], \"rows\": [{y}, {y + 11}]}]}"
-  })
-
-  grid = `{"columns": 500, "rows": 500, "hours": 200}`
-  "\{\"grid\": {grid}, \"districts\": [{districts.join(", ")}], \"wording\": {wording}}"
+fn largest_layout() -> Layout {
+  districts = List.filled_by(district_count, i => block(i % 25 * 20, i / 25 * 12, 20, 12))
+  Layout { columns: 500, rows: 500, hours: 200, districts, wording: wording_with(phrases) }
 }
 
 // Sorts the lines that arrive until every district has its answer, and drops their versions.
@@ -89,20 +73,7 @@ fn expected_messages() -> List<Text> {
   lines.sorted()
 }
 
-fn main() {
-  program = Env.get("PROGRAM") else panic("PROGRAM isn't set")
-  port = settings.port("PORT") else panic("PORT isn't set")
-  io.save("setup.json", setup_json())
-  command = exec.any_program(program, ["--listen", "127.0.0.1:{port}", "--setup", "setup.json"])
-  :started(server) = exec.start(command, exec.Start { output: :pipe, error: :inherit })
-    else panic("the server didn't start")
-  if Exec.stream(server, :output)?.next() is none { panic("the server didn't start") }
-
-  editor_socket = net.connect("127.0.0.1", port)
-  reader_socket = net.connect("127.0.0.1", port)
-  var editor = listener.wrap_outgoing(editor_socket.id(), 60s)
-  var reader = listener.wrap_outgoing(reader_socket.id(), 60s)
-
+fn check_largest_requests(edit editor: listener.Connection, edit reader: listener.Connection) {
   each_cell = " -100".repeat(500 * 500)
   ask(edit editor, "edit rain {everywhere} 0; wind {everywhere} 70", "edited 1")
 
@@ -130,20 +101,32 @@ fn main() {
   ask(edit reader, "bulletin sms 6 {all_periods()} max=160", "accepted sms {district_count}")
   if answers(edit reader) != expected_messages() { panic("wrong messages") }
   ask(edit reader, "bulletin news 6 {"A=0,".repeat(2_000_000)}A=0", "error bad_syntax")
-
-  // A client that closes its sending side still gets its paragraphs.
-  reader.send("forecast day 1-24\n")
-  Net.shutdown(reader_socket)
-  check(next_line(edit reader), "accepted day {district_count}")
-  if answers(edit reader) != expected_answers("day", "Dry. Mild.", []) { panic("wrong paragraphs") }
-
   ask(edit editor, "get wind 0 0 0".pad_end(8 << 20), "values 4 70")
   ask(edit editor, "x".repeat((8 << 20) + 1), "error line_too_long")
+}
 
-  // So does one whose calls are unfinished at shutdown. They take a few tenths of a second.
-  last_socket = net.connect("127.0.0.1", port)
-  var last = listener.wrap_outgoing(last_socket.id(), 60s)
-  ask(edit last, "forecast night 1-24", "accepted night {district_count}")
-  if exec.stop(server, :term, 10s) is not :exited(0) { panic("the server didn't stop cleanly") }
-  if answers(edit last) != expected_answers("night", "Dry. Mild.", []) { panic("wrong paragraphs") }
+fn check_fair_answers(edit connection: listener.Connection, request: Str) {
+  if answers(edit connection) != expected_answers(request, "Dry. Mild.", []) {
+    panic("wrong paragraphs for {request}")
+  }
+}
+
+fn main() {
+  var last = with_server(largest_layout().setup(), "2500M", port => {
+    var editor = Client(port), reader = Client(port)
+    check_largest_requests(edit editor.connection, edit reader.connection)
+
+    // A client that closes its sending side still gets its paragraphs.
+    reader.connection.send("forecast day 1-24\n")
+    Net.shutdown(reader.socket)
+    check(next_line(edit reader.connection), "accepted day {district_count}")
+    check_fair_answers(edit reader.connection, "day")
+
+    var client = Client(port)
+    ask(edit client.connection, "forecast night 1-24", "accepted night {district_count}")
+    client
+  })
+
+  // So does one whose calls were unfinished at shutdown. They take a few tenths of a second.
+  check_fair_answers(edit last.connection, "night")
 }
