@@ -1,12 +1,9 @@
 import ./bulletin { Period, Periods }
 import ./elements { Element, Value, by_element }
 import ./grid { Patch }
+import ./helpers { span, span_of, undisturbed_answer }
 import ./phrases { Coverage, Phrase }
 import ./shape { Block, Index, Shape }
-
-fn span(first: Index, last: Index) -> Span {
-  Span { first: min(first, last), last: max(first, last) }
-}
 
 fn wording() -> Frozen<PhraseTable> {
   known = [
@@ -43,15 +40,6 @@ fn zeros() -> Grid {
   block = Block { columns: span(0, 2), rows: span(0, 2) }
   grid.apply(Element.all.map(element => Patch { element, hours: span(0, 2), block, values: [0] }))
   grid
-}
-
-// What the call would be answered if nobody edited this grid.
-fn undisturbed(grid: Grid, call: Call) -> Answer {
-  var calls = Calls(wording(), grid)
-  calls.add([call])
-  loop {
-    if calls.take_turn(1) is [answer] { return answer }
-  }
 }
 
 fn values_of(grid: Grid, area: Area, hours: [Int]) -> List<Value?> {
@@ -101,7 +89,7 @@ fn expect_restarts_and_answers(start: Grid, steps: [Step]) {
         model.push(Expected(call, area, [span(first, last)]))
       }
       :ask_bulletin(area, plan) => {
-        spans = plan.spans.map(((first, last)) => span(first, last))
+        spans = plan.spans.map(span_of)
         call = call_for("call-{at}", area, bulletin_of(spans))
         calls.add([call])
         model.push(Expected(call, area, spans))
@@ -125,7 +113,8 @@ fn expect_restarts_and_answers(start: Grid, steps: [Step]) {
         for edit it in model { it.turns_left -= 1 }
         finished = model.filter(it => it.turns_left == 0)
         model.retain(it => it.turns_left > 0)
-        expect calls.take_turn(Int.max_value()) == finished.map(it => undisturbed(grid, it.call))
+        expect calls.take_turn(Int.max_value())
+          == finished.map(it => undisturbed_answer(it.call, wording(), grid))
       }
     }
   }

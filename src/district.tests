@@ -1,10 +1,9 @@
+import ./helpers { span_of }
+
 type Small = Int where 0 <= it <= 5
 
 fn block(columns: (Index, Index), rows: (Index, Index)) -> Block {
-  Block {
-    columns: Span { first: min(columns.0, columns.1), last: max(columns.0, columns.1) },
-    rows: Span { first: min(rows.0, rows.1), last: max(rows.0, rows.1) },
-  }
+  Block { columns: span_of(columns), rows: span_of(rows) }
 }
 
 test "a district has each cell of its blocks once, and no other" (ends: List<[Small; 4]>) {

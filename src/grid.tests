@@ -1,3 +1,5 @@
+import ./helpers { span, span_of }
+
 // The grid has 3 of everything, so a 3 is outside it.
 type Small = Int where 0 <= it <= 3
 
@@ -10,15 +12,11 @@ data Stroke {
   is_uniform: Bool,
 }
 
-fn between(ends: (Small, Small)) -> Span {
-  Span { first: min(ends.0, ends.1), last: max(ends.0, ends.1) }
-}
-
 fn Stroke.patch(self) -> Patch {
-  block = Block { columns: between(@columns), rows: between(@rows) }
+  block = Block { columns: span_of(@columns), rows: span_of(@rows) }
   count = if @is_uniform { 1 } else { block.cell_count() }
   values = List.filled_by(count, i => Value.of(Int(try @values[i])))
-  Patch { element: @element, hours: between(@hours), block, values }
+  Patch { element: @element, hours: span_of(@hours), block, values }
 }
 
 type Model = Map<(Element, Int, Int, Int), Value>
@@ -56,7 +54,9 @@ test "edits agree with a plain map, and leave a snapshot alone" (edits: List<Lis
     patches = strokes.map(stroke => stroke.patch())
     snapshot = grid
     earlier_model = model
-    if patches.any(it => [it.hours, it.block.columns, it.block.rows].any(span => span.last == 3)) {
+    if patches.any(
+      it => [it.hours, it.block.columns, it.block.rows].any(range => range.last == 3)
+    ) {
       expect grid.apply(patches) fails Refusal.outside_grid
     } else {
       grid.apply(patches)
@@ -82,10 +82,8 @@ const edges: List<Index> = [0, 62, 63, 64, 65, 127, 128, 382, 383]
 test "a comparison finds a change in just its own cell and hour, however often it's asked" {
   (element, hour) = (each(Element.all), each(edges))
   before = Grid.new(Shape { columns: 3, rows: 2, hours: 384 })
-  blocks = List.filled_by(6, at => Block {
-    columns: between((at % 3, at % 3)),
-    rows: between((at / 3, at / 3)),
-  })
+  blocks =
+    List.filled_by(6, at => Block { columns: span(at % 3, at % 3), rows: span(at / 3, at / 3) })
 
   var after = copy before
   after.apply([

@@ -3,9 +3,7 @@
 import net
 import tasks
 import server/scenarios { checkpoint, run_command, send_sigterm, wait, write_bytes }
-
-// The coast is columns 0-3 and the hills are columns 4-7, apart from the lake in their south-east.
-const setup_json: [u8] = embed "../example/setup.json"
+import ./helpers { setup_json, span_of }
 
 fn with_server(scenario: fn()) { with_setup(setup_json, scenario) }
 
@@ -1022,11 +1020,11 @@ type Action = paint(Target, is_wet: Bool) | ask(Target) | ask_badly
 type Actions = List<Action> where it.size <= 6
 
 fn Target.hours(self) -> List<Int> {
-  first = min(@ends.0, @ends.1)
-  List.filled_by(max(@ends.0, @ends.1) - first + 1, at => first + at)
+  hours = span_of(@ends)
+  List.filled_by(hours.size(), at => hours.first + at)
 }
 
-fn Target.span(self) -> Text { "{min(@ends.0, @ends.1)}-{max(@ends.0, @ends.1)}" }
+fn Target.span(self) -> Text { "{span_of(@ends).first}-{span_of(@ends).last}" }
 
 fn rain_patch(region: Region, hours: Str, is_wet: Bool) -> Text {
   region.blocks.map(block => "rain {hours} {block} {if is_wet { 80 } else { 0 }}").join("; ")

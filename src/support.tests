@@ -1,16 +1,15 @@
 // These tests read the finished text, as a member of the public would, and check it against the
 // cells of the grid with arithmetic of their own.
-import json
 import ./answer { Answer }
 import ./bulletin { Bulletin, Period, Periods }
-import ./calls { Call, Calls, Product }
+import ./calls { Call, Product }
 import ./district { District }
 import ./elements { ByElement, Element, Value, by_element }
 import ./grid { Grid, Patch }
+import ./helpers { example_setup, span, span_of, undisturbed_answer }
 import ./message { MaxLength }
 import ./phrases { Percent, PhraseTable, Phrases }
 import ./report { Report }
-import ./setup { SetupFile }
 import ./shape { Block, Shape, Span }
 
 // ## The weather
@@ -30,13 +29,9 @@ data Scene { strokes: List<Stroke>, area: Area, annex: Area?, hours: Ends }
 
 const everywhere = Area { columns: (0, 4), rows: (0, 4) }
 
-fn span(ends: Ends) -> Span {
-  Span { first: min(ends.0, ends.1), last: max(ends.0, ends.1) }
-}
+fn Area.block(self) -> Block { Block { columns: span_of(@columns), rows: span_of(@rows) } }
 
-fn Area.block(self) -> Block { Block { columns: span(@columns), rows: span(@rows) } }
-
-fn Area.has(self, x: Int, y: Int) -> Bool { span(@columns).has(x) and span(@rows).has(y) }
+fn Area.has(self, x: Int, y: Int) -> Bool { span_of(@columns).has(x) and span_of(@rows).has(y) }
 
 fn Scene.layers(self) -> List<Stroke> {
   [Stroke { hours: (0, 4), area: everywhere, levels: by_element(_ => 0) }] + @strokes
@@ -47,7 +42,7 @@ fn Scene.grid(self, palette: Palette) -> Grid {
   for stroke in @layers() {
     grid.apply(Element.all.map(element => {
       value = stroke.levels.of(element).map(level => palette.of(element)[level])
-      Patch { element, hours: span(stroke.hours), block: stroke.area.block(), values: [value] }
+      Patch { element, hours: span_of(stroke.hours), block: stroke.area.block(), values: [value] }
     }))
   }
 
@@ -55,16 +50,12 @@ fn Scene.grid(self, palette: Palette) -> Grid {
 }
 
 fn Scene.answer(self, wording: PhraseTable, grid: Grid) -> Answer {
-  @answer_to(:forecast(span(@hours)), wording, grid)
+  @answer_to(:forecast(span_of(@hours)), wording, grid)
 }
 
 fn Scene.answer_to(self, product: Product, wording: PhraseTable, grid: Grid) -> Answer {
   district = Frozen.of(District.new("vale", [@area, @annex else @area].map(it => it.block())))
-  var calls = Calls(Frozen.of(wording), grid)
-  calls.add([Call { request: "x", district, product }])
-  loop {
-    if calls.take_turn(1) is [answer] { return answer }
-  }
+  undisturbed_answer(Call { request: "x", district, product }, Frozen.of(wording), grid)
 }
 
 fn Scene.paragraph(self, wording: PhraseTable, palette: Palette) -> Paragraph {
@@ -82,9 +73,9 @@ fn Scene.cells(self, element: Element, palette: Palette) -> List<Station> {
     for x in 0..5 {
       if not (@area.has(x, y) or @annex?.has(x, y) == true) { continue }
       strokes = @layers().filter(it => it.area.has(x, y))
-      values = List.filled_by(span(@hours).size(), at => {
+      values = List.filled_by(span_of(@hours).size(), at => {
         levels = strokes
-          .filter(it => span(it.hours).has(span(@hours).first + at))
+          .filter(it => span_of(it.hours).has(span_of(@hours).first + at))
           .filter_map(it => it.levels.of(element))
         palette.of(element)[levels[levels.size - 1]]
       })
@@ -356,11 +347,7 @@ fn expect_true_text(scene: Scene, wording: PhraseTable, palette: Palette) {
 
 // ## The phrase tables
 
-const setup_json: [u8] = embed "../example/setup.json"
-
-fn example_table() -> PhraseTable {
-  setup.Setup(json.decode<SetupFile>(setup_json)).wording.value
-}
+fn example_table() -> PhraseTable { example_setup().wording.value }
 
 const example_palette: Palette = ByElement {
   rain: [29, 30, 69, 70, 0],
@@ -384,8 +371,8 @@ fn table_of(entries: ByElement<List<Entry>>, shares: (Percent, Percent)) -> Phra
       Entry { levels, hazardous, has_change } = entries.of(element)[at]
       Phrase {
         words: "{element.name}-{at}",
-        at_least: i16(span(levels).first),
-        at_most: i16(span(levels).last),
+        at_least: i16(span_of(levels).first),
+        at_most: i16(span_of(levels).last),
         hazardous,
         change: if has_change { "to-{element.name}-{at}" } else { none },
       }
@@ -442,7 +429,7 @@ test "change words are used just when their phrase is new to the place" {
 data Hole { element: Element, hours: Ends, area: Area }
 
 fn is_missing(holes: [Hole], element: Element, hour: Int, x: Int, y: Int) -> Bool {
-  holes.any(it => it.element == element and span(it.hours).has(hour) and it.area.has(x, y))
+  holes.any(it => it.element == element and span_of(it.hours).has(hour) and it.area.has(x, y))
 }
 
 // No edit takes a value away, so this copies the rest into a new grid.
@@ -452,11 +439,11 @@ fn with_holes(whole: Grid, holes: [Hole]) -> Grid {
     for hour in 0..5 {
       values = List.filled_by(25, at => {
         (x, y) = (at % 5, at / 5)
-        value = whole.cells(element, hour, y, span((x, x)))[0]
+        value = whole.cells(element, hour, y, span(x, x))[0]
         if is_missing(holes, element, hour, x, y) { none } else { value }
       })
 
-      grid.apply([Patch { element, hours: span((hour, hour)), block: everywhere.block(), values }])
+      grid.apply([Patch { element, hours: span(hour, hour), block: everywhere.block(), values }])
     }
   }
 
@@ -467,7 +454,7 @@ fn with_holes(whole: Grid, holes: [Hole]) -> Grid {
 fn Scene.values(self, element: Element, palette: Palette, holes: [Hole]) -> List<Value?> {
   @cells(element, palette).flat_map(cell => {
     List.filled_by(cell.values.size, at => {
-      is_lost = is_missing(holes, element, span(@hours).first + at, cell.x, cell.y)
+      is_lost = is_missing(holes, element, span_of(@hours).first + at, cell.x, cell.y)
       if is_lost { none } else { some(cell.values[at]) }
     })
   })
@@ -597,7 +584,7 @@ fn expect_true_bulletin(
 ) {
   grid = with_holes(scene.grid(palette), holes)
   spans = periods_of(request.roles)
-  periods = Periods.of(spans.map(ends => Period { name: "at_{ends.0}", hours: span(ends) }))
+  periods = Periods.of(spans.map(ends => Period { name: "at_{ends.0}", hours: span_of(ends) }))
   asked = Bulletin { clock: request.clock, periods: periods else panic("bad periods") }
   answer = scene.answer_to(:bulletin(Frozen.of(asked)), wording, grid)
   expected = spans.map(hours => {

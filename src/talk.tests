@@ -1,17 +1,10 @@
-import json
-import ./setup { SetupFile }
+import ./helpers { example_setup }
 
-const setup_json: [u8] = embed "../example/setup.json"
-
-fn example() -> Setup {
-  Setup(json.decode<SetupFile>(setup_json) catch _ { panic("a bad example") })
-}
-
-with Latest = shared_state.new(Grid.new(example().shape)),
+with Latest = shared_state.new(Grid.new(example_setup().shape)),
   ComparisonCache = comparison_cache.empty()
 
 test "an edit between two turns restarts only the calls that were accepted before it" {
-  supplied = example()
+  supplied = example_setup()
   var reader = Session { setup: supplied }, editor = Session { setup: supplied }
   expect reader.reply_to("forecast early 0-11 lake") == "accepted early 1"
   expect editor.reply_to("edit wind 0 7 3 30") == "edited 1"
@@ -19,7 +12,7 @@ test "an edit between two turns restarts only the calls that were accepted befor
 }
 
 test "edits between two turns restart a call once, and a refused request doesn't hide that" {
-  supplied = example()
+  supplied = example_setup()
   var session = Session { setup: supplied }
   expect session.reply_to("forecast q 0-11 lake coast") == "accepted q 2"
   expect session.reply_to("edit wind 0 7 3 30") == "edited 1"
