@@ -16,15 +16,20 @@ fn with_setup(contents: [u8], scenario: fn()) {
   )
 }
 
+fn setup_with_links(links: Str) -> List<u8> {
+  setup_json.replace(`"coverage"`, "\"links\": {links}, \"coverage\"")
+}
+
 // Sends text on the named connection, which stays open, and returns what arrives within a second.
 fn send(connection: Str, text: Str) -> Text {
   write_bytes(connection, text, 1s).bytes().utf8_lossy()
 }
 
-// Asks for all of the district's hours, and returns the one line that follows the acceptance.
-fn answer_for(district: Str) -> Text {
-  reply = send("a", "forecast q 0-11 {district}\n")
-  expect reply.starts_with("accepted q 1\n") and reply.count("\n") == 2
+// Sends a request for one district, and returns the one line that follows its acceptance.
+fn answer_to(command: Str) -> Text {
+  request = command.words().list()[1]
+  reply = send("a", "{command}\n")
+  expect reply.starts_with("accepted {request} 1\n") and reply.count("\n") == 2
   reply.lines()[1]
 }
 
@@ -47,7 +52,7 @@ test "every district gets a paragraph" with scenarios {
 test "rain that returns to half of a district is worded" with scenarios {
   with_server(() => {
     _ = send("a", fair_day + "edit rain 0 0-3 0-3 80; rain 5-10 0-3 0-1 80\n")
-    expect send("a", "forecast x 0-11 coast\n").lines()[1]
+    expect answer_to("forecast x 0-11 coast")
       == "paragraph x coast 2 Rain at first, rain in the north for a time, clearing later. "
         + "Light winds. Mild."
   })
@@ -56,7 +61,7 @@ test "rain that returns to half of a district is worded" with scenarios {
 test "a mild spell that never comes back is said to be 'at first'" with scenarios {
   with_server(() => {
     _ = send("a", fair_day + "edit temperature 6-11 0-3 0-3 -3; temperature 8-9 0-3 0-3 3\n")
-    expect send("a", "forecast x 0-11 coast\n").lines()[1]
+    expect answer_to("forecast x 0-11 coast")
       == "paragraph x coast 2 Dry. Light winds. Mild at first, frost at times."
   })
 }
@@ -64,9 +69,11 @@ test "a mild spell that never comes back is said to be 'at first'" with scenario
 test "it doesn't turn cold where it was cold all along" with scenarios {
   with_setup(setup_json.replace(`"cold"`, `"cold", "change": "turning cold"`), () => {
     _ = send("a", fair_day + "edit temperature 6-11 0-3 0-3 5\n")
-    expect answer_for("coast") == "paragraph q coast 2 Dry. Light winds. Mild, turning cold later."
+    expect answer_to("forecast q 0-11 coast")
+      == "paragraph q coast 2 Dry. Light winds. Mild, turning cold later."
     _ = send("a", "edit temperature 0-5 0-3 0-3 -3\n")
-    expect answer_for("coast") == "paragraph q coast 3 Dry. Light winds. Frost, cold later."
+    expect answer_to("forecast q 0-11 coast")
+      == "paragraph q coast 3 Dry. Light winds. Frost, cold later."
   })
 }
 
@@ -75,7 +82,7 @@ const showers_entry = `{"words": "showers", "at_least": 30},`
 test "it doesn't clear where it was always dry" with scenarios {
   with_setup(setup_json.replace(showers_entry, ""), () => {
     _ = send("a", fair_day + "edit rain 0-5 0-3 2-3 90; rain 6-11 0-3 2-3 50\n")
-    expect answer_for("coast")
+    expect answer_to("forecast q 0-11 coast")
       == "paragraph q coast 2 Rain in the south, dry in the north later. Light winds. Mild."
   })
 }
@@ -85,14 +92,15 @@ test "rain eases to showers only if their ranges are kept apart" with scenarios 
   entry = showers_entry.replace(`"words"`, limit + `"change": "easing to showers", "words"`)
   with_setup(setup_json.replace(showers_entry, entry), () => {
     _ = send("a", fair_day + "edit rain 0-5 0-3 0-3 90; rain 6-11 0-3 0-3 50\n")
-    expect answer_for("coast") == "paragraph q coast 2 Rain, {words} later. Light winds. Mild."
+    expect answer_to("forecast q 0-11 coast")
+      == "paragraph q coast 2 Rain, {words} later. Light winds. Mild."
   })
 }
 
 test "a district clears though half of it was dry already" with scenarios {
   with_server(() => {
     _ = send("a", fair_day + "edit rain 0-6 0-3 0-1 50\n")
-    expect answer_for("coast")
+    expect answer_to("forecast q 0-11 coast")
       == "paragraph q coast 2 Showers in the north, clearing later. Light winds. Mild."
   })
 }
@@ -100,7 +108,7 @@ test "a district clears though half of it was dry already" with scenarios {
 test "a change is judged by the right hour in a call that starts late" with scenarios {
   with_server(() => {
     _ = send("a", fair_day + "edit rain 6-8 0-3 0-3 90\n")
-    expect send("a", "forecast x 6-11 coast\n").lines()[1]
+    expect answer_to("forecast x 6-11 coast")
       == "paragraph x coast 2 Rain, clearing later. Light winds. Mild."
   })
 }
@@ -114,7 +122,7 @@ test "plain words that only repeat the warnings are left out" with scenarios {
       "a",
       fair_day + "edit wind 0-3 0-3 0-3 25; wind 4-7 0-3 0-3 95; wind 8-11 0-3 0-3 70\n",
     )
-    expect answer_for("coast")
+    expect answer_to("forecast q 0-11 coast")
       == "paragraph q coast 2 Warning: storm-force winds for a time; gales later. Dry. Mild."
   })
 }
@@ -183,9 +191,10 @@ test "a district that lacks a value gets no paragraph" with scenarios {
 test "a missing temperature doesn't hide a storm" with scenarios {
   with_server(() => {
     _ = send("a", "edit rain 0-11 0-7 0-3 90; wind 0-11 0-7 0-3 120; temperature 0-10 0-7 0-3 5\n")
-    expect answer_for("coast") == "incomplete q coast 1 Warning: storm-force winds."
+    expect answer_to("forecast q 0-11 coast") == "incomplete q coast 1 Warning: storm-force winds."
     _ = send("a", "edit temperature 11 0-7 0-3 5\n")
-    expect answer_for("coast") == "paragraph q coast 2 Warning: storm-force winds. Rain. Cold."
+    expect answer_to("forecast q 0-11 coast")
+      == "paragraph q coast 2 Warning: storm-force winds. Rain. Cold."
   })
 }
 
@@ -194,17 +203,16 @@ const lone_gale = "edit wind 4 0 0 70; temperature 0-11 0-7 0-3 15; temperature 
 test "a hazard has no place or time if its own element lacks a value" with scenarios {
   with_server(() => {
     _ = send("a", lone_gale)
-    expect answer_for("coast")
+    expect answer_to("forecast q 0-11 coast")
       == "incomplete q coast 1 Warning: gales, extent unknown; extreme heat in the south later."
-    expect answer_for("lake") == "incomplete q lake 1"
+    expect answer_to("forecast q 0-11 lake") == "incomplete q lake 1"
   })
 }
 
 test "the setup can replace 'extent unknown'" with scenarios {
-  links = `"links": {"extent_unknown": "data missing"}, "coverage"`
-  with_setup(setup_json.replace(`"coverage"`, links), () => {
+  with_setup(setup_with_links(`{"extent_unknown": "data missing"}`), () => {
     _ = send("a", lone_gale)
-    expect answer_for("coast")
+    expect answer_to("forecast q 0-11 coast")
       == "incomplete q coast 1 Warning: gales, data missing; extreme heat in the south later."
   })
 }
@@ -400,7 +408,7 @@ test "the setup can replace the words for places, times and warnings" with scena
       "edit rain 0-2 0-3 0-1 50; wind 4-6 0 0 70; wind 5 0-3 0-3 70; temperature 2 2-3 0-3 30; "
         + "temperature 8 2-3 0-3 30\n",
     )
-    expect answer_for("coast")
+    expect answer_to("forecast q 0-11 coast")
       == "paragraph q coast 2 Alert: gales locally briefly, general briefly. "
         + "Showers up north early, clearing late. "
         + "Light winds early, gales briefly, winds easing late. "
@@ -410,7 +418,7 @@ test "the setup can replace the words for places, times and warnings" with scena
       "edit rain 0-11 0-3 0-3 0; wind 0-11 0-3 0-3 5; temperature 0-11 0-3 0-3 15; "
         + "rain 0-11 0-3 2-3 90; wind 0-11 0-1 0-3 45\n",
     )
-    expect answer_for("coast")
+    expect answer_to("forecast q 0-11 coast")
       == "paragraph q coast 3 Rain down south. Strong winds out west. Mild."
   })
 }
@@ -423,7 +431,7 @@ test "an island moves its district's halves" with scenarios {
   (contents, rows, half) = each((copy setup_json, "0-3", "south"), (with_island, "0-11", "north"))
   with_setup(contents, () => {
     _ = send("a", fair_day.replace("0-3", rows) + "edit wind 0-11 0-3 3 70\n")
-    expect answer_for("coast")
+    expect answer_to("forecast q 0-11 coast")
       == "paragraph q coast 2 Warning: gales in the {half}. Dry. Gales in places. Mild."
   })
 }
@@ -431,7 +439,7 @@ test "an island moves its district's halves" with scenarios {
 test "brief heat hides longer frost, but a bulletin's low shows it" with scenarios {
   with_server(() => {
     _ = send("a", fair_day + "edit temperature 2 0-3 0-3 28; temperature 6-9 0-3 0-3 -9\n")
-    expect bulletin_for("6 Today=0-11 coast")
+    expect answer_to("bulletin b 6 Today=0-11 coast")
       == "bulletin b coast 2 Today: Dry. Light winds. Mild at first, hot for a time, mild later. "
         + "High 28, low -9. Wind up to 5."
   })
@@ -445,25 +453,14 @@ test "a limit keeps an incomplete period before a warning only if names repeat" 
         + "temperature 0-2 0-7 0-3 15; temperature 6-11 0-7 0-3 15\n",
     )
     storm = "A: Warning: storm-force winds from 13:00 to 14:00."
-    expect bulletin_for("6 A=0-2,B=3-5,A=6-8,C=9-11 max=1 coast")
+    expect answer_to("bulletin b 6 A=0-2,B=3-5,A=6-8,C=9-11 max=1 coast")
       == "partial b coast 1 A: Showers. | B: Forecast incomplete. | {storm}"
-    expect bulletin_for("6 a=0-2,B=3-5,A=6-8,C=9-11 max=1 coast")
+    expect answer_to("bulletin b 6 a=0-2,B=3-5,A=6-8,C=9-11 max=1 coast")
       == "partial b coast 1 a: Showers. | {storm}"
   })
 }
 
 // ## Bulletins
-
-// Asks for one district's bulletin, and returns the one line that follows the acceptance.
-fn bulletin_for(arguments: Str) -> Text {
-  reply = send("a", "bulletin b {arguments}\n")
-  expect reply.starts_with("accepted b 1\n") and reply.count("\n") == 2
-  reply.lines()[1]
-}
-
-fn setup_with_links(links: Str) -> List<u8> {
-  setup_json.replace(`"coverage"`, "\"links\": {links}, \"coverage\"")
-}
 
 const fair_period = "Dry. Light winds. Mild. High 15, low 15. Wind up to 5."
 
@@ -475,7 +472,7 @@ test "each period of a bulletin has its own paragraph and figures" with scenario
       "edit rain 0-3 0-3 0-1 50; temperature 0-1 0-3 0-3 11; temperature 8 2 2 19; "
         + "wind 6-11 0-3 0-3 25\n",
     )
-    expect bulletin_for("6 Morning=0-5,Afternoon=6-11 coast")
+    expect answer_to("bulletin b 6 Morning=0-5,Afternoon=6-11 coast")
       == "bulletin b coast 2 Morning: Showers in the north, clearing later. Light winds. Mild. "
         + "High 15, low 11. Wind up to 5. Chance of rain up to 50%. | "
         + "Afternoon: Dry. Breezy. Mild. High 19, low 15. Wind up to 25."
@@ -486,17 +483,17 @@ test "a bulletin tells an hour of gales from eleven, where a forecast doesn't" w
   with_server(() => {
     figures = "High 15, low 15. Wind up to 70."
     _ = send("a", fair_day + "edit wind 0 0-3 0-3 70\n")
-    expect bulletin_for("6 Today=0-11 coast")
+    expect answer_to("bulletin b 6 Today=0-11 coast")
       == "bulletin b coast 2 Today: Warning: gales until 07:00. Dry. "
         + "Gales at first, winds easing later. Mild. {figures}"
     _ = send("a", "edit wind 0-10 0-3 0-3 70\n")
-    expect bulletin_for("6 Today=0-11 coast")
+    expect answer_to("bulletin b 6 Today=0-11 coast")
       == "bulletin b coast 3 Today: Warning: gales until 17:00. Dry. "
         + "Gales, winds easing later. Mild. {figures}"
-    expect answer_for("coast")
+    expect answer_to("forecast q 0-11 coast")
       == "paragraph q coast 3 Warning: gales at first. Dry. Gales, winds easing later. Mild."
     _ = send("a", "edit wind 11 0-3 0-3 70\n")
-    expect bulletin_for("6 Today=0-11 coast")
+    expect answer_to("bulletin b 6 Today=0-11 coast")
       == "bulletin b coast 4 Today: Warning: gales. Dry. Mild. {figures}"
   })
 }
@@ -504,7 +501,7 @@ test "a bulletin tells an hour of gales from eleven, where a forecast doesn't" w
 test "a warning gives each run of its hours, through midnight" with scenarios {
   with_server(() => {
     _ = send("a", fair_day + "edit wind 1-3 0 0 70; wind 2 0-3 0-3 65; wind 10-11 0 0 80\n")
-    expect bulletin_for("20 Monday_night=0-11 coast")
+    expect answer_to("bulletin b 20 Monday_night=0-11 coast")
       == "bulletin b coast 2 Monday night: Warning: gales in places from 21:00 to 00:00 and from "
         + "06:00, widespread from 22:00 to 23:00. Dry. Light winds at first, gales for a time, "
         + "winds easing later. Mild. High 15, low 15. Wind up to 80."
@@ -538,7 +535,7 @@ test "the setup can replace a bulletin's words, and add units" with scenarios {
       "edit temperature 0-11 0-3 0-1 30; temperature 0-11 0-3 2-3 -3; temperature 0 0 3 -12; "
         + "rain 0-11 0-2 0 100\n",
     )
-    expect bulletin_for("6 Today=0-11 coast")
+    expect answer_to("bulletin b 6 Today=0-11 coast")
       == "bulletin b coast 2 Today: Warning: severe frost in the south till 07:00. Dry. "
         + "Light winds. Hot in the north. Maximum 30°C, low -12°C. Wind up to 5 km/h. "
         + "Chance of rain up to 100%."
@@ -547,7 +544,7 @@ test "the setup can replace a bulletin's words, and add units" with scenarios {
 
 test "'forecast incomplete' can be replaced, and gets a capital as a name doesn't" with scenarios {
   with_setup(setup_with_links(`{"incomplete": "état inconnu"}`), () => {
-    expect bulletin_for("0 lundi_en_soiree=0 lake")
+    expect answer_to("bulletin b 0 lundi_en_soiree=0 lake")
       == "partial b lake 0 lundi en soiree: État inconnu."
   })
 }
@@ -615,9 +612,9 @@ test "a refused bulletin says why, and leaves the connection open" with scenario
     expect send("a", "bulletin b 6 A=40-48\n") == "error outside_grid\n"
     expect send("a", "bulletin b 6 A=0,B=48\n") == "error outside_grid\n"
     expect send("a", "bulletin b 6 A=0-23 moor\n") == "error unknown_district\n"
-    expect bulletin_for("6 A=0-23,A=47 lake")
+    expect answer_to("bulletin b 6 A=0-23,A=47 lake")
       == "partial b lake 0 A: Forecast incomplete. | A: Forecast incomplete."
-    expect bulletin_for("23 {hourly_periods(32)} lake lake")
+    expect answer_to("bulletin b 23 {hourly_periods(32)} lake lake")
       == "partial b lake 0 {List.filled(32, "A: Forecast incomplete.").join(" | ")}"
   })
 }
@@ -679,10 +676,10 @@ test "a forecast loses sentences from its end until it fits, but keeps its first
   with_server(() => {
     _ = send("a", fair_day + showers_and_a_gale)
     opening = "paragraph q coast 2 Showers in the north, clearing later."
-    expect answer_for("max=56 coast") == "{opening} Light winds. Mild."
-    expect answer_for("max=55 coast") == "{opening} Light winds."
-    expect answer_for("max=49 coast") == opening
-    expect answer_for("max=10 coast") == opening
+    expect answer_to("forecast q 0-11 max=56 coast") == "{opening} Light winds. Mild."
+    expect answer_to("forecast q 0-11 max=55 coast") == "{opening} Light winds."
+    expect answer_to("forecast q 0-11 max=49 coast") == opening
+    expect answer_to("forecast q 0-11 max=10 coast") == opening
   })
 }
 
@@ -695,7 +692,7 @@ test "a limit is for each district of its own request, and no other" with scenar
       "paragraph q hills 2 Warning: gales in the north for a time. Dry.",
       "paragraph q lake 2 Dry. Light winds. Mild.",
     ]
-    expect answer_for("hills")
+    expect answer_to("forecast q 0-11 hills")
       == "paragraph q hills 2 Warning: gales in the north for a time. Dry. Light winds. Mild."
   })
 }
@@ -723,29 +720,30 @@ test "a period that has no sentence left loses its name" with scenarios {
     periods = "6 Morning=0-5,Afternoon=6-11"
     morning = "bulletin b coast 2 Morning: Showers in the north, clearing later. Light winds. "
       + "Mild. High 15, low 11. Wind up to 5. Chance of rain up to 50%."
-    expect bulletin_for("{periods} max=160 coast") == "{morning} | Afternoon: Dry. Breezy. Mild."
-    expect bulletin_for("{periods} max=140 coast") == "{morning} | Afternoon: Dry."
-    expect bulletin_for("{periods} max=139 coast") == morning
+    expect answer_to("bulletin b {periods} max=160 coast")
+      == "{morning} | Afternoon: Dry. Breezy. Mild."
+    expect answer_to("bulletin b {periods} max=140 coast") == "{morning} | Afternoon: Dry."
+    expect answer_to("bulletin b {periods} max=139 coast") == morning
   })
 }
 
 test "a limit counts characters, and the setup's full stops end no sentence" with scenarios {
   with_setup(setup_with_links(`{"temperature_unit": "°C", "high": "max.", "low": "min."}`), () => {
     _ = send("a", fair_day)
-    expect bulletin_for("6 Today=0-11 max=52 lake")
+    expect answer_to("bulletin b 6 Today=0-11 max=52 lake")
       == "bulletin b lake 1 Today: Dry. Light winds. Mild. Max. 15°C, min. 15°C."
-    expect bulletin_for("6 Today=0-11 max=51 lake")
+    expect answer_to("bulletin b 6 Today=0-11 max=51 lake")
       == "bulletin b lake 1 Today: Dry. Light winds. Mild."
   })
 }
 
 test "a limit doesn't change the line's first word" with scenarios {
   with_server(() => {
-    expect answer_for("max=1 lake") == "incomplete q lake 0"
+    expect answer_to("forecast q 0-11 max=1 lake") == "incomplete q lake 0"
     _ = send("a", "edit rain 0-11 0-7 0-3 0; wind 0-10 0-7 0-3 5; temperature 0-11 0-7 0-3 15\n")
-    expect bulletin_for("6 Morning=0-5,Afternoon=6-11 max=10000 lake")
+    expect answer_to("bulletin b 6 Morning=0-5,Afternoon=6-11 max=10000 lake")
       == "partial b lake 1 Morning: {fair_period} | Afternoon: Forecast incomplete."
-    expect bulletin_for("6 Morning=0-5,Afternoon=6-11 max=70 lake")
+    expect answer_to("bulletin b 6 Morning=0-5,Afternoon=6-11 max=70 lake")
       == "partial b lake 1 Morning: {fair_period}"
   })
 }
@@ -768,19 +766,21 @@ test "a limit never hides a storm" with scenarios {
     storm = "edit wind 8-9 0-3 0-3 120\n"
     _ = send("a", storm)
     vague = "Warning: storm-force winds, extent unknown."
-    expect answer_for("max=1 coast") == "incomplete q coast 1 {vague}"
-    expect bulletin_for("{periods} max=1 coast")
+    expect answer_to("forecast q 0-11 max=1 coast") == "incomplete q coast 1 {vague}"
+    expect answer_to("bulletin b {periods} max=1 coast")
       == "partial b coast 1 Today: Forecast incomplete. | Tonight: {vague} Forecast incomplete."
 
     _ = send("a", fair_day + storm)
     tonight = "Tonight: Warning: storm-force winds from 14:00 to 16:00."
-    expect answer_for("max=1 coast") == "paragraph q coast 3 Warning: storm-force winds for a time."
-    expect bulletin_for("{periods} max=85 coast")
+    expect answer_to("forecast q 0-11 max=1 coast")
+      == "paragraph q coast 3 Warning: storm-force winds for a time."
+    expect answer_to("bulletin b {periods} max=85 coast")
       == "bulletin b coast 3 Today: Dry. Light winds. | {tonight}"
-    expect bulletin_for("{periods} max=1 coast") == "bulletin b coast 3 Today: Dry. | {tonight}"
+    expect answer_to("bulletin b {periods} max=1 coast")
+      == "bulletin b coast 3 Today: Dry. | {tonight}"
 
     _ = send("a", "edit wind 0 0-3 0-3 120\n")
-    expect bulletin_for("{periods} max=60 coast")
+    expect answer_to("bulletin b {periods} max=60 coast")
       == "bulletin b coast 4 Today: Warning: storm-force winds until 07:00. | {tonight}"
   })
 }
@@ -794,14 +794,15 @@ test "a limit doesn't move a storm to another night of the same name" with scena
 
     _ = send("a", fair_days + "edit rain 0-6 6-7 2-3 50; wind 38-39 6-7 2-3 95\n")
     rest = "Night: Dry. | Day: Dry. | Night: {storm}"
-    expect bulletin_for("{repeated} max=160 lake") == "bulletin b lake 2 Day: {opening} | {rest}"
-    expect bulletin_for("{repeated} max=1 lake")
+    expect answer_to("bulletin b {repeated} max=160 lake")
+      == "bulletin b lake 2 Day: {opening} | {rest}"
+    expect answer_to("bulletin b {repeated} max=1 lake")
       == "bulletin b lake 2 Day: Showers, clearing later. | {rest}"
-    expect bulletin_for("6 Mon=0-11,Mon_night=12-23,Tue=24-35,Tue_night=36-47 max=160 lake")
+    expect answer_to("bulletin b 6 Mon=0-11,Mon_night=12-23,Tue=24-35,Tue_night=36-47 max=160 lake")
       == "bulletin b lake 2 Mon: {opening} Wind up to 5. | Tue night: {storm}"
 
     _ = send("a", "edit wind 38-39 6-7 2-3 5; wind 14-15 6-7 2-3 95\n")
-    expect bulletin_for("{repeated} max=160 lake")
+    expect answer_to("bulletin b {repeated} max=160 lake")
       == "bulletin b lake 3 Day: {opening} Wind up to 5. | Night: {storm}"
   })
 }
@@ -811,9 +812,10 @@ test "a period that's shown says that it's incomplete, whatever the limit" with 
     _ = send("a", "edit rain 0-11 0-7 0-3 0; wind 0-5 0-7 0-3 70\n")
     periods = "6 Morning=0-5,Afternoon=6-11"
     morning = "partial b lake 1 Morning: Warning: gales. Forecast incomplete."
-    expect bulletin_for("{periods} max=79 lake") == "{morning} | Afternoon: Forecast incomplete."
-    expect bulletin_for("{periods} max=78 lake") == morning
-    expect bulletin_for("{periods} max=30 lake") == morning
+    expect answer_to("bulletin b {periods} max=79 lake")
+      == "{morning} | Afternoon: Forecast incomplete."
+    expect answer_to("bulletin b {periods} max=78 lake") == morning
+    expect answer_to("bulletin b {periods} max=30 lake") == morning
   })
 }
 
@@ -844,9 +846,9 @@ test "a bad or misplaced limit is refused, and leaves the connection open" with 
 test "a district or a period can still be named 'max'" with scenarios {
   with_setup(setup_json.replace(`"lake"`, `"max"`), () => {
     _ = send("a", fair_day)
-    expect answer_for("max") == "paragraph q max 1 Dry. Light winds. Mild."
-    expect bulletin_for("6 max=5 max") == "bulletin b max 1 max: {fair_period}"
-    expect bulletin_for("6 max=5 max=5 max") == "bulletin b max 1 max: Dry."
+    expect answer_to("forecast q 0-11 max") == "paragraph q max 1 Dry. Light winds. Mild."
+    expect answer_to("bulletin b 6 max=5 max") == "bulletin b max 1 max: {fair_period}"
+    expect answer_to("bulletin b 6 max=5 max=5 max") == "bulletin b max 1 max: Dry."
   })
 }
 
@@ -858,20 +860,21 @@ test "showers don't hide rain, nor cold frost" with scenarios {
   with_server(() => {
     frost = "temperature 0-11 0-3 0-3 9; temperature 0-11 0-3 0-2 -9"
     _ = send("a", fair_day + "{showers_everywhere}; rain 0-11 0-3 0-1 100; {frost}\n")
-    expect answer_for("coast")
+    expect answer_to("forecast q 0-11 coast")
       == "paragraph q coast 2 Showers. Rain in the north. Light winds. Cold. Frost in places."
-    expect answer_for("max=27 coast") == "paragraph q coast 2 Showers. Rain in the north."
-    expect answer_for("max=26 coast") == "paragraph q coast 2 Showers."
+    expect answer_to("forecast q 0-11 max=27 coast")
+      == "paragraph q coast 2 Showers. Rain in the north."
+    expect answer_to("forecast q 0-11 max=26 coast") == "paragraph q coast 2 Showers."
   })
 }
 
 test "such rain has the place and time of all its hours, in each period" with scenarios {
   with_server(() => {
     _ = send("a", fair_day + "{showers_everywhere}; rain 2 0-3 0-1 100; rain 9-11 0-3 2-3 100\n")
-    expect answer_for("coast")
+    expect answer_to("forecast q 0-11 coast")
       == "paragraph q coast 2 Showers. Rain in places at times. Light winds. Mild."
     rest = "Light winds. Mild. High 15, low 15. Wind up to 5. Chance of rain up to 100%."
-    expect bulletin_for("6 Morning=0-5,Afternoon=6-11 coast")
+    expect answer_to("bulletin b 6 Morning=0-5,Afternoon=6-11 coast")
       == "bulletin b coast 2 Morning: Showers. Rain in the north for a time. {rest} | "
         + "Afternoon: Showers. Rain in the south later. {rest}"
   })
@@ -880,14 +883,15 @@ test "such rain has the place and time of all its hours, in each period" with sc
 test "a low threshold for widespread doesn't hide rain behind 'dry'" with scenarios {
   with_setup(setup_json.replace(`80, "scattered": 20`, `60, "scattered": 10`), () => {
     _ = send("a", fair_day + "edit rain 0-11 0-2 0-1 100\n")
-    expect answer_for("coast") == "paragraph q coast 2 Dry. Rain in the north. Light winds. Mild."
+    expect answer_to("forecast q 0-11 coast")
+      == "paragraph q coast 2 Dry. Rain in the north. Light winds. Mild."
   })
 }
 
 test "a hazard has its warning, and no sentence beside the milder weather's" with scenarios {
   with_server(() => {
     _ = send("a", fair_day + "edit wind 0-11 0-3 0-3 25; wind 0-11 0-3 0-1 70\n")
-    expect answer_for("coast")
+    expect answer_to("forecast q 0-11 coast")
       == "paragraph q coast 2 Warning: gales in the north. Dry. Breezy. Mild."
   })
 }
