@@ -126,7 +126,9 @@ test "edits restart just the calls that they touch, and no answer mixes grids" (
   expect_restarts_and_answers(zeros(), steps)
 }
 
-test "the same holds while the grid is still being filled in" (steps: List<Step>) {
+test "while the grid is being filled in, just the touched calls restart, and none mixes grids" (
+  steps: List<Step>,
+) {
   expect_restarts_and_answers(Grid.new(zeros().shape), steps)
 }
 

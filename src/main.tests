@@ -66,7 +66,7 @@ test "a mild spell that never comes back is said to be 'at first'" with scenario
   })
 }
 
-test "it doesn't turn cold where it was cold all along" with scenarios {
+test "'turning cold' isn't said where it was cold all along" with scenarios {
   with_setup(setup_json.replace(`"cold"`, `"cold", "change": "turning cold"`), () => {
     _ = send("a", fair_day + "edit temperature 6-11 0-3 0-3 5\n")
     expect answer_to("forecast q 0-11 coast")
@@ -79,7 +79,7 @@ test "it doesn't turn cold where it was cold all along" with scenarios {
 
 const showers_entry = `{"words": "showers", "at_least": 30},`
 
-test "it doesn't clear where it was always dry" with scenarios {
+test "'clearing' isn't said where it was always dry" with scenarios {
   with_setup(setup_json.replace(showers_entry, ""), () => {
     _ = send("a", fair_day + "edit rain 0-5 0-3 2-3 90; rain 6-11 0-3 2-3 50\n")
     expect answer_to("forecast q 0-11 coast")
@@ -868,7 +868,7 @@ test "showers don't hide rain, nor cold frost" with scenarios {
   })
 }
 
-test "such rain has the place and time of all its hours, in each period" with scenarios {
+test "an aside has the place and time of all its hours, in each period" with scenarios {
   with_server(() => {
     _ = send("a", fair_day + "{showers_everywhere}; rain 2 0-3 0-1 100; rain 9-11 0-3 2-3 100\n")
     expect answer_to("forecast q 0-11 coast")
@@ -888,7 +888,7 @@ test "a low threshold for widespread doesn't hide rain behind 'dry'" with scenar
   })
 }
 
-test "a hazard has its warning, and no sentence beside the milder weather's" with scenarios {
+test "a hazard beside milder weather gets its warning, and no aside" with scenarios {
   with_server(() => {
     _ = send("a", fair_day + "edit wind 0-11 0-3 0-3 25; wind 0-11 0-3 0-1 70\n")
     expect answer_to("forecast q 0-11 coast")
@@ -961,7 +961,7 @@ test "at shutdown, unfinished calls get 2 seconds" with scenarios {
   })
 }
 
-test "so does an unfinished bulletin" with scenarios {
+test "at shutdown, an unfinished bulletin gets 2 seconds" with scenarios {
   with_setup(wordy_setup(), () => {
     socket = net.connect("127.0.0.1", scenarios.port)
     var client = listener.wrap_outgoing(socket.id(), 10s)

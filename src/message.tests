@@ -21,7 +21,7 @@ test "an opening warning is the text's first sentence" {
   expect write([period("A", ["Dry."], "Gales!"), period("B", ["Rain."])], 1) == "A: Gales!"
 }
 
-// ## A slow model, from the ticket's words and the rule that hazards are named
+// ## A slow model, from README.md's rules for length limits
 
 data Sentence { period: Int, name: Text, words: Text, is_warning: Bool, admits_gap: Bool }
 

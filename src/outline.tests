@@ -42,7 +42,7 @@ test "the opening and closing spells are worded" {
   expect outline_of("- 1 -") == "1 for_a_time"
 }
 
-test "in between, the most notable phrase is worded, and any that lasts" {
+test "between two spells, the most notable phrase is worded, and any that lasts" {
   expect outline_of("3 2 0 2 3 3") == "3 at_first, to 0 for_a_time, to 3 later"
   expect outline_of("3 2 2 0 2 3") == "3 at_first, to 2 at_times, to 0 for_a_time, to 3 later"
 }
@@ -126,7 +126,7 @@ fn expect_passing_weather_worded(headlines: [Mention?]) {
   }
 }
 
-// This tries every run of six such hours.
+// This tries every run of six hours of these six kinds.
 test "weather that comes and goes is said to, if it's the most notable or it lasts" {
   kinds = "0 0n 0w 1 1n -".words().map(mention_in)
   for day in 0..kinds.size.pow(6) {

@@ -44,7 +44,7 @@ fn compose(wording: PhraseTable, hours: [ByElement<Summary>], start: HourOfDay? 
   word(wording, topics, start).text()
 }
 
-test "the example in SPEC.md" {
+test "showers in the north clear later, as in SPEC.md" {
   expect compose(english, [hour(mostly(0, :north)), hour(mostly(1))])
     == "Showers in the north, clearing later."
 }
@@ -116,7 +116,7 @@ test "a sentence doesn't just repeat a warning" {
   expect compose(english, [hour(wind: mostly(0).with_hazard(:widespread))]) == "Warning: gales."
 }
 
-test "nor does it when one hazard takes over from another, unless it has change words" {
+test "a sentence doesn't repeat two warnings in turn, unless it has change words" {
   hours = [0, 1].map(phrase => {
     mention = Mention { phrase: u8(phrase), place: :widespread }
     hour(temperature: Summary { headline: mention, most_notable: none, hazards: [mention] })
@@ -138,7 +138,7 @@ test "a sentence is kept if its place or timing differs from the warning's" {
   expect compose(english, hours) == "Warning: gales in the north. Gales in the north at first."
 }
 
-test "hidden weather takes the place of a sentence that's left out, without change words" {
+test "an aside takes the place of a sentence that's left out, and has no change words" {
   var wording = english
   wording.phrases.wind = [
     Phrase { words: "squalls", change: "turning squally" },
@@ -160,7 +160,7 @@ test "the table can replace the linking words" {
   expect compose(french, [hour()]) == "État inconnu."
 }
 
-// This tries every run of six such hours.
+// This tries every run of six hours of these four kinds.
 test "a phrase with no timing holds to the last hour, unless something comes later" {
   kinds = [mostly(0), mostly(0, :north), mostly(1), blank]
   for day in 0..kinds.size.pow(6) {

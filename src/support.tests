@@ -383,7 +383,10 @@ fn table_of(entries: ByElement<List<Entry>>, shares: (Percent, Percent)) -> Phra
   PhraseTable { coverage, phrases }
 }
 
-test "so is the text from a phrase for each value" (scene: Scene, has_change: Bool) {
+test "the text from a phrase for each value is supported, and names every hazard" (
+  scene: Scene,
+  has_change: Bool,
+) {
   entries = [4, 3, 2, 1, 0].map(level => {
     Entry { levels: (level, level), hazardous: level >= 2, has_change }
   })
@@ -393,7 +396,7 @@ test "so is the text from a phrase for each value" (scene: Scene, has_change: Bo
 
 type Entries = List<Entry> where it.size <= 6
 
-test "so is the text from any table, with its overlaps and gaps" (
+test "the text from any table, with overlaps and gaps, is supported and names every hazard" (
   scene: Scene,
   entries: ByElement<Entries>,
   shares: (Percent, Percent),
@@ -492,7 +495,7 @@ test "whichever values are missing, the rest get their warnings" (scene: Scene, 
   expect_every_warning(scene, holes, example_table(), example_palette)
 }
 
-test "so they do from any table" (
+test "with any table, whichever values are missing, the rest get their warnings" (
   scene: Scene,
   holes: List<Hole>,
   entries: ByElement<Entries>,
@@ -521,7 +524,7 @@ fn periods_of(roles: [Role]) -> List<Ends> {
   periods
 }
 
-// The ticket's words for the hours, with a space before them. They're built an hour at a time.
+// README.md's clock times for the hours, with a space before them. They're built an hour at a time.
 fn clock_times(hours: [Bool], start: Int) -> Text {
   var text = ""
   for at in 1..hours.size {
@@ -623,7 +626,7 @@ test "a period is its forecast, with the times and figures of its cells" (
   expect_true_bulletin(scene, [], request, example_table(), example_palette)
 }
 
-test "so it is from any table, whichever values are missing" (
+test "with any table and missing values, a period is its forecast with times and figures" (
   scene: Scene,
   holes: List<Hole>,
   request: Request,
