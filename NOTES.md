@@ -11,7 +11,7 @@
 8. An edit changes just the cells that it names, and one that's refused changes nothing.
 9. An edit restarts the unfinished calls whose values it changes, and no others.
 10. Every call that's accepted gets exactly one answer, whatever edits are made, unless its connection ends first.
-11. Within the server's limits, finding which calls an edit touches never ends a connection, or holds up the others for seconds. One wait is accepted: each connection that has spent its whole quota on one-hour calls of huge districts adds about half a second, so several of them can add up to seconds.
+11. Within README.md's limits, finding which calls an edit touches never ends a connection, or holds up the others for seconds. One wait is accepted: each connection that has spent its whole quota on one-hour calls of huge districts adds about half a second, so several of them can add up to seconds.
 12. Commands take about as long on a connection that has calls as on another, and calls that they don't touch still finish while they keep arriving.
 
 ## Other rules
@@ -21,14 +21,10 @@
 - A sentence words the opening and closing spells, the most notable phrase between them, and any there that takes over a third of the hours. Other spells are left out of it, but see rules 2 and 3.
 - A widespread opening or closing spell takes in the patchy hours of its phrase that lie between it and other weather.
 - An opening spell drops "at first" if it lasts at least half the hours and the sentence ends with a "later".
-- Warnings come first, then rain, wind and temperature. A sentence is left out if each of its clauses has the same words, place and timing as a warning. Timing here is "at first", "later" and so on, even where the warning has clock times. A paragraph with no phrases is "Nothing to report."
-- None of the `links` can be blank, not even a unit. To have no unit, leave its key out.
+- Warnings come first, then rain, wind and temperature. A sentence is left out if each of its clauses has the same words, place and timing as a warning. Timing here is "at first", "later" and so on, even where the warning has clock times.
 - Writing the value that a cell already has restarts nothing. Edits that land between two turns of a call's work restart it once, or not at all if they cancel out. That includes its own connection's edits, so a `restarted` line may follow the replies to several commands. A bulletin restarts whole, even if the period that changed had been read already.
 - A district that's named twice in a request gets one call. Request names needn't be unique.
 - A client that closes its sending side still gets its answers. At shutdown, calls get at least 2 seconds to finish, and the server exits within 4. An idle connection is closed after an hour.
 - A connection is closed, and its calls are lost, if its client stops for 60 seconds in the middle of a line, or leaves the server waiting that long to send. So a client has to keep reading while it sends.
-- Values are whole numbers: rain 0 to 100, wind 0 to 500 and temperature -200 to 400, in the phrase table's units.
-- A grid has at most 1,024 columns, 1,024 rows, 384 hours and 50 million cell-hours. A setup has at most 1,000 districts, and 50 phrases for each element. Names have up to 64 letters, digits, hyphens and underscores.
-- A line has at most 8 MiB, and an edit may write at most 100,000 more rows than all the grids have. A connection may have 2,000 unfinished calls, of both kinds together, over at most 500 million cell-hours. The gaps between periods don't count. So districts that overlap heavily may have to be requested in parts.
-- An edit is refused with `out_of_memory` if its rows, at about 5 bytes a cell, would take the server past 70% of its memory. The rows that it replaces still count, so a smaller edit may be accepted. So do the old rows that a slow client's calls still hold.
+- Toward `out_of_memory`, an edit's rows count at about 5 bytes a cell. The rows that it replaces still count, so a smaller edit may be accepted. So do the old rows that a slow client's calls still hold.
 - If memory runs out while a connection reads a long line or works on its calls, that connection is reset. The grids are kept. Bulletins that finish together may have about 200 MB of text between them, which is over 6 KB a period for 1,000 districts and 32 periods. More than that has to be requested in parts.

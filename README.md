@@ -1,14 +1,16 @@
 # Forecast wording server
 
-Turns forecasters' hourly grids of rain chance, wind and temperature into a short paragraph for
-each district, or a bulletin of several named periods. They return over TCP as they finish, and an
-edit restarts only the unfinished calls whose values it changes. The grids are kept in memory, and
-there's no sign-in.
+This server turns forecasters' hourly grids of rain chance, wind and temperature into a short
+paragraph for each district, or into a bulletin of several named periods. Workstations edit the grids
+and ask for the districts over TCP. Each district's answer returns as soon as it's finished, and an
+edit restarts only the unfinished ones whose values it changes.
+
+Build the server, and start it with the example's three districts:
 
     stet build
     tmp/main --listen 127.0.0.1:7300 --setup example/setup.json
 
-Then, in bash:
+In another bash terminal, fill the grids, add some showers and a gale, and ask for a forecast:
 
     exec 3<>/dev/tcp/127.0.0.1/7300
     echo 'edit rain 0-11 0-7 0-3 0; wind 0-11 0-7 0-3 5; temperature 0-11 0-7 0-3 15' >&3
@@ -54,8 +56,23 @@ give. If it lacks any, its hazards have no place or time, and a missing value is
 
     incomplete today coast 1 Warning: gales, extent unknown; extreme heat in the south later.
 
-A refused command changes nothing, and gets `error` and a reason from src/refusal.stet. The server
-closes the connection after `error unknown_command`, `error line_too_long` and `error server_full`.
+### Refusals
+A refused command changes nothing, and its reply is `error` and one of these reasons. The server
+closes the connection after the last three.
+
+| Reason | What was wrong |
+|-|-|
+| `bad_syntax` | The command isn't in the form that's given here. A name has 1 to 64 letters, digits, hyphens and underscores, and a span's ends are in order and under 1,024. |
+| `outside_grid` | The grid doesn't have one of the hours, columns or rows. |
+| `bad_value` | A value isn't a whole number in its element's range. That's 0 to 100 for rain, 0 to 500 for wind and -200 to 400 for temperature, in the phrase table's units. |
+| `wrong_value_count` | A patch has neither one value, nor one for each of its cells. |
+| `edit_too_large` | The edit would write over 100,000 more rows than all the grids have. |
+| `unknown_district` | The setup has no district of that name. |
+| `too_many_calls` | The connection would have over 2,000 unfinished calls, or they would cover over 500 million cell-hours, not counting the gaps between periods. That's its *quota*, for forecasts and bulletins together. Districts that overlap heavily may have to be requested in parts. |
+| `out_of_memory` | The edit would take the server past 70% of its memory, or a request arrived when it was already there. |
+| `unknown_command` | The line is empty, isn't UTF-8, or doesn't begin with a command. |
+| `line_too_long` | The line has over 8 MiB. |
+| `server_full` | The server has no room for another connection. |
 
 ## Bulletins
 CLOCK, from 0 to 23, is the hour of the day at which the grid's hour 0 begins. PERIODS is 1 to 32 of
@@ -65,8 +82,8 @@ part. After the edits above, `bulletin b 6 This_morning=0-5,Afternoon=6-11 hills
 
     bulletin b hills 2 This morning: Warning: gales in the north from 10:00 to 11:00. Dry. Light winds. Mild. High 15, low 15. Wind up to 70. | Afternoon: Dry. Light winds. Mild. High 15, low 15. Wind up to 5.
 
-- A period has its name, with underscores as spaces, then the paragraph that `forecast` would give
-  for its hours, and then its figures.
+- A period has its name as it's given, but with underscores as spaces. Then comes the paragraph that
+  `forecast` would give for its hours, and then its figures.
 - Its warnings have clock times in place of "at first", "later", "for a time" and "at times". Each
   unbroken run of hours is given, as in "until 07:00 and from 10:00 to 12:00 and from 16:00", and a
   run that fills the period has no time.
@@ -100,10 +117,16 @@ After the edits above, `bulletin b 6 Early=0-3,Later=4-11 max=85 hills` is answe
     bulletin b hills 2 Early: Dry. Light winds. Mild. | Later: Warning: gales in the north until 11:00.
 
 ## The setup file
-example/setup.json shows the format. It has the grid's size, the districts, each made of one or
-more blocks of cells, and the wording:
+example/setup.json shows the format. If the file is missing or has a mistake, the program says why
+and exits with 2. The file has three things:
 
-- `phrases` lists each element's phrases, with the most notable first. A phrase's `words` fit the
+- `grid` has up to 1,024 columns, 1,024 rows and 384 hours, and at most 50 million cell-hours.
+- `districts` lists up to 1,000, each with its own name and one or more blocks of cells. A district's
+  halves are those of the smallest rectangle around it.
+- `wording` has the phrase table and its thresholds.
+
+### The wording
+- `phrases` lists up to 50 for each element, with the most notable first. A phrase's `words` fit the
   values from `at_least` to `at_most`. It may be `hazardous`, and may have `change` words, such as
   "clearing".
 - `coverage` has two percentages. A phrase is said of a district if it fits `widespread` percent of
@@ -111,9 +134,10 @@ more blocks of cells, and the wording:
   widespread in that half and less than scattered in the south, and likewise for the other halves.
 - Milder weather doesn't hide an element's most notable phrase, which is the first that fits
   `scattered` percent of the district in any hour. Unless that's hazardous, or the element's sentence
-  has a clause for it, it gets a sentence of its own just after, as in "Showers. Rain in the north
-  later." That has no change words or clock times, and speaks of all the hours in which the phrase
-  reaches `scattered`. It names a half only if that's the same in each of them.
+  has a clause for it, it gets a sentence of its own just after. This is called an *aside*, and is
+  the second sentence of "Showers. Rain in the north later." An aside has no change words or clock
+  times, and speaks of all the hours in which the phrase reaches `scattered`. It names a half only if
+  that's the same in each of them.
 - `change` words are used when a phrase takes over from another, but not if, in the hour before, it
   already covered the place that's named. To cover the district or a half is to fit `widespread`
   percent of its cells, and to cover "in places" is to fit `scattered` percent of the district's.
@@ -124,13 +148,22 @@ more blocks of cells, and the wording:
     words that suit both, such as "turning showery".
 - A hazardous phrase gets a warning if it fits one cell for one hour. A warning names a half only
   if all of the hazard is there.
-- `links` is optional, and replaces words such as "in the north", "later" and "extent unknown", by
-  keys such as `north`, `later` and `extent_unknown` (src/phrases.stet). A bulletin's own keys are
-  `time_from`, `time_to`, `time_until`, `time_and`, `high`, `low`, `top_wind`, `rain_chance` and
-  `incomplete`. `temperature_unit` and `wind_unit` follow their figures with no space added, as in
-  `"°C"` or `" km/h"`.
+- `links` is optional, and replaces the words around the phrases. None of them can be blank.
+
+| Keys of `links` | Their usual words |
+|-|-|
+| `north`, `south`, `east`, `west` | "in the north", "in the south", "in the east", "in the west" |
+| `scattered`, `widespread` | "in places", "widespread" |
+| `at_first`, `later`, `for_a_time`, `at_times` | "at first", "later", "for a time", "at times" |
+| `warning`, `extent_unknown` | "warning:", "extent unknown" |
+| `nothing` | "nothing to report", which is the whole paragraph if it has no phrases |
+| `time_from`, `time_to`, `time_until`, `time_and` | "from", "to", "until", "and", around clock times |
+| `high`, `low`, `top_wind`, `rain_chance` | "high", "low", "wind up to", "chance of rain up to" |
+| `incomplete` | "forecast incomplete" |
+| `temperature_unit`, `wind_unit` | There's no unit unless its key is given. It follows its figure with no space added, as in `"°C"` or `" km/h"`. |
 
 ## Limits to allow for
+- The grids are kept only in memory, and there's no sign-in.
 - A length limit never cuts a warning, even a repeated one, so a text may be over its limit.
 - The word after a bulletin's CLOCK is always its PERIODS, so `max=5` there is a period named "max".
 - The table's order decides what's most notable, so brief heat can hide longer frost.
@@ -139,6 +172,17 @@ more blocks of cells, and the wording:
   finishes.
 - Calls left unanswered when a connection ends must be requested again.
 - An edit is only sure to be made once its reply has been read.
+- Allow 2.5 GB of memory for the largest grid. The grids take 470 to 650 MB, depending on the build,
+  and replacing them all in one edit briefly doubles that. The server takes its limit from
+  STET_MEMORY, as in `STET_MEMORY=2500M`, or else from its container or machine.
+- On the largest grid, wording 1,000 districts for 200 hours takes about 3 seconds on one core, and a
+  little longer as bulletins of 32 periods.
+- Everyone waits while an edit is made and while calls are checked against it. For an edit of every
+  row of the largest grid, that's about a second in all, even with 20 busy workstations. Each
+  connection that has spent its whole quota on one-hour calls of huge districts adds about half a
+  second.
+
+NOTES.md has the finer rules, such as the timeouts.
 
 ## What's proved
 These hold for every grid, district and phrase table. They don't promise that an answer arrives.

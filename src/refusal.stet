@@ -1,4 +1,4 @@
-// Why a command was refused. The client is sent `error` and the case's name.
+// Why a command was refused. The client is sent `error` and the case's name. README.md lists them.
 pub type Refusal =
   | bad_syntax
   | outside_grid

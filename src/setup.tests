@@ -42,7 +42,7 @@ expect complaint("80", "19").contains("scattered above widespread")
 // If this were skipped, a hazard would go unmentioned.
 expect complaint("hazardous", "hazard").contains("hazard")
 
-// ## Each limit in NOTES.md is allowed, and one more isn't
+// ## Each limit in README.md is allowed, and one more isn't
 
 fn accepts(from: Str, to: Str) -> Bool { complaint(from, to) == "accepted" }
 
