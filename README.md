@@ -185,111 +185,61 @@ and exits with 2. The file has three things:
 NOTES.md has the finer rules, such as the timeouts.
 
 ## What's proved
-These hold for every grid, district and phrase table. They don't promise that an answer arrives.
-What's said of a call's paragraph or warnings also holds for each period of a bulletin, and is about
-the full text unless a length limit is mentioned.
+`stet prove` shows that these hold for every grid, district and phrase table. The proofs cover the
+grid, the work on a call once it's started, and the choice of what to say. What holds for a forecast
+also holds for each period of a bulletin.
 
-The proofs cover three things: the grid, the work on a call once it's started, and the choice of what
-to say. Getting from a command to the right edit or calls is only tested. So is most of the step from
-the chosen phrases to the line that's sent. The next section lists these gaps.
-
-Warnings:
-- If a hazardous phrase fits one of the district's cells in one of the call's hours, the answer's
-  line has that phrase's words in a warning, whatever the length limit, and whichever other values
-  are missing.
-- If the hazard's element has all its values, the hours chosen for its warning are exactly those in
-  which it fits one of the district's cells. In a bulletin, the runs that they're split into cover
-  just those hours.
-- A warning is for the whole district only if its hazard is widespread, and for a half only if all
-  of the hazard is there.
-
-Other phrases and figures:
-- Each phrase and place that's chosen meets the thresholds in every hour that it speaks of. The
-  choice of "at first", "later", "for a time" or "at times" matches those hours.
-- Change words are chosen only if, in the hour before their phrase's first spell, a different phrase
-  could be said, and their own didn't cover the place. That they're used whenever they're due is
-  only tested.
-- If a phrase comes and goes, with other weather before and after it, then it or a more notable one
-  is chosen for some of the hours between the first change and the last. That this choice reaches
-  the paragraph is only tested.
-- Each element's most notable phrase that reaches `scattered` in any hour is chosen, for a warning, a
-  clause or a sentence of its own. Such a sentence speaks of exactly the hours in which it does. That
-  this choice reaches the paragraph is only tested.
-- A period that has all its values has figures. Each is a value in its cells and hours, and no value
-  there goes beyond it.
-- A bulletin's text has the paragraph or the warning sentence of each of its periods.
-
-Missing values:
-- A call is found incomplete if and only if one of its cells has no value in one of its hours.
-- It then warns of just the hazards that its cells have. A hazard gets a place and a time if and
-  only if its element has all its values.
-
-Length limits:
-- A text that fits its limit is unchanged.
-- A shortened one has only whole sentences of the full text, including the first, in their order,
-  each under its own period's name.
-- If any two periods have the same name, every period before a warning keeps its first sentence.
-- An incomplete period is shown whole or not at all. Telling the shortening which periods those are
-  is only tested.
-- It fits, unless nothing is left but the sentences that always stay.
-
-Districts, edits and restarts:
-- A district has each cell of its blocks once, and no other. Its halves are those of the smallest
+- **No hazard goes unnamed.** If a hazardous phrase fits one of a call's cells in one of its hours,
+  the answer's line has its words in a warning, whatever the length limit or the missing values.
+- **Warnings are exact.** Only hazards that the cells have are chosen. Each gets a place and hours if
+  and only if its element has all its values. Its hours are just those in which it fits a cell, and
+  so are the runs that a bulletin splits them into. It's for the whole district only if it's
+  widespread, and for a half only if all of it is there.
+- **Each chosen phrase is supported.** It and its place meet the thresholds in every hour that it
+  speaks of, and the choice of "later", "at times" and so on matches those hours. Change words are
+  chosen only if, in the hour before, another phrase could be said and theirs didn't cover the place.
+- **Notable weather is chosen.** Each element's most notable phrase gets a warning, a clause or an
+  aside, and an aside has exactly the hours in which it reaches `scattered`. If a phrase comes and
+  goes, it or a more notable one is chosen for some hours between the first change and the last.
+- **Gaps and figures are right.** A call is found incomplete if and only if it lacks a value. A
+  complete period has figures, each is a value in its cells and hours, and none there goes beyond it.
+- **A limit cuts only whole sentences.** A text that fits is unchanged, and with no limit it has all
+  that was worded for each period. A shortened one keeps its first sentence, and keeps the rest in
+  order under their own periods' names. If names repeat, every period before a warning keeps its
+  first sentence. A period that's marked as incomplete is shown whole or not at all. The text fits,
+  unless nothing is left but the sentences that always stay.
+- **No answer mixes grids.** It's exactly what reading all its hours from one version gives, and the
+  hours between periods play no part. On moving to a newer grid, a call restarts if and only if one
+  of its values has changed, and the others keep their progress. The queue never loses or repeats a
+  call, and a call leaves it when its answer is made.
+- **An edit does just what it says.** The grid accepts it if and only if it fits the grid and the
+  limit on rows. Each cell then has the last value that it was given, and the rest keep theirs. An
+  edit that the grid refuses changes nothing.
+- **A district has each cell of its blocks once,** and no other. Its halves are those of the smallest
   rectangle around it.
-- A call's answer is exactly what reading all its hours from one version of the grid gives. For a
-  bulletin, that's the same version for all its periods, and hours between them play no part.
-- On moving to a newer grid, a call restarts if and only if one of its cells has changed in one of
-  its hours. The others keep all their progress.
-- The queue of unfinished calls never loses or repeats one. A call leaves it when its answer is made.
-- The grid accepts an edit if and only if it fits the grid and the limits. Each cell then has the
-  last value that the edit gives it, and the rest keep theirs. An edit that it refuses changes
-  nothing. The server may refuse an edit before that, for a value out of range or for lack of memory.
 
 ## What's only tested
-- Putting the chosen phrases into words, beyond naming each hazard: the words for places, times and
-  changes, their order, and dropping an "at first" or a sentence that repeats a warning. So is the
-  choice among phrases and places that are all supported, and that the most notable phrase gets its
-  own sentence only when that's due. src/support.tests reads the text back, and checks it against
-  the cells of generated grids, with the example's table and with generated ones.
-- The wording of an `incomplete` line beyond naming each hazard, including "extent unknown".
-  src/support.tests leaves generated holes in its grids, and expects the exact sentence.
-- A bulletin's wording: its clock times, that those of a "widespread" part leave out no hour, the
-  figures' sentences, the periods' names and order, and the choice of `bulletin` or `partial`.
-  src/support.tests expects the exact text for generated grids, periods and holes, from each
-  period's forecast and its cells.
-- That a length limit takes from the last period first, and takes no more than it has to.
-  src/message.tests compares generated texts, at every limit, with a slow model. That the shortening
-  is given the right sentences, names and limit is only tested too.
-- Reading the setup file and the commands, and acting on them: that an edit is handed to the grid,
-  and that a valid request is accepted and starts one call for each district that it asks for.
-- Writing and sending the replies, the `restarted` lines and the answers. That includes an answer's
-  first word, request, district and VERSION, and all of its text but the warnings.
-- That a connection keeps its queue of calls until it's empty, and moves to the latest grid before it
-  works. The compiler does check that nothing waits between that move and the work. One test has
-  three workstations make generated forecast requests and edits at once, and another has two ask
-  for bulletins while a third edits.
-- That every call does finish, even at shutdown or after its client has closed its sending side.
-- That finding the calls that an edit touches ends no connection, and doesn't hold up the others for
-  seconds (test/stalls.stet).
-- That a burst of commands is about as quick on a connection that has calls as on another, and that
-  calls finish meanwhile (test/bursts.stet). Work takes no time in the simulated tests, so there each
-  command follows a turn of the calls.
-- The limits in NOTES.md, and the idle timeout.
-- That a client who finds the server full is told so, and the others are still served
-  (test/full.stet).
-- That an edit with no room in memory is refused (test/memory.stet), and that an edit's time depends
-  on the rows that it writes and not on the rest of the grid (test/patches.stet).
+`stet test --scripts` runs the tests, and then the scripts in test/ against the built server.
 
-That the server never panics isn't proved. Indexes and arithmetic that the compiler can't prove safe
-are checked at run time, and a failure ends that connection. Not tested are `out_of_memory` for a
-forecast or a bulletin, and the 60-second timeouts.
+- **The words themselves are only tested,** beyond naming each hazard. That covers places, times,
+  "extent unknown", figures, periods' names, their order, what's dropped as a repeat, and that each
+  choice reaches the text. So is the choice among phrases that are all supported, that change words
+  and asides come just when they're due, and that a "widespread" time leaves out no hour.
+  src/support.tests reads the text back, and checks it against generated grids, tables and gaps.
+- **The order of cuts is only tested.** src/message.tests checks against a slow model that a limit
+  takes from the end, and no more than it must. Other tests check that the shortening is given the
+  right sentences, names and limit, and that the incomplete periods are marked.
+- **The way from a command to its reply is only tested.** That covers reading the setup and the
+  commands, the refusals and limits, making the right edit or calls, and writing and sending each
+  line, including its first word, request, district and VERSION.
+- **That every call finishes, on the latest grid, is only tested,** with several workstations at
+  once, at shutdown, and after a client has closed its sending side. The compiler does check that
+  nothing waits between moving to the latest grid and working on it.
+- **Time and memory are only tested.** The scripts try the largest grid, a full server and too little
+  memory. They check that finding the calls that an edit touches holds nobody up for seconds, that
+  calls and bursts of commands don't starve each other, and that an edit's time depends only on the
+  rows that it writes. The idle timeout is tested too.
 
-test/run.stet runs the built server on the largest grid, with 1,000 districts. Wording them all for
-200 hours takes about 3 seconds on one core, and a little longer as bulletins of 32 periods. The
-grids take 470 to 650 MB, depending on the build. Replacing them all in one edit briefly doubles
-that, so allow 2.5 GB. The server takes its limit from STET_MEMORY, as in `STET_MEMORY=2500M`, or
-else from its container or machine.
-
-Everyone waits while an edit is made and while calls are checked against it. For an edit of every row
-of the largest grid, that's about a second in all, even with 20 busy workstations. Each connection
-that has spent its whole quota on one-hour calls of huge districts adds about half a second.
+It isn't proved that the server never panics. Indexes and arithmetic that the compiler can't prove
+safe are checked at run time, and a failure ends that connection. Nothing tests `out_of_memory` for a
+forecast or a bulletin, or the 60-second timeouts.
