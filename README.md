@@ -186,8 +186,9 @@ NOTES.md has the finer rules, such as the timeouts.
 
 ## What's proved
 `stet prove` shows that these hold for every grid, district and phrase table. The proofs cover the
-grid, the work on a call once it's started, and the choice of what to say. What holds for a forecast
-also holds for each period of a bulletin.
+grid, the work on a call once it's started, and the choice of what to say. They don't promise that an
+answer arrives. What holds for a forecast also holds for each period of a bulletin, and is about the
+full text unless a length limit is mentioned.
 
 - **No hazard goes unnamed.** If a hazardous phrase fits one of a call's cells in one of its hours,
   the answer's line has its words in a warning, whatever the length limit or the missing values.
@@ -204,17 +205,18 @@ also holds for each period of a bulletin.
 - **Gaps and figures are right.** A call is found incomplete if and only if it lacks a value. A
   complete period has figures, each is a value in its cells and hours, and none there goes beyond it.
 - **A limit cuts only whole sentences.** A text that fits is unchanged, and with no limit it has all
-  that was worded for each period. A shortened one keeps its first sentence, and keeps the rest in
-  order under their own periods' names. If names repeat, every period before a warning keeps its
-  first sentence. A period that's marked as incomplete is shown whole or not at all. The text fits,
-  unless nothing is left but the sentences that always stay.
+  that was worded for each period. A shortened one has its first sentence, and the others that stay
+  are in order, under their own periods' names. If names repeat, every period before a warning keeps
+  its first sentence. A period that's marked as incomplete is shown whole or not at all. The text
+  fits, unless nothing is left but the sentences that always stay.
 - **No answer mixes grids.** It's exactly what reading all its hours from one version gives, and the
   hours between periods play no part. On moving to a newer grid, a call restarts if and only if one
   of its values has changed, and the others keep their progress. The queue never loses or repeats a
   call, and a call leaves it when its answer is made.
 - **An edit does just what it says.** The grid accepts it if and only if it fits the grid and the
   limit on rows. Each cell then has the last value that it was given, and the rest keep theirs. An
-  edit that the grid refuses changes nothing.
+  edit that the grid refuses changes nothing. The server may refuse one before the grid sees it, for a
+  value out of range or for lack of memory.
 - **A district has each cell of its blocks once,** and no other. Its halves are those of the smallest
   rectangle around it.
 
