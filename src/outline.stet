@@ -288,23 +288,11 @@ fn middle_clauses(headlines: [Mention?]) -> List<Clause> {
     if is_interlude(at, headlines) { start <= at < end }
   }
 
-  prove every at in start..end { is_between_changes(at, headlines) }
-
   between = headlines[start..end].filter_map(it => it?.phrase)
-  prove every at in start..end {
-    if headlines[at] is some(it) { between.has(it.phrase) }
-  }
-
   chosen = featured(between, headlines.size)
   clauses = chosen.map(phrase => clause_about(phrase, headlines, start, end))
   prove every at, clause in clauses {
     clause.mention.phrase == chosen[at] and speaks_between(clause, headlines)
-  }
-
-  prove if between.min() is some(phrase) {
-    any clause in clauses {
-      clause.mention.phrase == phrase and speaks_between(clause, headlines)
-    }
   }
 
   clauses

@@ -28,7 +28,7 @@ proof fn truth_stays(report: Report, part: Part, wording: PhraseTable, before: G
 
   claim is_true_of(report, part, wording, after)
 
-  // The prover can do without two of these, but together they show each part of `is_true_of`.
+  // The prover can do without some of these, but together they show each part of `is_true_of`.
   support.weather_carries_over(one, other, wording)
   support.naming_carries_over(one, other, wording, report.said.warning else "")
   if report.figures is some(it) { support.figures_carry_over(one, other, it) }
